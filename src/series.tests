@@ -1,0 +1,40 @@
+type Few = Int where 0 <= it <= 4
+
+// A stretch that comes `gap` numbers after the one before. A cost of 0 stands for no cost.
+data Sketch { gap: Few, extra_builds: Few, seconds: Few, weight: Few }
+data PlainBuild { number: Int, cost: Cost?, weight: Int }
+
+test "every query agrees with a plain list of builds" (head: Sketch, tail: List<Sketch>) {
+  var stretches = List<Stretch>(), builds = List<PlainBuild>(), next_number = 0
+  for sketch in [head] + tail {
+    first_number = next_number + sketch.gap
+    last_number = first_number + sketch.extra_builds
+    cost = Cost.of(sketch.seconds * 1s)
+    stretches.push(Stretch { first_number, last_number, cost, weight: sketch.weight })
+    for number in first_number..=last_number {
+      builds.push(PlainBuild { number, cost, weight: sketch.weight })
+    }
+
+    next_number = last_number + 1
+  }
+
+  series = Series(stretches)
+  expect series.size == builds.size
+  for last, build in builds {
+    expect series.number(last) == build.number and series.cost(last) == build.cost
+    expect series.weight_through(last) == builds[..last + 1].sum(each_build => each_build.weight)
+
+    var lowest: Cost? = none
+    for first in reverse 0..=last {
+      if builds[first].cost is some(cost) { lowest = min(cost, lowest else cost) }
+      expect series.lowest_cost(first, last) == lowest
+    }
+  }
+}
+
+test "a huge stretch takes no memory, and its weight doesn't overflow" {
+  last_number = (1 << 56) - 1
+  series = Series([Stretch { first_number: 0, last_number, cost: 1s, weight: 1 << 56 }])
+  expect series.number(last_number) == last_number
+  expect series.weight_through(last_number) == i128(1 << 56) * (1 << 56)
+}
