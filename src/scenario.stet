@@ -1,0 +1,90 @@
+// A simulated series, as read from a file. Each line describes a build or a stretch of them:
+//
+//     BUILDS pass|fail|unusable COST [WEIGHT]
+//     BUILDS skip [WEIGHT]
+import time
+import ./evidence { Outcome }
+import ./series { Cost, Series, Stretch }
+
+// The outcomes are kept out of the series, so that the planner can't peek at them.
+pub type Scenario { pub readonly series: Frozen<Series>, outcomes: List<Outcome> }
+
+pub fn Scenario.outcome(self, build: Int) -> Outcome { @outcomes[@series.stretch_of(build)] }
+
+pub table Problem | message: LogLine {
+  not_utf8        | "the line isn't UTF-8"
+  bad_shape       | "expected BUILDS RESULT COST [WEIGHT], or BUILDS skip [WEIGHT]"
+  bad_builds      | "expected a build such as 7, or a range such as 7-20, with numbers below 2^56"
+  out_of_order    | "build numbers must be higher than those on earlier lines"
+  bad_result      | "expected pass, fail, unusable or skip"
+  bad_cost        | "expected a cost above zero, such as 250ms, 90s or 1h30m"
+  bad_weight      | "expected a weight that's a whole number from 0, and below 2^56"
+}
+
+pub type ParseError = bad_line(number: Int, problem: Problem) | no_builds
+
+pub fn parse(input: [u8]) -> Scenario {
+  var stretches = List<Stretch>(), outcomes = List<Outcome>(), line_number = 0
+  for line in input.split('\n') {
+    line_number += 1
+    (content, _comment) = line.cut('#')
+    if content.trim().is_empty() { continue }
+
+    (stretch, outcome) = parse_line(content) catch problem {
+      fail ParseError.bad_line(line_number, problem)
+    }
+
+    if stretches.last() is some(previous) and stretch.first_number <= previous.last_number {
+      fail ParseError.bad_line(line_number, :out_of_order)
+    }
+
+    stretches.push(stretch)
+    outcomes.push(outcome)
+  }
+
+  if stretches.is_empty() { fail ParseError.no_builds }
+  Scenario { series: Frozen.of(Series(stretches)), outcomes }
+}
+
+fn parse_line(line: [u8]) -> (Stretch, Outcome) {
+  text = line.utf8() else fail Problem.not_utf8
+  match text.words().list() {
+    [builds, "skip"] => (parse_stretch(builds, none, "1"), :unusable)
+    [builds, "skip", weight] => (parse_stretch(builds, none, weight), :unusable)
+    [_, "skip", ..] => fail Problem.bad_shape
+    [builds, word, cost] => (parse_stretch(builds, parse_cost(cost), "1"), parse_outcome(word))
+    [builds, word, cost, weight] => {
+      (parse_stretch(builds, parse_cost(cost), weight), parse_outcome(word))
+    }
+    else => fail Problem.bad_shape
+  }
+}
+
+fn parse_stretch(builds: Str, cost: Cost?, weight_text: Str) -> Stretch {
+  (first, last) = builds.cut('-')
+  first_number = parse_number(first) else fail Problem.bad_builds
+  last_number = parse_number(last else first) else fail Problem.bad_builds
+  if first_number > last_number { fail Problem.bad_builds }
+  weight = parse_number(weight_text) else fail Problem.bad_weight
+  Stretch { first_number, last_number, cost, weight }
+}
+
+// The limit keeps the number of builds within a Size, and their total weight within an i128.
+fn parse_number(text: Str) -> Size? {
+  number = try text.parse_digits(10)
+  if number < 1 << 56 { Size.of(number) } else { none }
+}
+
+fn parse_cost(text: Str) -> Cost {
+  duration = time.parse_duration(text) else fail Problem.bad_cost
+  Cost.of(duration) else fail Problem.bad_cost
+}
+
+fn parse_outcome(word: Str) -> Outcome {
+  match word {
+    "pass" => :passed
+    "fail" => :failed
+    "unusable" => :unusable
+    else => fail Problem.bad_result
+  }
+}

@@ -1,0 +1,44 @@
+test "every kind of line is read" {
+  scenario = parse(
+    "# nightly\r\n10-12 pass 90s\r\n\n13 skip\n14 skip 0\n 20\tunusable 1h30m 7 # why?\n21 fail 5ms"
+  )
+  series = scenario.series
+  builds = [0, 1, 2, 3, 4, 5, 6]
+  expect series.size == 7
+  expect builds.map(build => series.number(build)) == [10, 11, 12, 13, 14, 20, 21]
+  expect builds.map(build => series.cost(build)) == [90s, 90s, 90s, none, none, 90m, 5ms]
+  expect builds.map(build => series.weight_through(build)) == [1, 2, 3, 4, 4, 11, 12]
+  expect builds.map(build => scenario.outcome(build))
+    == [:passed, :passed, :passed, :unusable, :unusable, :unusable, :failed]
+}
+
+fn problem_in(second_line: [u8]) -> Problem? {
+  _ = parse(concat(["5 pass 1s\n", second_line])) catch error {
+    :bad_line(2, problem) = error else panic("the first line is right")
+    return problem
+  }
+
+  none
+}
+
+test problem_in {
+  "6 fail 1s"                   => none
+  [0xff]                        => :not_utf8
+  "6 fail"                      => :bad_shape
+  "6 fail 1s 1 1"               => :bad_shape
+  "9-6 fail 1s"                 => :bad_builds
+  "-6 fail 1s"                  => :bad_builds
+  "6- fail 1s"                  => :bad_builds
+  "6-72057594037927935 fail 1s" => none
+  "6-72057594037927936 fail 1s" => :bad_builds
+  "5-9 fail 1s"                 => :out_of_order
+  "6 broken 1s"                 => :bad_result
+  "6 fail 0s"                   => :bad_cost
+  "6 fail -1s"                  => :bad_cost
+  "6 fail 10"                   => :bad_cost
+  "6 fail 1s 0.5"               => :bad_weight
+  "6 skip 1s"                   => :bad_weight
+  "6 skip 1s 2"                 => :bad_shape
+}
+
+expect parse("# nothing yet\n") fails :no_builds
