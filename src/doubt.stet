@@ -1,0 +1,64 @@
+// How much suspicion lies between two builds, and how much of it an answer would remove.
+import ./series { Series }
+
+// A build of weight 0 can still be the culprit, so every build gets this much more. Even in the
+// longest series, that adds up to less than one unit of weight.
+const least_doubt = F64(2).powi(-60)
+
+// The boundary just after a build. Testing that build tells which side of it the breakage is on.
+pub type Mark { pub readonly build: Int, weight_so_far: i128 }
+
+// Marks run from -1, before the first build, to `series.size`. That last position stands for
+// "nothing is broken", which weighs as much as the last build does.
+pub fn Mark.new(series: Series, build: Int) -> Mark {
+  require -1 <= build <= series.size
+
+  weight_so_far = if build < series.size {
+    weight_through(series, build)
+  } else {
+    2 * weight_through(series, build - 1) - weight_through(series, build - 2)
+  }
+
+  Mark { build, weight_so_far }
+}
+
+fn weight_through(series: Series, build: Int) -> i128 {
+  if build < 0 { 0 } else { series.weight_through(build) }
+}
+
+// Subtracts in integers, so that light builds aren't rounded away after heavy ones.
+pub fn between(from: Mark, to: Mark) -> F64 {
+  F64(to.weight_so_far - from.weight_so_far) + least_doubt * F64(to.build - from.build)
+}
+
+// Returns the build whose mark is nearest to `share` of the way from `from` to `to`, by doubt.
+pub fn quantile(series: Series, from: Mark, to: Mark, share: F64) -> Int {
+  require to.build - from.build >= 2
+
+  target = between(from, to) * share
+  var low = from.build + 1, high = to.build - 1
+  while high - low > 1 {
+    middle = low + (high - low) / 2
+    if between(from, Mark(series, middle)) < target { low = middle } else { high = middle }
+  }
+
+  short_by = target - between(from, Mark(series, low))
+  over_by = between(from, Mark(series, high)) - target
+  if short_by <= over_by { low } else { high }
+}
+
+// Returns the most information that one test in `first..=last` could give, if the answers at `from`
+// and `to` were known. It's exact for a single build.
+pub fn best_gain(from: Mark, first: Mark, last: Mark, to: Mark) -> F64 {
+  require from.build < first.build <= last.build < to.build
+
+  half = between(from, to) / 2.0
+  if between(from, first) >= half { return gain(between(from, first), between(first, to)) }
+  if between(last, to) >= half { return gain(between(from, last), between(last, to)) }
+  gain(half, half)
+}
+
+// The entropy of an answer that separates these two amounts of doubt, times their sum.
+fn gain(left: F64, right: F64) -> F64 {
+  left * (right / left).log1p() + right * (left / right).log1p()
+}

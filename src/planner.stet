@@ -1,0 +1,126 @@
+// Chooses the builds to test next.
+//
+// Trials *cut* the suspects into gaps. The planner first pencils in new cuts at even shares of the
+// doubt, around the trials that are running. Then it lifts each new cut in turn, and puts it down
+// on the testable build where it's worth most, given all the others.
+import ./doubt { Mark }
+import ./evidence { Evidence }
+import ./roster { Trial }
+import ./series { Series }
+
+// The search passes over builds that can't beat its best find by this factor.
+const worthwhile = 1.01
+
+// The builds in `first..=last`, none of which has been found unusable.
+data Span { first: Int, last: Int }
+
+type Plan {
+  series: read Series,
+  untried: List<Span>,
+  cuts: List<Mark>,  // In order. The first and last are the ends of the range of suspects.
+}
+
+// Returns up to `count` builds that could narrow the range and that nobody is testing. It returns
+// fewer only if there are no more.
+pub fn choose(series: Series, evidence: Evidence, running: [Trial], count: Int) -> List<Int> {
+  ends = [evidence.last_pass, evidence.first_failure]
+  cuts = (running.map(trial => trial.build) + ends).sorted().map(build => Mark(series, build))
+  var plan = Plan { series, untried: untried_spans(evidence), cuts }
+
+  penciled = plan.even_shares(count)
+  for build in penciled { plan.add_cut(build) }
+  var chosen = List<Int>()
+  for build in penciled {
+    plan.remove_cut(build)
+    better = plan.best_build() else continue
+    plan.add_cut(better)
+    chosen.push(better)
+  }
+
+  chosen
+}
+
+fn untried_spans(evidence: Evidence) -> List<Span> {
+  var spans = List<Span>(), first = evidence.last_pass + 1
+  for build in evidence.unusable {
+    if build < first or build >= evidence.first_failure { continue }
+    if first < build { spans.push(Span { first, last: build - 1 }) }
+    first = build + 1
+  }
+
+  if first < evidence.first_failure { spans.push(Span { first, last: evidence.first_failure - 1 }) }
+  spans
+}
+
+fn Plan.cuts_before(self, build: Int) -> Int { @cuts.partition_point(cut => cut.build < build) }
+
+fn Plan.add_cut(edit self, build: Int) { @cuts.insert(@cuts_before(build), Mark(@series, build)) }
+
+fn Plan.remove_cut(edit self, build: Int) { _ = @cuts.remove(@cuts_before(build)) }
+
+// Deals `count` new cuts among the gaps, and spaces them evenly in each. They may land on builds
+// that can't be tested, or on each other.
+fn Plan.even_shares(self, count: Int) -> List<Int> {
+  var parts = List.filled(@cuts.size - 1, 1)
+  for _ in 0..count {
+    var neediest: Int? = none, most = 0.0
+    for gap, so_far in parts {
+      if so_far >= @cuts[gap + 1].build - @cuts[gap].build { continue }
+      gain = doubt.between(@cuts[gap], @cuts[gap + 1]) * (1.0 / F64(so_far)).log1p()
+      if gain > most { (neediest, most) = (some(gap), gain) }
+    }
+
+    parts[neediest else break] += 1
+  }
+
+  var builds = List<Int>()
+  for gap, total in parts {
+    for part in 1..total {
+      builds.push(doubt.quantile(@series, @cuts[gap], @cuts[gap + 1], F64(part) / F64(total)))
+    }
+  }
+
+  builds
+}
+
+// A span that lies between `cuts[gap]` and the next cut, and the most that a trial in it is worth.
+data Prospect { span: Span, gap: Int, worth: F64 }
+
+// Finds the best free build by branch and bound, so it looks at few of them.
+fn Plan.best_build(self) -> Int? {
+  var best: Prospect? = none
+  for span in @untried {
+    for gap in @cuts_before(span.first) - 1..@cuts_before(span.last + 1) {
+      first = max(span.first, @cuts[gap].build + 1)
+      last = min(span.last, @cuts[gap + 1].build - 1)
+      if first <= last { @search(@appraise(Span { first, last }, gap), edit best) }
+    }
+  }
+
+  best?.span.first
+}
+
+fn Plan.search(self, candidate: Prospect?, edit best: Prospect?) {
+  prospect = candidate else return
+  if best is some(found) and prospect.worth <= found.worth * worthwhile { return }
+  Span { first, last } = prospect.span
+  if first == last {
+    best = prospect
+    return
+  }
+
+  middle = first + (last - first) / 2
+  var one = @appraise(Span { first, last: middle }, prospect.gap)
+  var other = @appraise(Span { first: middle + 1, last }, prospect.gap)
+  if (other?.worth else 0.0) > (one?.worth else 0.0) { swap(edit one, edit other) }
+  @search(one, edit best)
+  @search(other, edit best)
+}
+
+// Returns none if no build in the span can be tested.
+fn Plan.appraise(self, span: Span, gap: Int) -> Prospect? {
+  _ = try @series.lowest_cost(span.first, span.last)
+  first = Mark(@series, span.first)
+  last = Mark(@series, span.last)
+  Prospect { span, gap, worth: doubt.best_gain(@cuts[gap], first, last, @cuts[gap + 1]) }
+}

@@ -1,0 +1,45 @@
+import ./evidence { Outcome }
+import ./scenario
+
+// Plans at the start of a hunt. These series are numbered from 0, so numbers are positions.
+fn choices(
+  text: Str,
+  count: Int,
+  running: [Trial] = [],
+  results: [(Int, Outcome)] = [],
+) -> List<Int> {
+  series = scenario.parse(text).series
+  var evidence = Evidence(series.size)
+  for (build, outcome) in results { evidence.record(build, outcome) }
+  choose(series.value, evidence, running, count).sorted()
+}
+
+fn running_at(build: Int, due: Duration = 1s) -> Trial { Trial { build, started: 0s, due } }
+
+test "workers divide the suspects evenly" {
+  expect choices("0-98 pass 1s", 1) == [49]
+  expect choices("0-98 pass 1s", 4) == [19, 39, 59, 79]
+  expect choices("0-98 pass 1s", 2, results: [(9, :passed), (39, :failed)]) == [19, 29]
+}
+
+test "new trials go around the running ones" {
+  expect choices("0-98 pass 1s", 3, running: [running_at(39)]) == [19, 59, 79]
+  expect choices("0-98 pass 1s", 2, running: [running_at(4), running_at(9)]) == [39, 69]
+}
+
+test "it's the weight that is divided" {
+  expect choices("0-9 pass 1s 9\n10-98 pass 1s 1", 1) == [9]
+  expect choices("0-69 pass 1s\n70 pass 1s 5000\n71-98 pass 1s", 2) == [69, 70]
+}
+
+test "builds of no weight are divided by count" {
+  text = "0 pass 1s 70000000000000000\n1-99 pass 1s 0"
+  expect choices(text, 1, results: [(0, :passed)]) == [50]
+}
+
+test "no build is chosen that's skipped, unusable or taken" {
+  text = "0-1 pass 1s\n2-7 skip\n8-9 pass 1s"
+  expect choices(text, 9) == [0, 1, 8, 9]
+  expect choices(text, 9, running: [running_at(8)], results: [(1, :unusable)]) == [0, 9]
+  expect choices(text, 9, results: [(1, :passed), (8, :failed)]) == []
+}
