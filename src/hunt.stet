@@ -1,0 +1,58 @@
+// The hunt as a state machine with no clock or threads of its own. Its workers look up their jobs,
+// and report each trial's end to `finish`, which cancels and deals out the others.
+import ./evidence { Outcome }
+import ./planner
+import ./roster { Job, Roster, Trial }
+import ./series { Series }
+
+// A trial that has ended. It has no outcome if it was canceled in time.
+pub data Record { worker: Int, trial: Trial, ended: Duration, outcome: Outcome? }
+
+pub type Hunt {
+  pub readonly series: Frozen<Series>,
+  pub readonly roster: Roster,
+  pub readonly history: List<Record> = [],  // In the order that the trials ended.
+}
+
+// Begins a hunt, with its first trials started at time 0.
+pub fn Hunt.new(take series: Frozen<Series>, workers: Size) -> Hunt {
+  require workers >= 1
+
+  roster = Roster(series.size, workers)
+  var hunt = Hunt { series, roster }
+  hunt.deal(0s)
+  hunt
+}
+
+pub fn Hunt.job(self, worker: Int) -> Job { @roster.jobs[worker] }
+
+pub fn Hunt.is_over(self) -> Bool { @roster.jobs.all(job => job is :idle) }
+
+pub fn Hunt.finish(edit self, worker: Int, outcome: Outcome?, now: Duration) {
+  trial = match @job(worker) {
+    :running(held) | :canceled(held) => held
+    :idle => panic("an idle worker has no trial to finish")
+  }
+
+  @roster.finish(worker, outcome)
+  @history.push(Record { worker, trial, ended: now, outcome })
+  @deal(now)
+}
+
+// Gives the idle workers new trials. If another worker is about to report, its `finish` does that
+// instead, since trials that are placed together and with more answers divide the doubt better.
+fn Hunt.deal(edit self, now: Duration) {
+  var idle = List<Int>(), running = List<Trial>()
+  for worker, job in @roster.jobs {
+    match job {
+      :idle => idle.push(worker)
+      :running(trial) if trial.due > now => running.push(trial)
+      :running(_) | :canceled(_) => return
+    }
+  }
+
+  for at, build in planner.choose(@series.value, @roster.evidence, running, idle.size) {
+    cost = @series.cost(build) else panic("the planner only chooses builds that can be tested")
+    @roster.start(idle[at], Trial { build, started: now, due: now + cost })
+  }
+}

@@ -1,0 +1,38 @@
+import ./audit { Sketch, Workers }
+import ./scenario as scenarios
+
+fn hunt_in(text: Str, workers: Size) -> Hunt { run(scenarios.parse(text), workers) }
+
+fn waited(hunt: Hunt) -> Duration { hunt.history.last()?.ended else 0s }
+
+test "any hunt keeps the rules" (before: List<Sketch>, after: List<Sketch>, workers: Workers) {
+  builds = audit.builds_of(before, after)
+  audit.expect_rules_kept(builds, hunt_in(audit.text_of(builds), workers), slack: 0s)
+}
+
+// A round of k trials has k + 1 possible results, so no hunter can promise fewer rounds.
+test "with equal costs, every culprit is found in the fewest rounds possible" {
+  (workers, builds, rounds) = each((1, 127, 7), (2, 80, 4), (3, 63, 3), (4, 124, 3), (4, 100, 3))
+  for culprit in 1..builds {
+    hunt = hunt_in("0-{culprit - 1} pass 1s\n{culprit}-{builds - 1} fail 1s", workers)
+    expect hunt.roster.evidence.verdict() == :culprit(culprit)
+    expect waited(hunt) <= rounds * 1s
+  }
+}
+
+test "the longest series takes no longer than its logarithm" {
+  hunt = hunt_in("0-31415926535897931 pass 1s\n31415926535897932-72057594037927935 fail 1s", 4)
+  expect hunt.roster.evidence.verdict() == :culprit(31415926535897932)
+  expect waited(hunt) <= 25s
+}
+
+test "a culprit of no weight is still found" {
+  hunt = hunt_in("0-99 pass 1s 1000\n100-199 pass 1s 0\n200-299 fail 1s 0\n300 fail 1s 9", 4)
+  expect hunt.roster.evidence.verdict() == :culprit(200)
+}
+
+test "answers that come together can contradict each other" {
+  hunt = hunt_in("0-9 pass 1s\n10-49 fail 1s\n50-98 pass 1s", 4)
+  expect hunt.roster.evidence.contradictions() == [59, 79]
+  expect hunt.roster.evidence.verdict() == :culprit(10)
+}
