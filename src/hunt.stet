@@ -28,6 +28,8 @@ pub fn Hunt.job(self, worker: Int) -> Job { @roster.jobs[worker] }
 
 pub fn Hunt.is_over(self) -> Bool { @roster.jobs.all(job => job is :idle) }
 
+pub fn Hunt.waited(self) -> Duration { @history.last()?.ended else 0s }
+
 pub fn Hunt.finish(edit self, worker: Int, outcome: Outcome?, now: Duration) {
   trial = match @job(worker) {
     :running(held) | :canceled(held) => held

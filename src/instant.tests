@@ -3,8 +3,6 @@ import ./scenario as scenarios
 
 fn hunt_in(text: Str, workers: Size) -> Hunt { run(scenarios.parse(text), workers) }
 
-fn waited(hunt: Hunt) -> Duration { hunt.history.last()?.ended else 0s }
-
 test "any hunt keeps the rules" (before: List<Sketch>, after: List<Sketch>, workers: Workers) {
   builds = audit.builds_of(before, after)
   audit.expect_rules_kept(builds, hunt_in(audit.text_of(builds), workers), slack: 0s)
@@ -16,14 +14,14 @@ test "with equal costs, every culprit is found in the fewest rounds possible" {
   for culprit in 1..builds {
     hunt = hunt_in("0-{culprit - 1} pass 1s\n{culprit}-{builds - 1} fail 1s", workers)
     expect hunt.roster.evidence.verdict() == :culprit(culprit)
-    expect waited(hunt) <= rounds * 1s
+    expect hunt.waited() <= rounds * 1s
   }
 }
 
 test "the longest series takes no longer than its logarithm" {
   hunt = hunt_in("0-31415926535897931 pass 1s\n31415926535897932-72057594037927935 fail 1s", 4)
   expect hunt.roster.evidence.verdict() == :culprit(31415926535897932)
-  expect waited(hunt) <= 25s
+  expect hunt.waited() <= 25s
 }
 
 test "a culprit of no weight is still found" {

@@ -1,0 +1,129 @@
+// Puts a finished hunt into words.
+import time
+import unicode
+import ./evidence { Verdict }
+import ./hunt { Hunt, Record }
+import ./series { Series }
+
+// What a trial was good for. All but the first are waste.
+type Use =
+  | useful
+  | redundant  // It answered, but another answer that was due no later said more.
+  | canceled
+  | unusable
+
+// Sums of Durations stop at their limit, so a total that reaches it can't be trusted.
+const longest_duration = (1 << 60) * 1us
+pub data TooLong {}
+
+pub fn summary(hunt: Hunt) -> Text {
+  evidence = hunt.roster.evidence
+  var text = "{verdict_line(hunt.series.value, evidence.verdict())}\n"
+
+  contradictions = evidence.contradictions().sorted()
+  if not contradictions.is_empty() {
+    failed = hunt.series.number(evidence.first_failure)
+    passed = contradictions.map(build => "{hunt.series.number(build)}").join(", ")
+    text.add("Contradiction: build {failed} failed, but {passed} passed. ")
+    text.add("The earliest failure was trusted.\n")
+  }
+
+  text + effort_lines(hunt)
+}
+
+fn verdict_line(series: Series, verdict: Verdict) -> Text {
+  first = series.number(0)
+  last = series.number(series.size - 1)
+  match verdict {
+    :culprit(build) => {
+      "Culprit: build {series.number(build)} failed, and build {series.number(build - 1)} passed."
+    }
+    :between(some(passed), some(failed)) => {
+      suspects = "{series.number(passed + 1)} to {series.number(failed)}"
+      "No culprit: the first bad build is one of {suspects}. All but the last are unusable."
+    }
+    :between(none, some(failed)) => {
+      "No culprit: the first bad build is {series.number(failed)} or earlier. None before it passed."
+    }
+    :between(some(passed), none) if passed == series.size - 1 => {
+      "No culprit: no trial failed, and the last build, {last}, passed."
+    }
+    :between(some(passed), none) => {
+      suspects = "{series.number(passed + 1)} to {last}"
+      "No culprit: no trial failed. If a build is bad, it's one of {suspects}, which are unusable."
+    }
+    :between(none, none) => "No culprit: every build from {first} to {last} is unusable."
+  }
+}
+
+data Tally { trials: Int = 0, effort: Duration = 0s }
+
+fn effort_lines(hunt: Hunt) -> Text {
+  answers = hunt.history.filter(record => record.outcome is some(:passed | :failed))
+  var tallies = List.filled(Use.all.size, Tally {}), total = 0s
+  for record in hunt.history {
+    effort = record.ended - record.trial.started
+    edit tally = tallies[Int(use_of(record, answers))]
+    tally.trials += 1
+    tally.effort += effort
+    total += effort
+  }
+
+  if total == longest_duration or hunt.waited() == longest_duration { fail TooLong {} }
+
+  var rows: List<List<Text>> = [["", "trials", "effort"]]
+  for kind in Use.all {
+    tally = tallies[Int(kind)]
+    rows.push([kind.name, "{tally.trials}", duration_text(tally.effort)])
+  }
+
+  wasted = total - tallies[Int(Use.useful)].effort
+  percent = if total == 0s { 0.0 } else { 100.0 * wasted.float_seconds() / total.float_seconds() }
+  workers = hunt.roster.jobs.size.with_noun("worker", "workers")
+  """
+    Waited: {duration_text(hunt.waited())}, with {workers}.
+    Wasted: {duration_text(wasted)} of {duration_text(total)} of effort ({percent.to_fixed(0)}%).
+
+    {unicode.format_table(rows, [:left, :right, :right])}
+    """
+}
+
+fn use_of(record: Record, answers: [Record]) -> Use {
+  outcome = record.outcome else return :canceled
+  if outcome is :unusable { return :unusable }
+
+  build = record.trial.build
+  is_outdone = answers.any(other => {
+    says_more = if outcome is :passed {
+      other.trial.build > build
+    } else {
+      other.trial.build < build
+    }
+
+    other.outcome == outcome and says_more and other.trial.due <= record.trial.due
+  })
+
+  if is_outdone { :redundant } else { :useful }
+}
+
+// Lists every trial, in the order that they started.
+pub fn timeline(hunt: Hunt) -> Text {
+  var rows: List<List<Text>> = [["start", "end", "worker", "build", "result"]]
+  for record in hunt.history.sorted_by(each_one => (each_one.trial.started, each_one.trial.build)) {
+    rows.push([
+      duration_text(record.trial.started),
+      duration_text(record.ended),
+      "{record.worker + 1}",
+      "{hunt.series.number(record.trial.build)}",
+      record.outcome?.name else "canceled",
+    ])
+  }
+
+  unicode.format_table(rows, [:right, :right, :right, :right])
+}
+
+// Drops the digits that nobody would read.
+fn duration_text(duration: Duration) -> Text {
+  step = if duration >= 1m { 1s } else if duration >= 1s { 10ms } else { 1us }
+  time.format_duration(duration.round_down(step))
+}

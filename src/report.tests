@@ -1,0 +1,53 @@
+import ./instant
+import ./scenario
+
+fn hunt_in(text: Str, workers: Size) -> Hunt { instant.run(scenario.parse(text), workers) }
+
+fn headline(text: Str) -> Text { summary(hunt_in(text, 4)).lines()[0] }
+
+test "each kind of verdict names the user's build numbers" {
+  expect headline("10-14 pass 1s\n20-29 fail 1s")
+    == "Culprit: build 20 failed, and build 14 passed."
+  expect headline("10-14 pass 1s\n16 skip\n17 unusable 1s\n20-29 fail 1s")
+    == "No culprit: the first bad build is one of 16 to 20. All but the last are unusable."
+  expect headline("10-14 fail 1s")
+    == "No culprit: the first bad build is 10 or earlier. None before it passed."
+  expect headline("10-14 pass 1s") == "No culprit: no trial failed, and the last build, 14, passed."
+  expect headline("10-14 pass 1s\n16-18 skip")
+    == "No culprit: no trial failed. If a build is bad, it's one of 16 to 18, which are unusable."
+  expect headline("10-14 skip") == "No culprit: every build from 10 to 14 is unusable."
+}
+
+test "a contradiction names the builds that disagree" {
+  expect summary(hunt_in("1 pass 1s\n2 fail 1s\n3-4 pass 1s", 4)).lines()[..2] == [
+    "Culprit: build 2 failed, and build 1 passed.",
+    "Contradiction: build 2 failed, but 3, 4 passed. The earliest failure was trusted.",
+  ]
+}
+
+test "each kind of waste is counted" {
+  hunt = hunt_in("1 unusable 1s\n2-3 pass 4s\n4 fail 6s\n5 fail 1m", 5)
+  expect summary(hunt) == """
+    Culprit: build 4 failed, and build 3 passed.
+    Waited: 6s, with 5 workers.
+    Wasted: 11s of 21s of effort (52%).
+
+               trials  effort
+    useful          2     10s
+    redundant       1      4s
+    canceled        1      6s
+    unusable        1      1s
+
+    """
+}
+
+test "the timeline lists each trial" {
+  expect timeline(hunt_in("7 fail 1.5s\n8 fail 2m", 2)) == """
+    start   end  worker  build  result
+       0s  1.5s       1      7  failed
+       0s  1.5s       2      8  canceled
+
+    """
+}
+
+expect summary(hunt_in("1-2 pass 30000y", 2)) fails TooLong {}
