@@ -4,6 +4,7 @@ import ./hunt { Hunt }
 import ./instant
 import ./report
 import ./scenario { ParseError }
+import ./threads
 
 type Workers = Int where 1 <= it <= 256  // The runtime can start no more threads than this.
 
@@ -17,18 +18,28 @@ type Workers = Int where 1 <= it <= 256  // The runtime can start no more thread
 // 4 if results contradict each other.
 data Options {
   file: cli.FileOrDash?,
-  workers: Workers = 4,  // test this many builds at once
-  timeline: Bool,        // list every trial after the report
-}
+  workers: Workers = 4,   // test this many builds at once
+  speed: threads.Speed?,  // run the simulated tests N times as fast
+  instant: Bool,          // use a virtual clock in place of threads, for exact and repeatable times
+  timeline: Bool,         // list every trial after the report
+} where not instant or speed is none, "--speed has no meaning with --instant"
 
 Options is cli.Cli {
-  file as "FILE", workers as "-j --workers", timeline as "-t --timeline"
+  file as "FILE",
+  workers as "-j --workers",
+  speed as "-s --speed",
+  instant as "-i --instant",
+  timeline as "-t --timeline"
 }
 
 fn run(options: Options) -> u8 {
   path = if options.file is some(file) { file.path() } else { none }
   simulated = scenario.parse(io.reader_or_stdin(path).read_all())
-  hunt = instant.run(simulated, options.workers)
+  hunt = if options.instant {
+    instant.run(simulated, options.workers)
+  } else {
+    threads.run(simulated, options.workers, options.speed else 1)
+  }
 
   var text = report.summary(hunt)
   if options.timeline { text.add("\n{report.timeline(hunt)}") }

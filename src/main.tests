@@ -20,17 +20,26 @@ fn refusal(message: Str) -> CommandResult {
 
 test "a series is read from a file or from standard input" with scenarios {
   with_tool(() => {
-    from_file = run_command("nightly")
+    from_file = run_command("--instant nightly")
     expect from_file.exit_code == 0 and from_file.stderr == ""
     expect from_file.stdout.starts_with("Culprit: build 6 failed, and build 5 passed.\n")
-    expect run_command("", input: nightly) == from_file
-    expect run_command("-", input: nightly) == from_file
+    expect run_command("--instant", input: nightly) == from_file
+    expect run_command("--instant -", input: nightly) == from_file
+  })
+}
+
+test "threads take the series' time, divided by the speed" with scenarios {
+  with_tool(() => {
+    start = Clock.monotonic()
+    result = run_command("--speed 60", input: "1 pass 1m\n2 fail 5m\n3 fail 1h")
+    expect result.stdout.starts_with("Culprit: build 2 failed, and build 1 passed.\nWaited: 5m")
+    expect 5s <= Clock.monotonic() - start < 6s
   })
 }
 
 test "the options set the workers and add the timeline" with scenarios {
   with_tool(() => {
-    expect run_command("-j 1 --timeline", input: "7 fail 2s") == CommandResult {
+    expect run_command("-j 1 --instant --timeline", input: "7 fail 2s") == CommandResult {
       exit_code: 1,
       stdout: """
         No culprit: the first bad build is 7 or earlier. None before it passed.
@@ -63,10 +72,12 @@ test "bad input is refused" with scenarios {
     expect run_command("", input: "") == refusal("the series has no builds")
     expect run_command("", input: "1 pass 1s\n2 ok 1s")
       == refusal("line 2: expected pass, fail, unusable or skip")
-    expect run_command("", input: "1-2 pass 30000y")
+    expect run_command("--instant", input: "1-2 pass 30000y")
       == refusal("the trials add up to more than 36,000 years")
     expect run_command("nightly -j 0").exit_code == 2
     expect run_command("nightly -j 257").exit_code == 2
+    expect run_command("nightly --speed 0").exit_code == 2
+    expect run_command("nightly --speed 2 --instant").exit_code == 2
   })
 }
 

@@ -1,0 +1,82 @@
+// Runs a hunt in real time, with a thread for each worker.
+//
+// There's no coordinating thread. A worker that finishes a trial updates the hunt under a lock, and
+// wakes just the workers whose jobs that changed. A simulated trial is a wait that a cancellation
+// cuts short.
+import cores
+import tasks
+import ./evidence { Outcome }
+import ./hunt { Hunt }
+import ./roster { Job, Trial }
+import ./scenario { Scenario }
+
+pub type Speed = Int where it >= 1
+
+// Tells the hunt's time, which runs `speed` times as fast as the real clock.
+data Stopwatch { start: MonotonicTime, speed: Speed }
+
+fn Stopwatch.now(self) -> Duration { (Clock.monotonic() - @start) * @speed }
+
+// Rounds up, so that a wait this long doesn't end early.
+fn Stopwatch.real_time_until(self, time: Duration) -> Duration {
+  (time - @now()).micros().ceil_div(@speed) * 1us
+}
+
+const job_changed = tasks.Notify.new()
+
+locked port Board = SharedHunt { job, has_news, finish, snapshot }
+
+type SharedHunt { hunt: Hunt, stopwatch: Stopwatch }
+
+fn SharedHunt.job(self, worker: Int) -> Job { @hunt.job(worker) }
+
+// Says whether an idle worker should stop waiting.
+fn SharedHunt.has_news(self, worker: Int) -> Bool {
+  @hunt.job(worker) is not :idle or @hunt.is_over()
+}
+
+fn SharedHunt.finish(edit self, worker: Int, outcome: Outcome?) {
+  jobs_before = @hunt.roster.jobs
+
+  // The time is read under the lock, so that the history is in order.
+  @hunt.finish(worker, outcome, @stopwatch.now())
+  is_over = @hunt.is_over()
+  for other, job in @hunt.roster.jobs {
+    if is_over or job != jobs_before[other] { job_changed.derive(other).wake_all() }
+  }
+}
+
+fn SharedHunt.snapshot(self) -> Hunt { @hunt }
+
+pub fn run(scenario: Scenario, workers: Size, speed: Speed) -> Hunt {
+  hunt = Hunt(scenario.series, workers)
+  stopwatch = Stopwatch { start: Clock.monotonic(), speed }
+  with Board = SharedHunt { hunt, stopwatch } {
+    cores.each(workers, worker => work(worker, scenario, stopwatch))
+    Board.snapshot()
+  }
+}
+
+fn work(worker: Int, scenario: Scenario, stopwatch: Stopwatch) {
+  while job_changed.derive(worker).wait_until(forever, () => Board.has_news(worker)) {
+    trial = match Board.job(worker) {
+      :running(held) | :canceled(held) => held
+      :idle => return
+    }
+
+    is_complete = sit_out(trial, worker, stopwatch)
+    Board.finish(worker, if is_complete { some(scenario.outcome(trial.build)) } else { none })
+  }
+}
+
+// Waits until the trial is due or canceled, and returns whether it ran to its end. It may do so
+// although it's canceled, and that's how contradictions come to light.
+fn sit_out(trial: Trial, worker: Int, stopwatch: Stopwatch) -> Bool {
+  while stopwatch.now() < trial.due {
+    is_canceled = job_changed.derive(worker)
+      .wait_until(stopwatch.real_time_until(trial.due), () => Board.job(worker) is :canceled(_))
+    if is_canceled { return stopwatch.now() >= trial.due }
+  }
+
+  true
+}

@@ -1,0 +1,32 @@
+import sim
+import ./audit { Sketch, Workers }
+import ./scenario as scenarios
+
+type Sketches = List<Sketch> where it.size <= 6
+
+test "the rules hold however the threads interleave" (
+  before: Sketches,
+  after: Sketches,
+  workers: Workers,
+) {
+  builds = audit.builds_of(before, after)
+  scenario = scenarios.parse(audit.text_of(builds))
+  sim.set_max_delay(5ms)
+  hunt = simulate(only: [], () => run(scenario, workers, 1))
+  audit.expect_rules_kept(builds, hunt, slack: 50ms)
+}
+
+test "workers that answer at the same moment all count" {
+  scenario = scenarios.parse("0-9 pass 1s\n10-49 fail 1s\n50-98 pass 1s")
+  hunt = simulate(only: [], () => run(scenario, 4, 1))
+  expect hunt.roster.evidence.contradictions().sorted() == [59, 79]
+  expect hunt.roster.evidence.verdict() == :culprit(10)
+}
+
+test "a canceled trial frees its thread at once, and speed scales the clock" {
+  sim.set_max_delay(0ms)
+  start = Clock.monotonic()
+  hunt = run(scenarios.parse("1 pass 1m\n2 fail 2m\n3 fail 10h"), 3, 60)
+  expect Clock.monotonic() - start == 2s and hunt.waited() == 2m
+  expect hunt.history.map(record => record.outcome) == [:passed, :failed, none]
+}
