@@ -44,11 +44,11 @@ pub fn Hunt.finish(edit self, worker: Int, outcome: Outcome?, now: Duration) {
 // Gives the idle workers new trials. If another worker is about to report, its `finish` does that
 // instead, since trials that are placed together and with more answers divide the doubt better.
 fn Hunt.deal(edit self, now: Duration) {
-  var idle = List<Int>(), running = List<Trial>()
+  var idle = List<Int>(), running = List<Int>()
   for worker, job in @roster.jobs {
     match job {
       :idle => idle.push(worker)
-      :running(trial) if trial.due > now => running.push(trial)
+      :running(trial) if trial.due > now => running.push(trial.build)
       :running(_) | :canceled(_) => return
     }
   }

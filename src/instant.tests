@@ -1,3 +1,4 @@
+import random
 import ./audit { Sketch, Workers }
 import ./scenario as scenarios
 
@@ -33,4 +34,44 @@ test "answers that come together can contradict each other" {
   hunt = hunt_in("0-9 pass 1s\n10-49 fail 1s\n50-98 pass 1s", 4)
   expect hunt.roster.evidence.contradictions() == [59, 79]
   expect hunt.roster.evidence.verdict() == :culprit(10)
+}
+
+// Returns the least total wait that one worker could achieve, summed over every culprit by its
+// weight, by trying every strategy. The last weight is for the case that no build is bad.
+fn least_weighted_wait(costs: [Int], weights: [Int]) -> Int {
+  var least = Map<(Int, Int), Int>()
+  for first in reverse 0..weights.size {
+    least[(first, first)] = 0
+    for last in first + 1..weights.size {
+      weight = weights[first..last + 1].sum()
+      least[(first, last)] = List
+          .filled_by(last - first, offset => {
+            cut = first + offset
+            costs[cut] * weight + least[(first, cut)] + least[(cut + 1, last)]
+          })
+          .min()
+        else panic("two suspects have a cut between them")
+    }
+  }
+
+  least[(0, costs.size)]
+}
+
+test "with uneven costs and weights, one worker comes close to the best possible strategy" {
+  var rng = random.new(each(0..8))
+  costs = List.filled_by(40, _ => rng.between(1, 20))
+  weights = List.filled_by(40, _ => rng.between(1, 9).pow(2)) + [0]
+
+  var total = 0
+  for culprit in 0..costs.size {
+    var text = ""
+    for build, cost in costs {
+      text.add("{build} {if build < culprit { "pass" } else { "fail" }} {cost}s {weights[build]}\n")
+    }
+
+    total += hunt_in(text, 1).waited().seconds() * weights[culprit]
+  }
+
+  best = least_weighted_wait(costs, weights)
+  expect best <= total and total * 100 <= best * 110
 }

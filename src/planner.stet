@@ -2,10 +2,10 @@
 //
 // Trials *cut* the suspects into gaps. The planner first pencils in new cuts at even shares of the
 // doubt, around the trials that are running. Then it lifts each new cut in turn, and puts it down
-// on the testable build where it's worth most, given all the others.
+// on the testable build where it's worth most, given all the others. A trial's *worth* is the
+// information that it gives for each second that it takes.
 import ./doubt { Mark }
 import ./evidence { Evidence }
-import ./roster { Trial }
 import ./series { Series }
 
 // The search passes over builds that can't beat its best find by this factor.
@@ -22,9 +22,9 @@ type Plan {
 
 // Returns up to `count` builds that could narrow the range and that nobody is testing. It returns
 // fewer only if there are no more.
-pub fn choose(series: Series, evidence: Evidence, running: [Trial], count: Int) -> List<Int> {
+pub fn choose(series: Series, evidence: Evidence, running: [Int], count: Int) -> List<Int> {
   ends = [evidence.last_pass, evidence.first_failure]
-  cuts = (running.map(trial => trial.build) + ends).sorted().map(build => Mark(series, build))
+  cuts = (running + ends).sorted().map(build => Mark(series, build))
   var plan = Plan { series, untried: untried_spans(evidence), cuts }
 
   penciled = plan.even_shares(count)
@@ -119,8 +119,9 @@ fn Plan.search(self, candidate: Prospect?, edit best: Prospect?) {
 
 // Returns none if no build in the span can be tested.
 fn Plan.appraise(self, span: Span, gap: Int) -> Prospect? {
-  _ = try @series.lowest_cost(span.first, span.last)
+  cost = try @series.lowest_cost(span.first, span.last)
   first = Mark(@series, span.first)
   last = Mark(@series, span.last)
-  Prospect { span, gap, worth: doubt.best_gain(@cuts[gap], first, last, @cuts[gap + 1]) }
+  gain = doubt.best_gain(@cuts[gap], first, last, @cuts[gap + 1])
+  Prospect { span, gap, worth: gain / cost.float_seconds() }
 }

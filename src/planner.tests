@@ -5,7 +5,7 @@ import ./scenario
 fn choices(
   text: Str,
   count: Int,
-  running: [Trial] = [],
+  running: [Int] = [],
   results: [(Int, Outcome)] = [],
 ) -> List<Int> {
   series = scenario.parse(text).series
@@ -14,8 +14,6 @@ fn choices(
   choose(series.value, evidence, running, count).sorted()
 }
 
-fn running_at(build: Int, due: Duration = 1s) -> Trial { Trial { build, started: 0s, due } }
-
 test "workers divide the suspects evenly" {
   expect choices("0-98 pass 1s", 1) == [49]
   expect choices("0-98 pass 1s", 4) == [19, 39, 59, 79]
@@ -23,8 +21,8 @@ test "workers divide the suspects evenly" {
 }
 
 test "new trials go around the running ones" {
-  expect choices("0-98 pass 1s", 3, running: [running_at(39)]) == [19, 59, 79]
-  expect choices("0-98 pass 1s", 2, running: [running_at(4), running_at(9)]) == [39, 69]
+  expect choices("0-98 pass 1s", 3, running: [39]) == [19, 59, 79]
+  expect choices("0-98 pass 1s", 2, running: [4, 9]) == [39, 69]
 }
 
 test "it's the weight that is divided" {
@@ -40,6 +38,16 @@ test "builds of no weight are divided by count" {
 test "no build is chosen that's skipped, unusable or taken" {
   text = "0-1 pass 1s\n2-7 skip\n8-9 pass 1s"
   expect choices(text, 9) == [0, 1, 8, 9]
-  expect choices(text, 9, running: [running_at(8)], results: [(1, :unusable)]) == [0, 9]
+  expect choices(text, 9, running: [8], results: [(1, :unusable)]) == [0, 9]
   expect choices(text, 9, results: [(1, :passed), (8, :failed)]) == []
+}
+
+test "a cheap build is preferred, unless it would tell too little" {
+  expect choices("0-29 pass 10s\n30 pass 5s\n31-98 pass 10s", 1) == [30]
+  expect choices("0 pass 5s\n1-98 pass 10s", 1) == [49]
+}
+
+test "a slow stretch is approached from its edges" {
+  expect choices("0-39 pass 1s\n40-59 pass 1h\n60-98 pass 1s", 2)
+    .all(build => build < 40 or build > 59)
 }
