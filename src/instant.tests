@@ -75,3 +75,24 @@ test "with uneven costs and weights, one worker comes close to the best possible
   best = least_weighted_wait(costs, weights)
   expect best <= total and total * 100 <= best * 110
 }
+
+// Without the unusable builds, these take 12 rounds for one worker and 6 for four.
+test "a long run of unusable builds is stepped over" {
+  (workers, rounds) = each((1, 36), (4, 12))
+  culprit = each(7, 990, 999, 3002, 3010, 3990)
+  (early, late) = if culprit < 1000 {
+    ("0-{culprit - 1} pass 1s\n{culprit}-999 fail 1s", "3001-3999 fail 1s")
+  } else {
+    ("0-999 pass 1s", "3001-{culprit - 1} pass 1s\n{culprit}-3999 fail 1s")
+  }
+
+  hunt = hunt_in("{early}\n1000-3000 unusable 1s\n{late}", workers)
+  expect hunt.roster.evidence.verdict() == :culprit(culprit)
+  expect hunt.waited() <= rounds * 1s
+}
+
+test "a breakage inside an unusable run is narrowed to that run, with little else tested" {
+  hunt = hunt_in("0-999 pass 1s\n1000-1399 unusable 1s\n1400-3999 fail 1s", 4)
+  expect hunt.roster.evidence.verdict() == :between(999, 1400)
+  expect hunt.waited() <= 110s  // The run alone takes 100 rounds.
+}

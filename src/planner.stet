@@ -3,20 +3,22 @@
 // Trials *cut* the suspects into gaps. The planner first pencils in new cuts at even shares of the
 // doubt, around the trials that are running. Then it lifts each new cut in turn, and puts it down
 // on the testable build where it's worth most, given all the others. A trial's *worth* is the
-// information that it gives for each second that it takes.
+// information that it's expected to give for each second that it takes.
 import ./doubt { Mark }
 import ./evidence { Evidence }
+import ./openings { Opening }
 import ./series { Series }
 
 // The search passes over builds that can't beat its best find by this factor.
 const worthwhile = 1.01
 
-// The builds in `first..=last`, none of which has been found unusable.
-data Span { first: Int, last: Int }
+// The search looks in one opening for each worker, so that all can be kept busy, and this many
+// more.
+const spare_openings = 8
 
 type Plan {
   series: read Series,
-  untried: List<Span>,
+  openings: List<Opening>,
   cuts: List<Mark>,  // In order. The first and last are the ends of the range of suspects.
 }
 
@@ -25,7 +27,8 @@ type Plan {
 pub fn choose(series: Series, evidence: Evidence, running: [Int], count: Int) -> List<Int> {
   ends = [evidence.last_pass, evidence.first_failure]
   cuts = (running + ends).sorted().map(build => Mark(series, build))
-  var plan = Plan { series, untried: untried_spans(evidence), cuts }
+  promising = openings.most_promising(series, evidence, running.size + count + spare_openings)
+  var plan = Plan { series, openings: promising, cuts }
 
   penciled = plan.even_shares(count)
   for build in penciled { plan.add_cut(build) }
@@ -38,18 +41,6 @@ pub fn choose(series: Series, evidence: Evidence, running: [Int], count: Int) ->
   }
 
   chosen
-}
-
-fn untried_spans(evidence: Evidence) -> List<Span> {
-  var spans = List<Span>(), first = evidence.last_pass + 1
-  for build in evidence.unusable {
-    if build < first or build >= evidence.first_failure { continue }
-    if first < build { spans.push(Span { first, last: build - 1 }) }
-    first = build + 1
-  }
-
-  if first < evidence.first_failure { spans.push(Span { first, last: evidence.first_failure - 1 }) }
-  spans
 }
 
 fn Plan.cuts_before(self, build: Int) -> Int { @cuts.partition_point(cut => cut.build < build) }
@@ -83,45 +74,50 @@ fn Plan.even_shares(self, count: Int) -> List<Int> {
   builds
 }
 
-// A span that lies between `cuts[gap]` and the next cut, and the most that a trial in it is worth.
-data Prospect { span: Span, gap: Int, worth: F64 }
+// The builds in `first..=last`, which lie in one opening, and between `cuts[gap]` and the next cut.
+data Span { first: Int, last: Int, opening: Opening, gap: Int }
+
+// A span, and the most that a trial in it could be worth.
+data Prospect { span: Span, worth: F64 }
 
 // Finds the best free build by branch and bound, so it looks at few of them.
 fn Plan.best_build(self) -> Int? {
   var best: Prospect? = none
-  for span in @untried {
-    for gap in @cuts_before(span.first) - 1..@cuts_before(span.last + 1) {
-      first = max(span.first, @cuts[gap].build + 1)
-      last = min(span.last, @cuts[gap + 1].build - 1)
-      if first <= last { @search(@appraise(Span { first, last }, gap), edit best) }
+  for opening in @openings {
+    for gap in @cuts_before(opening.first) - 1..@cuts_before(opening.last + 1) {
+      first = max(opening.first, @cuts[gap].build + 1)
+      last = min(opening.last, @cuts[gap + 1].build - 1)
+      if first <= last {
+        @search(@appraise(Span { first, last, opening, gap }), edit best)
+      }
     }
   }
 
   best?.span.first
 }
 
+// Each level halves the span, so this goes at most 57 deep.
 fn Plan.search(self, candidate: Prospect?, edit best: Prospect?) {
   prospect = candidate else return
   if best is some(found) and prospect.worth <= found.worth * worthwhile { return }
-  Span { first, last } = prospect.span
-  if first == last {
+  span = prospect.span
+  if span.first == span.last {
     best = prospect
     return
   }
 
-  middle = first + (last - first) / 2
-  var one = @appraise(Span { first, last: middle }, prospect.gap)
-  var other = @appraise(Span { first: middle + 1, last }, prospect.gap)
+  middle = span.first + (span.last - span.first) / 2
+  var one = @appraise(Span { ..span, last: middle })
+  var other = @appraise(Span { ..span, first: middle + 1 })
   if (other?.worth else 0.0) > (one?.worth else 0.0) { swap(edit one, edit other) }
   @search(one, edit best)
   @search(other, edit best)
 }
 
 // Returns none if no build in the span can be tested.
-fn Plan.appraise(self, span: Span, gap: Int) -> Prospect? {
-  cost = try @series.lowest_cost(span.first, span.last)
-  first = Mark(@series, span.first)
-  last = Mark(@series, span.last)
-  gain = doubt.best_gain(@cuts[gap], first, last, @cuts[gap + 1])
-  Prospect { span, gap, worth: gain / cost.float_seconds() }
+fn Plan.appraise(self, span: Span) -> Prospect? {
+  Span { first, last, opening, gap } = span
+  cost = try @series.lowest_cost(first, last)
+  gain = doubt.best_gain(@cuts[gap], Mark(@series, first), Mark(@series, last), @cuts[gap + 1])
+  Prospect { span, worth: gain * opening.best_chance(first, last) / cost.float_seconds() }
 }

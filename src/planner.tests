@@ -51,3 +51,19 @@ test "a slow stretch is approached from its edges" {
   expect choices("0-39 pass 1s\n40-59 pass 1h\n60-98 pass 1s", 2)
     .all(build => build < 40 or build > 59)
 }
+
+test "an unusable build is given a wide berth" {
+  [build] = choices("0-998 pass 1s", 1, results: [(499, :unusable)]) else panic("one was asked for")
+  expect 50 < (build - 499).abs() < 250
+}
+
+test "openings with nothing to test don't hide one that has something" {
+  var text = "", results = List<(Int, Outcome)>()
+  for block in 0..30 {
+    text.add("{10 * block}-{10 * block + 8} skip\n{10 * block + 9} unusable 1s\n")
+    results.push((10 * block + 9, :unusable))
+  }
+
+  results.push((301, :unusable))
+  expect choices(text + "300 pass 1s\n301 unusable 1s\n302 skip", 1, results: results) == [300]
+}
