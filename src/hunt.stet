@@ -55,6 +55,8 @@ fn Hunt.deal(edit self, now: Duration) {
 
   for at, build in planner.choose(@series.value, @roster.evidence, running, idle.size) {
     cost = @series.cost(build) else panic("the planner only chooses builds that can be tested")
+
+    // allow(slow-guard): it checks that no other worker has the build, and workers are few.
     @roster.start(idle[at], Trial { build, started: now, due: now + cost })
   }
 }

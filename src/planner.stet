@@ -96,7 +96,6 @@ fn Plan.best_build(self) -> Int? {
   best?.span.first
 }
 
-// Each level halves the span, so this goes at most 57 deep.
 fn Plan.search(self, candidate: Prospect?, edit best: Prospect?) {
   prospect = candidate else return
   if best is some(found) and prospect.worth <= found.worth * worthwhile { return }
@@ -110,6 +109,8 @@ fn Plan.search(self, candidate: Prospect?, edit best: Prospect?) {
   var one = @appraise(Span { ..span, last: middle })
   var other = @appraise(Span { ..span, first: middle + 1 })
   if (other?.worth else 0.0) > (one?.worth else 0.0) { swap(edit one, edit other) }
+
+  // allow(deep-input): each level halves the span, so this goes at most 57 deep.
   @search(one, edit best)
   @search(other, edit best)
 }

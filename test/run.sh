@@ -22,6 +22,38 @@ printf '1-3140 pass 20ms\n3141-5000 fail 20ms\n' > series
 expect_exit 0 "$PROGRAM" series
 expect_text out 'Culprit: build 3141 failed, and build 3140 passed.'
 
+# If the third trial weren't canceled, this would take an hour.
+printf '1 pass 50ms\n2 fail 100ms\n3 fail 1h\n' > series
+expect_exit 0 timeout 30 "$PROGRAM" --timeline series
+expect_text out ' 3  canceled'
+
+# Many threads race, on trials so short that answers and cancellations cross.
+awk 'BEGIN {
+  for (n = 1; n <= 5000; n++)
+    print n, (n % 7 == 0 ? "unusable" : n < 3141 ? "pass" : "fail"), (1 + n * 37 % 900) "us"
+}' > series
+for workers in 1 2 3 4 4 4 4 8 8 16 16 64 256; do
+  expect_exit 0 timeout 60 "$PROGRAM" --workers "$workers" series
+  expect_text out 'Culprit: build 3141 failed, and build 3140 passed.'
+done
+
+printf '1 pass 50ms\n2 fail 50ms\n3-4 pass 50ms\n' > series
+expect_exit 4 "$PROGRAM" series
+expect_text out 'Contradiction: build 2 failed, but 3, 4 passed.'
+
+# A million builds, each with its own cost and weight.
+awk 'BEGIN {
+  for (n = 1; n <= 1000000; n++)
+    print n, (n < 314159 ? "pass" : "fail"), (30 + n * 7919 % 61) "s", n * 31 % 100
+}' > series
+expect_exit 0 "$PROGRAM" --instant series
+expect_text out 'Culprit: build 314159 failed, and build 314158 passed.'
+
+# The most trials that a series can need: every build in the range has to be tried.
+printf '0 pass 1s\n1-10000 unusable 1s\n10001 fail 1s\n' > series
+expect_exit 1 "$PROGRAM" --instant series
+expect_text out 'the first bad build is one of 1 to 10001.'
+
 expect_exit 2 "$PROGRAM" missing
 expect_text err 'no such file or folder'
 
