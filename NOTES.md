@@ -18,3 +18,15 @@
 4. If a build passed after an earlier one failed, I'm told.
 5. No build is tested twice at once.
 6. I don't wait much longer than I have to.
+
+## Other rules
+- Build numbers may have gaps. A build's predecessor is the one before it in the series.
+- A build of weight 0 is suspected last, but can still be named.
+- A canceled trial's answer counts if the trial had already run its full time. Since pointless trials
+  are canceled, that's the only way a contradiction shows, and a flaky series may well show none.
+- A contradiction can move the range back over a build whose trial was canceled. It may then be
+  tested again.
+- Idle workers get no new trials while another is due to report or is being stopped.
+- Build numbers and weights are below 2^56, and there are at most 256 workers. A hunt whose effort
+  adds up to over 36,000 years is refused, since its times can't be counted.
+- Ctrl-C ends the hunt with no report.
