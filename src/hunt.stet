@@ -53,6 +53,7 @@ fn Hunt.deal(edit self, now: Duration) {
     }
   }
 
+  // allow(slow-guard): it looks at each running trial once, which planning does anyway.
   for at, build in planner.choose(@series.value, @roster.evidence, running, idle.size) {
     cost = @series.cost(build) else panic("the planner only chooses builds that can be tested")
 

@@ -25,6 +25,8 @@ type Plan {
 // Returns up to `count` builds that could narrow the range and that nobody is testing. It returns
 // fewer only if there are no more.
 pub fn choose(series: Series, evidence: Evidence, running: [Int], count: Int) -> List<Int> {
+  require running.all(build => evidence.last_pass < build < evidence.first_failure)
+
   ends = [evidence.last_pass, evidence.first_failure]
   cuts = (running + ends).sorted().map(build => Mark(series, build))
   promising = openings.most_promising(series, evidence, running.size + count + spare_openings)
