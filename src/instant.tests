@@ -1,5 +1,8 @@
 import random
 import ./audit { Sketch, Workers }
+import ./plain_planner
+import ./plain_series
+import ./samples { Style }
 import ./scenario as scenarios
 
 fn hunt_in(text: Str, workers: Size) -> Hunt { run(scenarios.parse(text), workers) }
@@ -95,4 +98,22 @@ test "a breakage inside an unusable run is narrowed to that run, with little els
   hunt = hunt_in("0-999 pass 1s\n1000-1399 unusable 1s\n1400-3999 fail 1s", 4)
   expect hunt.roster.evidence.verdict() == :between(999, 1400)
   expect hunt.waited() <= 110s  // The run alone takes 100 rounds.
+}
+
+fn expect_plain_trials(text: Str, workers: Size) {
+  expect hunt_in(text, workers).history.map(record => record.trial)
+    == plain_planner.trials(plain_series.parse(text), workers)
+}
+
+test "any hunt has the plain planner's trials" (
+  style: Style,
+  lines: u8,
+  seed: u32,
+  workers: Workers,
+) {
+  expect_plain_trials(samples.series_text(style, 1 + 3 * Int(lines), seed), workers)
+}
+
+test "a hunt of the usual size has the plain planner's trials" {
+  expect_plain_trials(samples.series_text(samples.typical, 20_000, each(0..2)), 4)
 }

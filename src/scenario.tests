@@ -1,3 +1,6 @@
+import ./plain_series
+import ./samples { Style }
+
 test "every kind of line is read" {
   scenario = parse(
     "# nightly\r\n10-12 pass 90s\r\n\n13 skip\n14 skip 0\n 20\tunusable 1h30m 7 # why?\n21 fail 5ms"
@@ -42,3 +45,23 @@ test problem_in {
 }
 
 expect parse("# nothing yet\n") fails :no_builds
+
+// Compares the builds at both ends of each line, and the lowest costs over spans of many lengths.
+fn expect_same(fast: Scenario, plain: plain_series.Scenario) {
+  size = plain.series.size
+  expect fast.series.size == size
+  for build in plain.series.edges() {
+    expect fast.outcome(build) == plain.outcome(build)
+    expect fast.series.number(build) == plain.series.number(build)
+    expect fast.series.cost(build) == plain.series.cost(build)
+    expect fast.series.weight_through(build) == plain.series.weight_through(build)
+
+    last = min(build + (build % 41).pow(1 + build % 3), size - 1)
+    expect fast.series.lowest_cost(build, last) == plain.series.lowest_cost(build, last)
+  }
+}
+
+test "any series is read as the plain reader reads it" (style: Style, lines: u8, seed: u32) {
+  text = samples.series_text(style, 1 + 3 * Int(lines), seed)
+  expect_same(parse(text), plain_series.parse(text))
+}
