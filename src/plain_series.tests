@@ -1,9 +1,9 @@
 // The plain way to read a series and store it, which tests compare the fast one with. It shares
 // only types with that code.
 import time
+import ./costs { Cost }
 import ./evidence { Outcome }
 import ./scenario { ParseError, Problem }
-import ./series { Cost }
 
 // Consecutive builds that are alike. They have no cost if they're known to be unusable.
 pub data Stretch { first_number: Size, last_number: Size, cost: Cost?, weight: Size }

@@ -3,8 +3,9 @@
 //     BUILDS pass|fail|unusable COST [WEIGHT]
 //     BUILDS skip [WEIGHT]
 import time
+import ./costs { Cost }
 import ./evidence { Outcome }
-import ./series { Cost, Series, Stretch }
+import ./series { Draft, Series, Stretch }
 
 // The outcomes are kept out of the series, so that the planner can't peek at them.
 pub type Scenario { pub readonly series: Frozen<Series>, outcomes: List<Outcome> }
@@ -24,7 +25,7 @@ pub table Problem | message: LogLine {
 pub type ParseError = bad_line(number: Int, problem: Problem) | no_builds
 
 pub fn parse(input: [u8]) -> Scenario {
-  var stretches = List<Stretch>(), outcomes = List<Outcome>(), line_number = 0
+  var draft = Draft(input.size / 12), outcomes = List<Outcome>(), line_number = 0
   for line in input.split('\n') {
     line_number += 1
     (content, _comment) = line.cut('#')
@@ -34,16 +35,16 @@ pub fn parse(input: [u8]) -> Scenario {
       fail ParseError.bad_line(line_number, problem)
     }
 
-    if stretches.last() is some(previous) and stretch.first_number <= previous.last_number {
+    if draft.last_number is some(previous) and stretch.first_number <= previous {
       fail ParseError.bad_line(line_number, :out_of_order)
     }
 
-    stretches.push(stretch)
+    draft.add(stretch)
     outcomes.push(outcome)
   }
 
-  if stretches.is_empty() { fail ParseError.no_builds }
-  Scenario { series: Frozen.of(Series(stretches)), outcomes }
+  if draft.size == 0 { fail ParseError.no_builds }
+  Scenario { series: Frozen.of(Series(draft)), outcomes }
 }
 
 fn parse_line(line: [u8]) -> (Stretch, Outcome) {

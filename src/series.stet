@@ -1,9 +1,10 @@
 // What the hunter may know about the builds before it tests any: their numbers, costs and weights.
 //
 // Builds are addressed by position, counted from 0, so gaps in their numbers don't matter. Alike
-// neighbors are stored once, as a stretch, and every query takes logarithmic time.
-
-pub type Cost = Duration where it > 0s
+// neighbors are stored once, as a stretch, and every query takes logarithmic time at most. Most
+// stretches are one build, numbered after the last, so only the exceptions to that are listed.
+import ./costs { Cost, CostList, Costs }
+import ./weights { Totals }
 
 // Consecutive builds that are alike. They have no cost if they're known to be unusable.
 pub data Stretch { first_number: Size, last_number: Size, cost: Cost?, weight: Size }
@@ -11,74 +12,102 @@ pub data Stretch { first_number: Size, last_number: Size, cost: Cost?, weight: S
 
 pub fn Stretch.size(self) -> Int { @last_number - @first_number + 1 }
 
+// A build whose number doesn't follow on from the one before it.
+data Jump { build: Int, number: Int }
+
+// A stretch of several builds. All but its first are *repeats*.
+data Range { first: Int, last: Int, stretch: Int, weight: Size, earlier_repeats_weight: i128 }
+
+// Returns the weight of all the repeats up to `build`, which is in this range or before the next.
+fn Range.repeats_weight(self, build: Int) -> i128 {
+  @earlier_repeats_weight + i128(min(build, @last) - @first) * @weight
+}
+
+// A series that's still being read.
+pub type Draft {
+  pub readonly size: Size = 0,
+  pub readonly last_number: Int? = none,
+  stretches: Size = 0,
+  costs: CostList,
+  weights: Totals,
+  jumps: List<Jump> = [],
+  ranges: List<Range> = [],
+}
+
+// `room` is a guess at the number of stretches.
+pub fn Draft.new(room: Size) -> Draft { Draft { costs: CostList(room), weights: Totals(room) } }
+
+pub fn Draft.add(edit self, stretch: Stretch) {
+  require (@last_number else -1) < stretch.first_number
+
+  if @last_number != stretch.first_number - 1 {
+    @jumps.push(Jump { build: @size, number: stretch.first_number })
+  }
+
+  if stretch.size() > 1 {
+    @ranges.push(Range {
+      first: @size,
+      last: @size + stretch.size() - 1,
+      stretch: @stretches,
+      weight: stretch.weight,
+      earlier_repeats_weight: @ranges.last()?.repeats_weight(@size) else 0,
+    })
+  }
+
+  @costs.push(stretch.cost)
+  @weights.push(stretch.weight)
+  @stretches += 1
+  @size += stretch.size()
+  @last_number = stretch.last_number
+}
+
 pub type Series {
   pub readonly size: Size,
-  stretches: List<Stretch>,
-  starts: List<Int>,           // The position of each stretch's first build.
-  weights_before: List<i128>,  // The total weight of the builds before each stretch.
-  // A segment tree of the lowest costs. Its second half has a leaf for each stretch, and node n's
-  // children are 2n and 2n + 1.
-  lowest_costs: List<Cost?>,
+  costs: Costs,     // For each stretch.
+  weights: Totals,  // For each stretch's first build.
+  jumps: List<Jump>,
+  ranges: List<Range>,
 }
 
-pub fn Series.new(take stretches: List<Stretch>) -> Series {
-  require not stretches.is_empty()
+pub fn Series.new(take draft: Draft) -> Series {
+  require draft.size > 0
 
-  var starts = List<Int>(), weights_before = List<i128>(), size = 0, weight: i128 = 0
-  var lowest_costs = List<Cost?>.filled(stretches.size, none)
-  for stretch in stretches {
-    starts.push(size)
-    weights_before.push(weight)
-    lowest_costs.push(stretch.cost)
-    size += stretch.size()
-    weight += i128(stretch.size()) * stretch.weight
-  }
-
-  for node in reverse 1..stretches.size {
-    lowest_costs[node] = lower(lowest_costs[2 * node], lowest_costs[2 * node + 1])
-  }
-
-  Series { size, stretches, starts, weights_before, lowest_costs }
+  Draft { size, costs, weights, jumps, ranges, .. } = take draft
+  Series { size, costs: Costs(costs), weights, jumps, ranges }
 }
 
-fn lower(a: Cost?, b: Cost?) -> Cost? {
-  if a is some(x) and b is some(y) { min(x, y) } else { a else b }
+// Returns the last range that starts no later than a build.
+inline fn Series.range_by(self, build: Int) -> read Range? {
+  require 0 <= build < @size
+
+  if @ranges.is_empty() { return none }
+  @ranges.get(@ranges.partition_point(range => range.first <= build) - 1)
 }
 
 // Returns the index of the stretch that holds a build.
-pub fn Series.stretch_of(self, build: Int) -> Int {
-  require 0 <= build < @size
-
-  @starts.partition_point(start => start <= build) - 1
+pub inline fn Series.stretch_of(self, build: Int) -> Int {
+  range = @range_by(build) else return build
+  range.stretch + max(build - range.last, 0)
 }
 
 // Returns the number by which the user knows a build.
 pub fn Series.number(self, build: Int) -> Int {
-  at = @stretch_of(build)
-  @stretches[at].first_number + (build - @starts[at])
+  require 0 <= build < @size
+
+  jump = @jumps[@jumps.partition_point(other => other.build <= build) - 1]
+  jump.number + (build - jump.build)
 }
 
 // Returns how long a build's trial takes, or none if the build is known to be unusable.
-pub fn Series.cost(self, build: Int) -> Cost? { @stretches[@stretch_of(build)].cost }
+pub fn Series.cost(self, build: Int) -> Cost? { @lowest_cost(build, build) }
 
 // Returns the lowest cost of the builds in `first..=last`, or none if none of them can be tested.
-pub fn Series.lowest_cost(self, first: Int, last: Int) -> Cost? {
-  require first <= last
-
-  var left = @stretches.size + @stretch_of(first), right = @stretches.size + @stretch_of(last) + 1
-  var lowest: Cost? = none
-  while left < right {
-    if left % 2 == 1 { lowest = lower(lowest, @lowest_costs[left]) }
-    if right % 2 == 1 { lowest = lower(lowest, @lowest_costs[right - 1]) }
-    left = (left + 1) / 2
-    right /= 2
-  }
-
-  lowest
+pub inline fn Series.lowest_cost(self, first: Int, last: Int) -> Cost? {
+  @costs.lowest(@stretch_of(first), @stretch_of(last))
 }
 
 // Returns the total weight of the builds in `0..=build`.
-pub fn Series.weight_through(self, build: Int) -> i128 {
-  at = @stretch_of(build)
-  @weights_before[at] + i128(build - @starts[at] + 1) * @stretches[at].weight
+pub inline fn Series.weight_through(self, build: Int) -> i128 {
+  range = @range_by(build) else return @weights.through(build)
+  @weights.through(range.stretch + max(build - range.last, 0)) + range.repeats_weight(build)
 }

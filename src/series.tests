@@ -5,12 +5,12 @@ data Sketch { gap: Few, extra_builds: Few, seconds: Few, weight: Few }
 data PlainBuild { number: Int, cost: Cost?, weight: Int }
 
 test "every query agrees with a plain list of builds" (head: Sketch, tail: List<Sketch>) {
-  var stretches = List<Stretch>(), builds = List<PlainBuild>(), next_number = 0
+  var draft = Draft(0), builds = List<PlainBuild>(), next_number = 0
   for sketch in [head] + tail {
     first_number = next_number + sketch.gap
     last_number = first_number + sketch.extra_builds
     cost = Cost.of(sketch.seconds * 1s)
-    stretches.push(Stretch { first_number, last_number, cost, weight: sketch.weight })
+    draft.add(Stretch { first_number, last_number, cost, weight: sketch.weight })
     for number in first_number..=last_number {
       builds.push(PlainBuild { number, cost, weight: sketch.weight })
     }
@@ -18,7 +18,7 @@ test "every query agrees with a plain list of builds" (head: Sketch, tail: List<
     next_number = last_number + 1
   }
 
-  series = Series(stretches)
+  series = Series(draft)
   expect series.size == builds.size
   for last, build in builds {
     expect series.number(last) == build.number and series.cost(last) == build.cost
@@ -34,7 +34,9 @@ test "every query agrees with a plain list of builds" (head: Sketch, tail: List<
 
 test "a huge stretch takes no memory, and its weight doesn't overflow" {
   last_number = (1 << 56) - 1
-  series = Series([Stretch { first_number: 0, last_number, cost: 1s, weight: 1 << 56 }])
+  var draft = Draft(0)
+  draft.add(Stretch { first_number: 0, last_number, cost: 1s, weight: 1 << 56 })
+  series = Series(draft)
   expect series.number(last_number) == last_number
   expect series.weight_through(last_number) == i128(1 << 56) * (1 << 56)
 }

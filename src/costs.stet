@@ -1,0 +1,76 @@
+// A series' costs, in the narrowest numbers that hold them all exactly. Touching a new page of
+// memory takes as long as reading hundreds of lines, so narrow numbers save time too.
+import ./minima { Minima }
+
+pub type Cost = Duration where it > 0s
+
+// At each width, the greatest number stands for no cost, so it's never the lowest.
+const no_seconds = u16.max_value()
+const no_millis = u32.max_value()
+const no_micros = Int.max_value()
+
+pub type CostList = seconds(List<u16>) | millis(List<u32>) | micros(List<Int>)
+
+pub fn CostList.new(room: Size) -> CostList { :seconds(with_room<u16>(room)) }
+
+fn with_room<T: Plain>(room: Size) -> List<T> {
+  var items = List<T>()
+  items.reserve(room)
+  items
+}
+
+pub fn CostList.push(edit self, cost: Cost?) {
+  if @try_push(cost) { return }
+  @widen()
+  @push(cost)  // allow(deep-input): there are only three widths.
+}
+
+fn CostList.try_push(edit self, cost: Cost?) -> Bool {
+  match edit self {
+    :seconds(items) => items.push(u16(in_units(cost, 1_000_000, no_seconds) else return false))
+    :millis(items) => items.push(u32(in_units(cost, 1000, no_millis) else return false))
+    :micros(items) => items.push(cost?.micros() else no_micros)
+  }
+
+  true
+}
+
+// Returns none unless the cost is a whole number of units, and fewer than `no_cost`.
+inline fn in_units(cost: Cost?, unit_micros: Int, no_cost: Int) -> Int? {
+  micros = cost?.micros() else return no_cost
+  units = micros / unit_micros
+  if units * unit_micros == micros and units < no_cost { units } else { none }
+}
+
+fn CostList.widen(edit self) {
+  self = match self {
+    :seconds(items) =>
+      :millis(items.map(n => if n == no_seconds { no_millis } else { u32(n) * 1000 }))
+    :millis(items) =>
+      :micros(items.map(n => if n == no_millis { no_micros } else { Int(n) * 1000 }))
+    :micros(_) => panic("every cost is a whole number of microseconds")
+  }
+}
+
+pub type Costs = seconds(Minima<u16>) | millis(Minima<u32>) | micros(Minima<Int>)
+
+pub fn Costs.new(take list: CostList) -> Costs {
+  match take list {
+    :seconds(items) => :seconds(Minima(items, no_seconds))
+    :millis(items) => :millis(Minima(items, no_millis))
+    :micros(items) => :micros(Minima(items, no_micros))
+  }
+}
+
+// Returns the lowest of the costs in `first..=last`, or none if there's no cost there.
+pub simd fn Costs.lowest(self, first: Int, last: Int) -> Cost? {
+  match self {
+    :seconds(minima) => from_units(minima.least(first, last), 1s, no_seconds)
+    :millis(minima) => from_units(minima.least(first, last), 1ms, no_millis)
+    :micros(minima) => from_units(minima.least(first, last), 1us, no_micros)
+  }
+}
+
+inline fn from_units(units: Int, unit: Duration, no_cost: Int) -> Cost? {
+  if units == no_cost { none } else { Cost(units * unit) }
+}
