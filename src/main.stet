@@ -1,6 +1,7 @@
 import cli
 import io
 import ./hunt { Hunt }
+import ./input
 import ./instant
 import ./report
 import ./scenario { ParseError }
@@ -34,7 +35,7 @@ Options is cli.Cli {
 
 fn run(options: Options) -> u8 {
   path = if options.file is some(file) { file.path() } else { none }
-  simulated = scenario.parse(io.reader_or_stdin(path).read_all())
+  simulated = input.read_scenario(path)
   hunt = if options.instant {
     instant.run(simulated, options.workers)
   } else {

@@ -1,5 +1,5 @@
 // These tests run the real main on a simulated machine.
-import server/scenarios { CommandResult, run_command, start_command }
+import server/scenarios { CommandResult, run_command, start_command, write_file }
 
 const nightly = """
   # builds  result    cost  weight
@@ -25,6 +25,16 @@ test "a series is read from a file or from standard input" with scenarios {
     expect from_file.stdout.starts_with("Culprit: build 6 failed, and build 5 passed.\n")
     expect run_command("--instant", input: nightly) == from_file
     expect run_command("--instant -", input: nightly) == from_file
+  })
+}
+
+test "a line may be longer than the buffer that it's read into" with scenarios {
+  with_tool(() => {
+    long = "1 pass 1s\n2{" ".repeat(40_000)}pass 1s # {"x".repeat(70_000)}\n3 fail 1s"
+    write_file("long", long)
+    from_file = run_command("--instant long")
+    expect from_file.stdout.starts_with("Culprit: build 3 failed, and build 2 passed.\n")
+    expect run_command("--instant", input: long) == from_file
   })
 }
 

@@ -25,26 +25,72 @@ pub table Problem | message: LogLine {
 pub type ParseError = bad_line(number: Int, problem: Problem) | no_builds
 
 pub fn parse(input: [u8]) -> Scenario {
-  var draft = Draft(input.size / 12), outcomes = List<Outcome>(), line_number = 0
-  for line in input.split('\n') {
-    line_number += 1
-    (content, _comment) = line.cut('#')
-    if content.trim().is_empty() { continue }
+  var parser = Parser(input.size)
+  used = parser.read(input)
+  parser.finish(input[used..])
+}
 
-    (stretch, outcome) = parse_line(content) catch problem {
-      fail ParseError.bad_line(line_number, problem)
-    }
+// Reads a series a piece at a time, so that its text is never all in memory.
+pub type Parser {
+  draft: Draft,
+  outcomes: List<Outcome>,
+  line_number: Int = 0,
+  error: ParseError? = none,  // The first one. The lines after it are ignored.
+}
 
-    if draft.last_number is some(previous) and stretch.first_number <= previous {
-      fail ParseError.bad_line(line_number, :out_of_order)
-    }
+// Few series have shorter lines than this on average. Room that isn't used costs next to nothing.
+const short_line_bytes = 12
 
-    draft.add(stretch)
-    outcomes.push(outcome)
+// `expected_bytes` is the size of the text, or 0 if that isn't known.
+pub fn Parser.new(expected_bytes: Size) -> Parser {
+  room = expected_bytes / short_line_bytes
+  var outcomes = List<Outcome>()
+  outcomes.reserve(room)
+  Parser { draft: Draft(room), outcomes }
+}
+
+// Reads lines from the start of `text`, and returns how many bytes it used. The next piece has to
+// begin with the rest.
+pub fn Parser.read(edit self, text: [u8]) -> Size {
+  var used = 0
+  while @error is none {
+    size = text[used..].find('\n') else return used
+    @add_line(text[used..used + size])
+    used += size + 1
   }
 
+  text.size
+}
+
+// Reads the last piece.
+pub fn Parser.finish(take self, text: [u8]) -> Scenario {
+  for line in text.split('\n') {
+    if @error is none { @add_line(line) }
+  }
+
+  Parser { draft, outcomes, error, .. } = take self
+  if error is some(first) { fail first }
   if draft.size == 0 { fail ParseError.no_builds }
   Scenario { series: Frozen.of(Series(draft)), outcomes }
+}
+
+fn Parser.add_line(edit self, line: [u8]) {
+  @line_number += 1
+  (content, _comment) = line.cut('#')
+  if content.trim().is_empty() { return }
+
+  (stretch, outcome) = parse_line(content) catch problem {
+    @error = :bad_line(@line_number, problem)
+    return
+  }
+
+  if @draft.last_number is some(previous) and stretch.first_number <= previous {
+    @error = :bad_line(@line_number, :out_of_order)
+    return
+  }
+
+  @draft.add(stretch)
+  @outcomes.push(outcome)
 }
 
 fn parse_line(line: [u8]) -> (Stretch, Outcome) {

@@ -65,3 +65,18 @@ test "any series is read as the plain reader reads it" (style: Style, lines: u8,
   text = samples.series_text(style, 1 + 3 * Int(lines), seed)
   expect_same(parse(text), plain_series.parse(text))
 }
+
+test "the text may be cut anywhere" (style: Style, seed: u32, sizes: List<u8>) {
+  text = samples.series_text(style, 60, seed)
+  var parser = Parser(0), used = 0, end = 0
+  for size in sizes {
+    end = min(end + size, text.size)
+    used += parser.read(text.bytes[used..end])
+  }
+
+  expect_same(parser.finish(text.bytes[used..]), plain_series.parse(text))
+}
+
+test "the first bad line is the one that's reported" {
+  expect parse("1 pass 1s\n\n1 pass 1s\n2 oops 1s\n3") fails :bad_line(3, :out_of_order)
+}

@@ -49,6 +49,13 @@ awk 'BEGIN {
 expect_exit 0 "$PROGRAM" --instant series
 expect_text out 'Culprit: build 314159 failed, and build 314158 passed.'
 
+# Standard input gives the same report, whether it's that file or a pipe.
+mv out expected
+expect_exit 0 "$PROGRAM" --instant < series
+cmp out expected
+cat series | expect_exit 0 "$PROGRAM" --instant
+cmp out expected
+
 # The most trials that a series can need: every build in the range has to be tried.
 printf '0 pass 1s\n1-10000 unusable 1s\n10001 fail 1s\n' > series
 expect_exit 1 "$PROGRAM" --instant series
