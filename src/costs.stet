@@ -6,7 +6,7 @@ pub type Cost = Duration where it > 0s
 
 // At each width, the greatest number stands for no cost, so it's never the lowest.
 const no_seconds = u16.max_value()
-const no_millis = u32.max_value()
+pub const no_millis = u32.max_value()
 const no_micros = Int.max_value()
 
 pub type CostList = seconds(List<u16>) | millis(List<u32>) | micros(List<Int>)
@@ -23,6 +23,30 @@ pub fn CostList.push(edit self, cost: Cost?) {
   if @try_push(cost) { return }
   @widen()
   @push(cost)  // allow(deep-input): there are only three widths.
+}
+
+// Adds costs that are given in milliseconds, or as `no_millis`.
+pub simd fn CostList.extend(edit self, millis: [u32]) {
+  if edit self is :seconds(items) {
+    start = items.size
+    var misfits: u32 = 0
+    for n in millis {
+      seconds = n / 1000
+      misfits |= if n == no_millis { 0 } else { (n - seconds * 1000) | u32(seconds >= no_seconds) }
+      items.push(u16(min(seconds, no_seconds)))
+    }
+
+    if misfits == 0 { return }
+    items.truncate(start)
+    @widen()
+  }
+
+  if edit self is :millis(items) { items.extend(millis) }
+  if edit self is :micros(items) { items.append(millis.map(millis_to_micros)) }
+}
+
+fn millis_to_micros(n: u32) -> Int {
+  if n == no_millis { no_micros } else { Int(n) * 1000 }
 }
 
 fn CostList.try_push(edit self, cost: Cost?) -> Bool {
@@ -46,8 +70,7 @@ fn CostList.widen(edit self) {
   self = match self {
     :seconds(items) =>
       :millis(items.map(n => if n == no_seconds { no_millis } else { u32(n) * 1000 }))
-    :millis(items) =>
-      :micros(items.map(n => if n == no_millis { no_micros } else { Int(n) * 1000 }))
+    :millis(items) => :micros(items.map(millis_to_micros))
     :micros(_) => panic("every cost is a whole number of microseconds")
   }
 }

@@ -3,6 +3,7 @@
 //     BUILDS pass|fail|unusable COST [WEIGHT]
 //     BUILDS skip [WEIGHT]
 import time
+import ./batch { Batch, lookahead, lookbehind }
 import ./costs { Cost }
 import ./evidence { Outcome }
 import ./series { Draft, Series, Stretch }
@@ -52,8 +53,16 @@ pub fn Parser.new(expected_bytes: Size) -> Parser {
 // Reads lines from the start of `text`, and returns how many bytes it used. The next piece has to
 // begin with the rest.
 pub fn Parser.read(edit self, text: [u8]) -> Size {
-  var used = 0
+  var batch = Batch(), used = 0
   while @error is none {
+    if used > text.size - lookahead { return used }
+    if used >= lookbehind {
+      batch.read(text, used)
+      @add_batch(batch, text[used..])
+      used += batch.start_of(batch.size)
+      if batch.size > 0 { continue }
+    }
+
     size = text[used..].find('\n') else return used
     @add_line(text[used..used + size])
     used += size + 1
@@ -72,6 +81,28 @@ pub fn Parser.finish(take self, text: [u8]) -> Scenario {
   if error is some(first) { fail first }
   if draft.size == 0 { fail ParseError.no_builds }
   Scenario { series: Frozen.of(Series(draft)), outcomes }
+}
+
+fn Parser.add_batch(edit self, batch: Batch, text: [u8]) {
+  var line = 0
+  while line < batch.size and @error is none {
+    end = batch.run_end(line)
+    if end > line and (@draft.last_number else -1) < batch.numbers[line] {
+      @draft.add_builds(batch.numbers[line], batch.millis[line..end], batch.weights[line..end])
+      add_outcomes(edit @outcomes, batch.outcomes[line..end])
+      @line_number += end - line
+      line = end
+    } else {
+      @add_line(text[batch.start_of(line)..batch.start_of(line + 1) - 1])
+      line += 1
+    }
+  }
+}
+
+simd fn add_outcomes(edit outcomes: List<Outcome>, positions: [u32]) {
+  for position in positions {
+    outcomes.push(if position == 0 { :passed } else if position == 1 { :failed } else { :unusable })
+  }
 }
 
 fn Parser.add_line(edit self, line: [u8]) {

@@ -1,3 +1,4 @@
+import random
 import ./plain_series
 import ./samples { Style }
 
@@ -79,4 +80,69 @@ test "the text may be cut anywhere" (style: Style, seed: u32, sizes: List<u8>) {
 
 test "the first bad line is the one that's reported" {
   expect parse("1 pass 1s\n\n1 pass 1s\n2 oops 1s\n3") fails :bad_line(3, :out_of_order)
+}
+
+fn expect_plain_answer(text: [u8]) {
+  plain = plain_series.parse(text) catch plain_error {
+    _ = parse(text) catch error {
+      expect error == plain_error
+      return
+    }
+
+    panic("a bad series was accepted")
+  }
+
+  expect_same(parse(text), plain)
+}
+
+// Puts a line where it's read in a batch. A comment before it rules out the batch's quickest path.
+fn among_others(line: [u8], has_comment: Bool) -> List<u8> {
+  before = if has_comment { "# é9\n" } else { "2 pass 9s 9\n" }
+  concat(["1 pass 1000s 100\n", before, line, "\n9999999 fail 1s\n#", " ".repeat(200)])
+}
+
+const usual_lines: List<Text> = [
+  "3 pass 5s",
+  "3141 fail 1200s 100",
+  "1234567 unusable 19m59s 7\r",
+  "31415 fail 1200000ms 20",
+  "314 pass 99h59m",
+  "31 skip 10",
+]
+
+test "a line with any byte changed, added or dropped gets the plain reader's answer" {
+  line = each(usual_lines).bytes
+  has_comment = each(false, true)
+  for at in 0..=line.size {
+    after = line[min(at + 1, line.size)..]
+    expect_plain_answer(among_others(concat([line[..at], after]), has_comment))
+    for byte in concat(["09/: \t\r\n#-.smhu", [u8(0), 0xb5, 0xff]]) {
+      expect_plain_answer(among_others(concat([line[..at], [byte], after]), has_comment))
+      expect_plain_answer(among_others(concat([line[..at], [byte], line[at..]]), has_comment))
+    }
+  }
+}
+
+type Digits = Int where 0 <= it <= 9
+type Unit = ms | s | m | h | d | us
+
+test "numbers of any length get the plain reader's answer" (
+  number: Digits,
+  terms: List<(Digits, Unit)>,
+  weight: Digits,
+  seed: u32,
+) {
+  var rng = random.new(seed), line = "{rng.below(10.pow(number))} "
+  line.add(rng.choice(["pass ", "fail ", "unusable ", "skip"]) else panic("there are four"))
+  for (digits, unit) in terms.first_items(rng.between(0, 3)) {
+    line.add("{rng.below(10.pow(digits))}{unit.name}")
+  }
+
+  if weight > 0 { line.add(" {rng.below(10.pow(weight / 2))}") }
+  expect_plain_answer(among_others(line, each(false, true)))
+}
+
+test "very short and very long lines are counted right" {
+  filler = each("\n".repeat(1000), "#\n\r\n".repeat(300), "#".repeat(20_000) + "\n")
+  expect_plain_answer("1 pass 1000s 100\n{filler}2 pass 1s\n{filler}{each(2, 3)} fail 1s\n{filler}")
 }

@@ -40,10 +40,7 @@ pub fn Draft.new(room: Size) -> Draft { Draft { costs: CostList(room), weights: 
 pub fn Draft.add(edit self, stretch: Stretch) {
   require (@last_number else -1) < stretch.first_number
 
-  if @last_number != stretch.first_number - 1 {
-    @jumps.push(Jump { build: @size, number: stretch.first_number })
-  }
-
+  @take_numbers(stretch.first_number, stretch.last_number)
   if stretch.size() > 1 {
     @ranges.push(Range {
       first: @size,
@@ -58,7 +55,22 @@ pub fn Draft.add(edit self, stretch: Stretch) {
   @weights.push(stretch.weight)
   @stretches += 1
   @size += stretch.size()
-  @last_number = stretch.last_number
+}
+
+// Adds builds with consecutive numbers, each as a stretch. Their costs are in milliseconds.
+pub fn Draft.add_builds(edit self, first_number: Size, millis: [u32], weights: [u32]) {
+  require (@last_number else -1) < first_number and 0 < millis.size == weights.size
+
+  @take_numbers(first_number, first_number + millis.size - 1)
+  @costs.extend(millis)
+  @weights.extend(weights)
+  @stretches += millis.size
+  @size += millis.size
+}
+
+fn Draft.take_numbers(edit self, first: Int, last: Int) {
+  if @last_number != first - 1 { @jumps.push(Jump { build: @size, number: first }) }
+  @last_number = last
 }
 
 pub type Series {

@@ -25,10 +25,7 @@ fn Totals.size(self) -> Size {
 // Returns the sum of the weights in `0..=index`.
 pub inline fn Totals.through(self, index: Size) -> i128 {
   match self {
-    :small(low_bits, before_blocks) => {
-      before = before_blocks[index / block]
-      before + (low_bits[index] -% u16.wrap(before))
-    }
+    :small(low_bits, before_blocks) => small_total(low_bits, before_blocks, index)
     :large(totals) => totals[index]
   }
 }
@@ -45,9 +42,40 @@ pub fn Totals.push(edit self, weight: Size) {
   before = @sum()
   match edit self {
     :small(low_bits, before_blocks) => {
-      if low_bits.size % block == 0 { before_blocks.push(Int(before)) }
       low_bits.push(u16.wrap(before + weight))
+      start_blocks(low_bits, edit before_blocks)
     }
     :large(totals) => totals.push(before + weight)
   }
+}
+
+pub simd fn Totals.extend(edit self, weights: [u32]) {
+  var heaviest: u32 = 0
+  for weight in weights { heaviest = max(heaviest, weight) }
+  if heaviest <= max_small_weight and edit self is :small(low_bits, before_blocks) {
+    var total = low_bits.last() else 0
+    start = low_bits.size
+    for weight in weights { low_bits.push(u16.wrap(weight)) }
+    for edit low in low_bits[start..] {
+      total +%= low
+      low = total
+    }
+
+    start_blocks(low_bits, edit before_blocks)
+  } else {
+    for weight in weights { @push(weight) }
+  }
+}
+
+// Adds the totals before any blocks that have just begun.
+fn start_blocks(low_bits: [u16], edit before_blocks: List<Int>) {
+  while before_blocks.size * block < low_bits.size {
+    end = before_blocks.size * block
+    before_blocks.push(if end == 0 { 0 } else { small_total(low_bits, before_blocks, end - 1) })
+  }
+}
+
+inline fn small_total(low_bits: [u16], before_blocks: [Int], index: Size) -> Int {
+  before = before_blocks[index / block]
+  before + (low_bits[index] -% u16.wrap(before))
 }
