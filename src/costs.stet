@@ -1,5 +1,6 @@
 // A series' costs, in the narrowest numbers that hold them all exactly. Touching a new page of
 // memory takes as long as reading hundreds of lines, so narrow numbers save time too.
+import hint
 import ./minima { Minima }
 
 pub type Cost = Duration where it > 0s
@@ -86,12 +87,18 @@ pub fn Costs.new(take list: CostList) -> Costs {
 }
 
 // Returns the lowest of the costs in `first..=last`, or none if there's no cost there.
-pub simd fn Costs.lowest(self, first: Int, last: Int) -> Cost? {
+pub inline fn Costs.lowest(self, first: Int, last: Int) -> Cost? {
   match self {
     :seconds(minima) => from_units(minima.least(first, last), 1s, no_seconds)
-    :millis(minima) => from_units(minima.least(first, last), 1ms, no_millis)
-    :micros(minima) => from_units(minima.least(first, last), 1us, no_micros)
+    :millis(minima) => from_units(least_of_wide(minima, first, last), 1ms, no_millis)
+    :micros(minima) => from_units(least_of_wide(minima, first, last), 1us, no_micros)
   }
+}
+
+// One copy of this is enough, and keeps the callers of `lowest` small.
+simd fn least_of_wide<T: Ordered + Plain>(minima: Minima<T>, first: Int, last: Int) -> T {
+  hint.no_inline()
+  minima.least(first, last)
 }
 
 inline fn from_units(units: Int, unit: Duration, no_cost: Int) -> Cost? {

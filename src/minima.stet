@@ -30,11 +30,12 @@ pub simd fn Minima.new<T: Ordered + Plain>(take items: List<T>, greatest: T) -> 
 pub inline fn Minima.least<T: Ordered + Plain>(self, first: Int, last: Int) -> T {
   require 0 <= first <= last < @size
 
-  var row = [@greatest; block], start = 0, count = @size, from = first, to = last + 1
+  var row = [@greatest; block], start: Size = 0, count = @size
+  var from: Size = first, to: Size = last + 1
   while to - from > block {
     // These cover the blocks at both ends, and the next level has the blocks in between.
-    head = @levels[start + from..][..block]
-    tail = @levels[start + to - block..][..block]
+    head = @levels[start + from..start + from + block]
+    tail = @levels[start + to - block..start + to]
     for lane in 0..block { row[lane] = min(row[lane], min(head[lane], tail[lane])) }
     from = from / block + 1
     to = (to - 1) / block
@@ -42,7 +43,7 @@ pub inline fn Minima.least<T: Ordered + Plain>(self, first: Int, last: Int) -> T
     count /= block
   }
 
-  rest = @levels[start + from..][..block]
+  rest = @levels[start + from..start + from + block]
   left = u16(to - from)
   for lane in 0..block {
     row[lane] = min(row[lane], if u16(lane) < left { rest[lane] } else { @greatest })

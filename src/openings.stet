@@ -22,7 +22,7 @@ pub type Opening {
 
 // Returns at most `limit` openings, each with a build that can be tested. If there are more, it
 // keeps those at the ends of the range, and then the widest.
-pub fn most_promising(series: Series, evidence: Evidence, limit: Int) -> List<Opening> {
+pub simd fn most_promising(series: Series, evidence: Evidence, limit: Int) -> List<Opening> {
   require limit >= 1
 
   var kept = List<Opening>(), previous = evidence.last_pass
@@ -69,3 +69,19 @@ pub fn Opening.best_chance(self, first: Int, last: Int) -> F64 {
 }
 
 fn Opening.chance_at(self, distance: Int) -> F64 { F64(distance) / (F64(distance) + @reach) }
+
+// Returns `best_chance` as a fraction, which differs only in its rounding and takes no division.
+pub inline fn Opening.best_odds(self, first: Int, last: Int) -> (F64, F64) {
+  var chances = 1.0, out_of = 1.0
+  if @is_after_unusable {
+    chances = F64(last - @first + 1)
+    out_of = chances + @reach
+  }
+
+  if @is_before_unusable {
+    chances *= F64(@last - first + 1)
+    out_of *= F64(@last - first + 1) + @reach
+  }
+
+  (chances, out_of)
+}

@@ -2,15 +2,12 @@
 //
 // Trials *cut* the suspects into gaps. The planner first pencils in new cuts at even shares of the
 // doubt, around the trials that are running. Then it lifts each new cut in turn, and puts it down
-// on the testable build where it's worth most, given all the others. A trial's *worth* is the
-// information that it's expected to give for each second that it takes.
+// on the testable build where it's worth most, given all the others.
 import ./doubt { Mark }
 import ./evidence { Evidence }
 import ./openings { Opening }
+import ./search { Search, Site }
 import ./series { Series }
-
-// The search passes over builds that can't beat its best find by this factor.
-const worthwhile = 1.01
 
 // The search looks in one opening for each worker, so that all can be kept busy, and this many
 // more.
@@ -76,51 +73,13 @@ fn Plan.even_shares(self, count: Int) -> List<Int> {
   builds
 }
 
-// The builds in `first..=last`, which lie in one opening, and between `cuts[gap]` and the next cut.
-data Span { first: Int, last: Int, opening: Opening, gap: Int }
-
-// A span, and the most that a trial in it could be worth.
-data Prospect { span: Span, worth: F64 }
-
-// Finds the best free build by branch and bound, so it looks at few of them.
 fn Plan.best_build(self) -> Int? {
-  var best: Prospect? = none
+  var search = Search()
   for opening in @openings {
     for gap in @cuts_before(opening.first) - 1..@cuts_before(opening.last + 1) {
-      first = max(opening.first, @cuts[gap].build + 1)
-      last = min(opening.last, @cuts[gap + 1].build - 1)
-      if first <= last {
-        @search(@appraise(Span { first, last, opening, gap }), edit best)
-      }
+      search.visit(@series, Site { opening, from: @cuts[gap], to: @cuts[gap + 1] })
     }
   }
 
-  best?.span.first
-}
-
-fn Plan.search(self, candidate: Prospect?, edit best: Prospect?) {
-  prospect = candidate else return
-  if best is some(found) and prospect.worth <= found.worth * worthwhile { return }
-  span = prospect.span
-  if span.first == span.last {
-    best = prospect
-    return
-  }
-
-  middle = span.first + (span.last - span.first) / 2
-  var one = @appraise(Span { ..span, last: middle })
-  var other = @appraise(Span { ..span, first: middle + 1 })
-  if (other?.worth else 0.0) > (one?.worth else 0.0) { swap(edit one, edit other) }
-
-  // allow(deep-input): each level halves the span, so this goes at most 57 deep.
-  @search(one, edit best)
-  @search(other, edit best)
-}
-
-// Returns none if no build in the span can be tested.
-fn Plan.appraise(self, span: Span) -> Prospect? {
-  Span { first, last, opening, gap } = span
-  cost = try @series.lowest_cost(first, last)
-  gain = doubt.best_gain(@cuts[gap], Mark(@series, first), Mark(@series, last), @cuts[gap + 1])
-  Prospect { span, worth: gain * opening.best_chance(first, last) / cost.float_seconds() }
+  search.best_build()
 }

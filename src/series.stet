@@ -3,6 +3,7 @@
 // Builds are addressed by position, counted from 0, so gaps in their numbers don't matter. Alike
 // neighbors are stored once, as a stretch, and every query takes logarithmic time at most. Most
 // stretches are one build, numbered after the last, so only the exceptions to that are listed.
+import hint
 import ./costs { Cost, CostList, Costs }
 import ./weights { Totals }
 
@@ -90,14 +91,13 @@ pub fn Series.new(take draft: Draft) -> Series {
 
 // Returns the last range that starts no later than a build.
 inline fn Series.range_by(self, build: Int) -> read Range? {
-  require 0 <= build < @size
-
-  if @ranges.is_empty() { return none }
   @ranges.get(@ranges.partition_point(range => range.first <= build) - 1)
 }
 
 // Returns the index of the stretch that holds a build.
-pub inline fn Series.stretch_of(self, build: Int) -> Int {
+pub fn Series.stretch_of(self, build: Int) -> Int {
+  require 0 <= build < @size
+
   range = @range_by(build) else return build
   range.stretch + max(build - range.last, 0)
 }
@@ -111,15 +111,28 @@ pub fn Series.number(self, build: Int) -> Int {
 }
 
 // Returns how long a build's trial takes, or none if the build is known to be unusable.
-pub fn Series.cost(self, build: Int) -> Cost? { @lowest_cost(build, build) }
+pub simd fn Series.cost(self, build: Int) -> Cost? { @lowest_cost(build, build) }
 
 // Returns the lowest cost of the builds in `first..=last`, or none if none of them can be tested.
 pub inline fn Series.lowest_cost(self, first: Int, last: Int) -> Cost? {
+  if @ranges.is_empty() { return @costs.lowest(first, last) }
+  hint.cold_path()
+  @lowest_cost_with_ranges(first, last)
+}
+
+simd fn Series.lowest_cost_with_ranges(self, first: Int, last: Int) -> Cost? {
+  hint.no_inline()
   @costs.lowest(@stretch_of(first), @stretch_of(last))
 }
 
 // Returns the total weight of the builds in `0..=build`.
 pub inline fn Series.weight_through(self, build: Int) -> i128 {
-  range = @range_by(build) else return @weights.through(build)
-  @weights.through(range.stretch + max(build - range.last, 0)) + range.repeats_weight(build)
+  if @ranges.is_empty() { return @weights.through(build) }
+  hint.cold_path()
+  @weight_with_ranges(build)
+}
+
+fn Series.weight_with_ranges(self, build: Int) -> i128 {
+  hint.no_inline()
+  @weights.through(@stretch_of(build)) + (@range_by(build)?.repeats_weight(build) else 0)
 }
