@@ -1,7 +1,7 @@
 // The hunt as a state machine with no clock or threads of its own. Its workers look up their jobs,
 // and report each trial's end to `finish`, which cancels and deals out the others.
 import ./evidence { Outcome }
-import ./planner
+import ./planner { Planner }
 import ./roster { Job, Roster, Trial }
 import ./series { Series }
 
@@ -12,6 +12,7 @@ pub type Hunt {
   pub readonly series: Frozen<Series>,
   pub readonly roster: Roster,
   pub readonly history: List<Record> = [],  // In the order that the trials ended.
+  planner: Planner = Planner(),
 }
 
 // Begins a hunt, with its first trials started at time 0.
@@ -37,6 +38,10 @@ pub fn Hunt.finish(edit self, worker: Int, outcome: Outcome?, now: Duration) {
   }
 
   @roster.finish(worker, outcome)
+  if outcome == :unusable {
+    @planner.note_unusable(@series.value, @roster.evidence, trial.build)
+  }
+
   @history.push(Record { worker, trial, ended: now, outcome })
   @deal(now)
 }
@@ -54,7 +59,7 @@ fn Hunt.deal(edit self, now: Duration) {
   }
 
   // allow(slow-guard): it looks at each running trial once, which planning does anyway.
-  for at, build in planner.choose(@series.value, @roster.evidence, running, idle.size) {
+  for at, build in @planner.choose(@series.value, @roster.evidence, running, idle.size) {
     cost = @series.cost(build) else panic("the planner only chooses builds that can be tested")
 
     // allow(slow-guard): it checks that no other worker has the build, and workers are few.

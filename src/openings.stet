@@ -2,6 +2,7 @@
 //
 // Unusable builds come in runs, as when nothing compiled for a week. So a build near one is likely
 // to be unusable too, and a build between two is likelier still.
+import sorted { SortedSet }
 import ./evidence { Evidence }
 import ./series { Series }
 
@@ -20,41 +21,65 @@ pub type Opening {
   reach: F64,
 }
 
-// Returns at most `limit` openings, each with a build that can be tested. If there are more, it
-// keeps those at the ends of the range, and then the widest.
-pub simd fn most_promising(series: Series, evidence: Evidence, limit: Int) -> List<Opening> {
-  require limit >= 1
+// The builds between each unusable build and the next, wherever one of them can be tested. Each is
+// kept as (first - last, first), so the widest come first, and then the earliest.
+pub type Inner { by_width: SortedSet<(Int, Int)> = SortedSet() }
 
-  var kept = List<Opening>(), previous = evidence.last_pass
-  from = evidence.unusable.partition_point(build => build <= evidence.last_pass)
-  to = evidence.unusable.partition_point(build => build < evidence.first_failure)
-  inner_width = F64(evidence.first_failure - evidence.last_pass) * F64(to - from - 1)
-  for at in from..=to {
-    next = if at < to { evidence.unusable[at] } else { evidence.first_failure }
-    (first, last) = (previous + 1, next - 1)
-    previous = next
-    if first > last { continue }
+pub fn Inner.new() -> Inner { Inner {} }
 
-    width = if from < at < to { inner_width } else { F64(last - first + 1) }
-    opening = Opening {
-      first,
-      last,
-      is_after_unusable: at > from,
-      is_before_unusable: at < to,
-      reach: width * reach_share,
-    }
-
-    if kept.size == limit and kept[limit - 1].rank() >= opening.rank() { continue }
-    if series.lowest_cost(first, last) is none { continue }
-    kept.insert(kept.partition_point(other => other.rank() >= opening.rank()), opening)
-    kept.truncate(limit)
+// Splits an opening at a build, which the evidence has just recorded as unusable.
+pub fn Inner.split_at(edit self, series: Series, evidence: Evidence, build: Int) {
+  at = evidence.unusable.partition_point(other => other < build)
+  (previous, next) = (evidence.unusable.get(at - 1), evidence.unusable.get(at + 1))
+  if previous is some(low) and next is some(high) {
+    _ = @by_width.remove((low + 2 - high, low + 1))
   }
 
-  kept
+  if previous is some(low) { @add(series, low + 1, build - 1) }
+  if next is some(high) { @add(series, build + 1, high - 1) }
 }
 
-fn Opening.rank(self) -> Int {
-  if @is_after_unusable and @is_before_unusable { @last - @first } else { Int.max_value() }
+fn Inner.add(edit self, series: Series, first: Int, last: Int) {
+  if series.can_test_any(first, last) { _ = @by_width.add((first - last, first)) }
+}
+
+// Replaces `kept` with at most `limit` openings, each with a build that can be tested. If there are
+// more, it keeps those at the ends of the range, and then the widest.
+pub fn Inner.find_most_promising(
+  self,
+  series: Series,
+  evidence: Evidence,
+  limit: Int,
+  edit kept: List<Opening>,
+) {
+  require limit >= 2
+
+  kept.clear()
+  (start, end) = (evidence.last_pass + 1, evidence.first_failure - 1)
+  from = evidence.unusable.partition_point(build => build < start)
+  to = evidence.unusable.partition_point(build => build <= end)
+  if from == to {
+    if series.can_test_any(start, end) { kept.push(outer(start, end, false, false)) }
+    return
+  }
+
+  (lowest, highest) = (evidence.unusable[from], evidence.unusable[to - 1])
+  if series.can_test_any(start, lowest - 1) { kept.push(outer(start, lowest - 1, false, true)) }
+  if series.can_test_any(highest + 1, end) { kept.push(outer(highest + 1, end, true, false)) }
+
+  reach = F64(evidence.first_failure - evidence.last_pass) * F64(to - from - 1) * reach_share
+  for (shortfall, first) in @by_width.iter() {
+    if kept.size == limit { return }
+    if not (lowest < first < highest) { continue }
+    last = first - shortfall
+    kept.push(Opening { first, last, is_after_unusable: true, is_before_unusable: true, reach })
+  }
+}
+
+// Returns an opening that reaches an end of the range.
+fn outer(first: Int, last: Int, is_after_unusable: Bool, is_before_unusable: Bool) -> Opening {
+  reach = F64(last - first + 1) * reach_share
+  Opening { first, last, is_after_unusable, is_before_unusable, reach }
 }
 
 // Returns an upper bound on the chance that a build in `first..=last` is usable. For a single

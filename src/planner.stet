@@ -5,7 +5,7 @@
 // on the testable build where it's worth most, given all the others.
 import ./doubt { Mark }
 import ./evidence { Evidence }
-import ./openings { Opening }
+import ./openings { Inner, Opening }
 import ./search { Search, Site }
 import ./series { Series }
 
@@ -13,71 +13,111 @@ import ./series { Series }
 // more.
 const spare_openings = 8
 
-type Plan {
-  series: read Series,
-  openings: List<Opening>,
-  cuts: List<Mark>,  // In order. The first and last are the ends of the range of suspects.
+// How many parts a gap is to be cut into, and what one more would gain.
+data Share { parts: Int, gain: F64 }
+
+// Only `inner` lasts from one choice to the next. The lists are kept just for their memory.
+pub type Planner {
+  inner: Inner = Inner(),
+  openings: List<Opening> = [],
+  cuts: List<Mark> = [],  // In order. The first and last are the ends of the range of suspects.
+  shares: List<Share> = [],
+}
+
+pub fn Planner.new() -> Planner { Planner {} }
+
+// Call this each time that the evidence has recorded a build as unusable.
+pub fn Planner.note_unusable(edit self, series: Series, evidence: Evidence, build: Int) {
+  @inner.split_at(series, evidence, build)
 }
 
 // Returns up to `count` builds that could narrow the range and that nobody is testing. It returns
 // fewer only if there are no more.
-pub fn choose(series: Series, evidence: Evidence, running: [Int], count: Int) -> List<Int> {
+pub fn Planner.choose(
+  edit self,
+  series: Series,
+  evidence: Evidence,
+  running: [Int],
+  count: Int,
+) -> List<Int> {
   require running.all(build => evidence.last_pass < build < evidence.first_failure)
 
-  ends = [evidence.last_pass, evidence.first_failure]
-  cuts = (running + ends).sorted().map(build => Mark(series, build))
-  promising = openings.most_promising(series, evidence, running.size + count + spare_openings)
-  var plan = Plan { series, openings: promising, cuts }
+  @cuts.clear()
+  @cuts.push(Mark(series, evidence.last_pass))
+  @cuts.push(Mark(series, evidence.first_failure))
+  for build in running { @add_cut(series, build) }
+  limit = running.size + count + spare_openings
+  @inner.find_most_promising(series, evidence, limit, edit @openings)
 
-  penciled = plan.even_shares(count)
-  for build in penciled { plan.add_cut(build) }
-  var chosen = List<Int>()
-  for build in penciled {
-    plan.remove_cut(build)
-    better = plan.best_build() else continue
-    plan.add_cut(better)
-    chosen.push(better)
+  // Each build that's chosen takes the place of one that was penciled in.
+  var builds = @even_shares(series, count), chosen = 0
+  for build in builds { @add_cut(series, build) }
+  for penciled in 0..builds.size {
+    @remove_cut(builds[penciled])
+    better = @best_build(series) else continue
+    @add_cut(series, better)
+    builds[chosen] = better
+    chosen += 1
   }
 
-  chosen
+  builds.truncate(chosen)
+  builds
 }
 
-fn Plan.cuts_before(self, build: Int) -> Int { @cuts.partition_point(cut => cut.build < build) }
+fn Planner.cuts_before(self, build: Int) -> Int { @cuts.partition_point(cut => cut.build < build) }
 
-fn Plan.add_cut(edit self, build: Int) { @cuts.insert(@cuts_before(build), Mark(@series, build)) }
+fn Planner.add_cut(edit self, series: Series, build: Int) {
+  @cuts.insert(@cuts_before(build), Mark.inside(series, build))
+}
 
-fn Plan.remove_cut(edit self, build: Int) { _ = @cuts.remove(@cuts_before(build)) }
+fn Planner.remove_cut(edit self, build: Int) { _ = @cuts.remove(@cuts_before(build)) }
 
 // Deals `count` new cuts among the gaps, and spaces them evenly in each. They may land on builds
 // that can't be tested, or on each other.
-fn Plan.even_shares(self, count: Int) -> List<Int> {
-  var parts = List.filled(@cuts.size - 1, 1)
+fn Planner.even_shares(edit self, series: Series, count: Int) -> List<Int> {
+  @shares.clear()
+  for gap in 0..@cuts.size - 1 { @shares.push(@share_of(gap, 1)) }
   for _ in 0..count {
     var neediest: Int? = none, most = 0.0
-    for gap, so_far in parts {
-      if so_far >= @cuts[gap + 1].build - @cuts[gap].build { continue }
-      gain = doubt.between(@cuts[gap], @cuts[gap + 1]) * (1.0 / F64(so_far)).log1p()
-      if gain > most { (neediest, most) = (some(gap), gain) }
+    for gap, share in @shares {
+      if share.gain > most { (neediest, most) = (some(gap), share.gain) }
     }
 
-    parts[neediest else break] += 1
+    gap = neediest else break
+    @shares[gap] = @share_of(gap, @shares[gap].parts + 1)
   }
 
   var builds = List<Int>()
-  for gap, total in parts {
-    for part in 1..total {
-      builds.push(doubt.quantile(@series, @cuts[gap], @cuts[gap + 1], F64(part) / F64(total)))
+  for gap, share in @shares {
+    for part in 1..share.parts {
+      builds.push(doubt.quantile(series, @cuts[gap], @cuts[gap + 1], F64(part) / F64(share.parts)))
     }
   }
 
   builds
 }
 
-fn Plan.best_build(self) -> Int? {
+fn Planner.share_of(self, gap: Int, parts: Int) -> Share {
+  (from, to) = (@cuts[gap], @cuts[gap + 1])
+  if parts >= to.build - from.build { return Share { parts, gain: 0.0 } }
+  Share {
+    parts,
+    gain: doubt.between(from, to) * (usual_gains.get(parts - 1) else gain_from(parts)),
+  }
+}
+
+// What one more part gains, for each unit of doubt.
+fn gain_from(parts: Int) -> F64 { (1.0 / F64(parts)).log1p() }
+
+const usual_gains: List<F64> = List.filled_by(8, index => gain_from(index + 1))
+
+fn Planner.best_build(self, series: Series) -> Int? {
   var search = Search()
   for opening in @openings {
-    for gap in @cuts_before(opening.first) - 1..@cuts_before(opening.last + 1) {
-      search.visit(@series, Site { opening, from: @cuts[gap], to: @cuts[gap + 1] })
+    var gap = @cuts_before(opening.first) - 1
+    while @cuts[gap].build < opening.last {
+      search.visit(series, Site { opening, from: @cuts[gap], to: @cuts[gap + 1] })
+      gap += 1
     }
   }
 

@@ -9,9 +9,13 @@ fn choices(
   results: [(Int, Outcome)] = [],
 ) -> List<Int> {
   series = scenario.parse(text).series
-  var evidence = Evidence(series.size)
-  for (build, outcome) in results { evidence.record(build, outcome) }
-  choose(series.value, evidence, running, count).sorted()
+  var evidence = Evidence(series.size), planner = Planner()
+  for (build, outcome) in results {
+    evidence.record(build, outcome)
+    if outcome is :unusable { planner.note_unusable(series.value, evidence, build) }
+  }
+
+  planner.choose(series.value, evidence, running, count).sorted()
 }
 
 test "workers divide the suspects evenly" {

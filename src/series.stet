@@ -120,6 +120,11 @@ pub inline fn Series.lowest_cost(self, first: Int, last: Int) -> Cost? {
   @lowest_cost_with_ranges(first, last)
 }
 
+// Says whether there's a build in `first..=last` that isn't known to be unusable.
+pub simd fn Series.can_test_any(self, first: Int, last: Int) -> Bool {
+  first <= last and @lowest_cost(first, last) is not none
+}
+
 simd fn Series.lowest_cost_with_ranges(self, first: Int, last: Int) -> Cost? {
   hint.no_inline()
   @costs.lowest(@stretch_of(first), @stretch_of(last))
