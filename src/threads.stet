@@ -73,9 +73,12 @@ fn work(worker: Int, scenario: Scenario, stopwatch: Stopwatch) {
 // although it's canceled, and that's how contradictions come to light.
 fn sit_out(trial: Trial, worker: Int, stopwatch: Stopwatch) -> Bool {
   while stopwatch.now() < trial.due {
-    is_canceled = job_changed.derive(worker)
-      .wait_until(stopwatch.real_time_until(trial.due), () => Board.job(worker) is :canceled(_))
-    if is_canceled { return stopwatch.now() >= trial.due }
+    if Board.job(worker) is :canceled(_) { return stopwatch.now() >= trial.due }
+
+    // A Timer keeps to the microsecond, where a wait's timeout is rounded up to a millisecond.
+    _ = tasks.cancel_on_wake(job_changed.derive(worker), () => {
+      Timer.sleep(stopwatch.real_time_until(trial.due))
+    })
   }
 
   true
