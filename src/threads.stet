@@ -22,6 +22,20 @@ fn Stopwatch.real_time_until(self, time: Duration) -> Duration {
   (time - @now()).micros().ceil_div(@speed) * 1us
 }
 
+// Reads the clock until it reaches `time`. It gives up and returns false after more reads than
+// fit in `wake_delay`, since a simulated clock stands still until somebody waits.
+fn Stopwatch.watch_until(self, time: Duration) -> Bool {
+  for _ in 0..10_000 {
+    if @now() >= time { return true }
+  }
+
+  false
+}
+
+// A sleep ends up to about this late. So a worker asks to be woken this much before its trial is
+// due, and watches the clock for the rest.
+const wake_delay = 80us
+
 const job_changed = tasks.Notify.new()
 
 locked port Board = SharedHunt { job, has_news, finish, snapshot }
@@ -75,10 +89,12 @@ fn sit_out(trial: Trial, worker: Int, stopwatch: Stopwatch) -> Bool {
   while stopwatch.now() < trial.due {
     if Board.job(worker) is :canceled(_) { return stopwatch.now() >= trial.due }
 
+    left = stopwatch.real_time_until(trial.due)
+    if left <= wake_delay and stopwatch.watch_until(trial.due) { return true }
+
     // A Timer keeps to the microsecond, where a wait's timeout is rounded up to a millisecond.
-    _ = tasks.cancel_on_wake(job_changed.derive(worker), () => {
-      Timer.sleep(stopwatch.real_time_until(trial.due))
-    })
+    nap = if left > wake_delay { left - wake_delay } else { left }
+    _ = tasks.cancel_on_wake(job_changed.derive(worker), () => Timer.sleep(nap))
   }
 
   true

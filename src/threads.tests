@@ -30,3 +30,9 @@ test "a canceled trial frees its thread at once, and speed scales the clock" {
   expect Clock.monotonic() - start == 2s and hunt.waited() == 2m
   expect hunt.history.map(record => record.outcome) == [:passed, :failed, none]
 }
+
+test "a trial that's too short to sleep through still runs its full time" {
+  hunt = run(scenarios.parse("1 pass 30us\n2 fail 90us"), 1, 1)
+  expect hunt.roster.evidence.verdict() == :culprit(1)
+  expect hunt.history.all(record => record.ended >= record.trial.due)
+}
