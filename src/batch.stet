@@ -51,6 +51,7 @@ pub fn Batch.start_of(self, line: Count) -> Int { @starts[line] }
 pub simd fn Batch.run_end(self, first: Int) -> Count {
   require 0 <= first < @size
 
+  if @millis[first] == unread { return first }
   offset = @numbers[first] -% u32(first)
   for line in first..@size {
     if (@millis[line] == unread) | (@numbers[line] != offset +% u32(line)) { return line }

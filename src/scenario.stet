@@ -126,7 +126,14 @@ fn Parser.add_line(edit self, line: [u8]) {
 
 fn parse_line(line: [u8]) -> (Stretch, Outcome) {
   text = line.utf8() else fail Problem.not_utf8
-  match text.words().list() {
+  var words: [Str; 4] = [""; 4], count = 0
+  for word in text.words() {
+    if count == words.size { fail Problem.bad_shape }
+    words[count] = word
+    count += 1
+  }
+
+  match words[..count] {
     [builds, "skip"] => (parse_stretch(builds, none, "1"), :unusable)
     [builds, "skip", weight] => (parse_stretch(builds, none, weight), :unusable)
     [_, "skip", ..] => fail Problem.bad_shape
@@ -154,8 +161,15 @@ fn parse_number(text: Str) -> Size? {
 }
 
 fn parse_cost(text: Str) -> Cost {
-  duration = time.parse_duration(text) else fail Problem.bad_cost
+  duration = whole_seconds(text) else time.parse_duration(text) else fail Problem.bad_cost
   Cost.of(duration) else fail Problem.bad_cost
+}
+
+// Reads the commonest kind of cost, much more quickly than `time.parse_duration` does.
+fn whole_seconds(text: Str) -> Duration? {
+  digits = try text.strip_suffix("s")
+  if digits.size > 9 { return none }
+  (try digits.parse_digits(10)) * 1s
 }
 
 fn parse_outcome(word: Str) -> Outcome {

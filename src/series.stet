@@ -19,7 +19,10 @@ data Jump { build: Int, number: Int }
 // A stretch of several builds. All but its first are *repeats*.
 data Range { first: Int, last: Int, stretch: Int, weight: Size, earlier_repeats_weight: i128 }
 
-// Returns the weight of all the repeats up to `build`, which is in this range or before the next.
+// In these two, `build` is in this range, or after it and before the next.
+fn Range.stretch_of(self, build: Int) -> Int { @stretch + max(build - @last, 0) }
+
+// Returns the weight of all the repeats up to `build`.
 fn Range.repeats_weight(self, build: Int) -> i128 {
   @earlier_repeats_weight + i128(min(build, @last) - @first) * @weight
 }
@@ -98,8 +101,7 @@ inline fn Series.range_by(self, build: Int) -> read Range? {
 pub fn Series.stretch_of(self, build: Int) -> Int {
   require 0 <= build < @size
 
-  range = @range_by(build) else return build
-  range.stretch + max(build - range.last, 0)
+  @range_by(build)?.stretch_of(build) else build
 }
 
 // Returns the number by which the user knows a build.
@@ -139,5 +141,6 @@ pub inline fn Series.weight_through(self, build: Int) -> i128 {
 
 fn Series.weight_with_ranges(self, build: Int) -> i128 {
   hint.no_inline()
-  @weights.through(@stretch_of(build)) + (@range_by(build)?.repeats_weight(build) else 0)
+  range = @range_by(build) else return @weights.through(build)
+  @weights.through(range.stretch_of(build)) + range.repeats_weight(build)
 }
