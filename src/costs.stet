@@ -1,6 +1,5 @@
 // A series' costs, in the narrowest numbers that hold them all exactly. Touching a new page of
 // memory takes as long as reading hundreds of lines, so narrow numbers save time too.
-import hint
 import ./minima { Minima }
 
 pub type Cost = Duration where it > 0s
@@ -97,7 +96,6 @@ pub inline fn Costs.lowest(self, first: Int, last: Int) -> Cost? {
 
 // One copy of this is enough, and keeps the callers of `lowest` small.
 simd fn least_of_wide<T: Ordered + Plain>(minima: Minima<T>, first: Int, last: Int) -> T {
-  hint.no_inline()
   minima.least(first, last)
 }
 

@@ -1,5 +1,4 @@
 // How much suspicion lies between two builds, and how much of it an answer would remove.
-import hint
 import ./series { Series }
 
 // A build of weight 0 can still be the culprit, so every build gets this much more. Even in the
@@ -40,7 +39,6 @@ pub inline fn between(from: Mark, to: Mark) -> F64 {
 // An Int takes one instruction to convert, where an i128 takes a call.
 inline fn to_float(weight: i128) -> F64 {
   if Int.of(weight) is some(small) { return F64(small) }
-  hint.cold_path()
   F64(weight)
 }
 

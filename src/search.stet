@@ -3,7 +3,6 @@
 //
 // Worths are slow to work out, and are only ever compared. So each gets quick bounds, and is only
 // worked out when those can't settle a comparison.
-import hint
 import ./doubt { Mark }
 import ./openings { Opening }
 import ./series { Series }
@@ -94,13 +93,11 @@ inline fn beats(
 ) -> Bool {
   if prospect.high <= rival.low * factor { return false }
   if prospect.low > rival.high * factor { return true }
-  hint.cold_path()
   worth(series, site, prospect.span.first, prospect.span.last)
     > worth(series, rival_site, rival.span.first, rival.span.last) * factor
 }
 
 simd fn worth(series: Series, site: Site, first: Int, last: Int) -> F64 {
-  hint.no_inline()
   cost = series.lowest_cost(first, last) else panic("a prospect has a build that can be tested")
   gain = doubt.best_gain(site.from, Mark(series, first), Mark(series, last), site.to)
   gain * site.opening.best_chance(first, last) / cost.float_seconds()

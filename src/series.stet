@@ -3,7 +3,6 @@
 // Builds are addressed by position, counted from 0, so gaps in their numbers don't matter. Alike
 // neighbors are stored once, as a stretch, and every query takes logarithmic time at most. Most
 // stretches are one build, numbered after the last, so only the exceptions to that are listed.
-import hint
 import ./costs { Cost, CostList, Costs }
 import ./weights { Totals }
 
@@ -118,7 +117,6 @@ pub simd fn Series.cost(self, build: Int) -> Cost? { @lowest_cost(build, build) 
 // Returns the lowest cost of the builds in `first..=last`, or none if none of them can be tested.
 pub inline fn Series.lowest_cost(self, first: Int, last: Int) -> Cost? {
   if @ranges.is_empty() { return @costs.lowest(first, last) }
-  hint.cold_path()
   @lowest_cost_with_ranges(first, last)
 }
 
@@ -128,19 +126,16 @@ pub simd fn Series.can_test_any(self, first: Int, last: Int) -> Bool {
 }
 
 simd fn Series.lowest_cost_with_ranges(self, first: Int, last: Int) -> Cost? {
-  hint.no_inline()
   @costs.lowest(@stretch_of(first), @stretch_of(last))
 }
 
 // Returns the total weight of the builds in `0..=build`.
 pub inline fn Series.weight_through(self, build: Int) -> i128 {
   if @ranges.is_empty() { return @weights.through(build) }
-  hint.cold_path()
   @weight_with_ranges(build)
 }
 
 fn Series.weight_with_ranges(self, build: Int) -> i128 {
-  hint.no_inline()
   range = @range_by(build) else return @weights.through(build)
   @weights.through(range.stretch_of(build)) + range.repeats_weight(build)
 }
