@@ -19,7 +19,7 @@ unusable       10   10m0s
 ```
 A trial is *redundant* if it gave an answer, but one that was due no later said more. `--workers N`
 changes the four workers, and `--timeline` lists every trial. Threads report the time that really
-passed, times the speed, so each trial's overhead of up to a millisecond is multiplied too.
+passed, times the speed, so any delay in waking a thread is multiplied too.
 
 | Exit code | Meaning |
 |-|-|
@@ -43,10 +43,17 @@ a build passes, fails or is `unusable` by testing it.
 ## How it chooses
 Free workers get builds at even shares of the suspects' weight, around the running trials. Each
 choice is then moved to where it should give the most information per second, which favors cheap
-builds and keeps away from ones near an unusable build. A branch-and-bound search finds that place,
-so planning is quick: five million lines take about a second, nearly all of it to read them. The slow
-case is a breakage inside a run of unusable builds, which all have to be tried. Planning for 5,000 of
-those takes 0.2 s, and for 100,000 it takes 8 s.
+builds and keeps away from ones near an unusable build. A branch-and-bound search finds that place.
+
+## Speed
+A hunt over 20,000 lines takes 1 to 2 ms on the virtual clock, about half of it to start the process,
+and 2.3 MB. Five million lines take under 0.1 s and 32 MB. On threads, nearly all the time goes to the
+trials themselves. `bench/load.py tmp/hunter` times a typical load, or compares several builds on it.
+
+- Lines for one build each, with single spaces and no comment, are read over ten times as fast
+  as others. Their build numbers may have 7 digits, and their weights 3.
+- A breakage inside a run of unusable builds is the slow case, since they all have to be tried.
+  Planning for 5,000 of those takes 0.02 s, and for 100,000 it takes 0.9 s.
 
 ## What's proved, and what isn't
 **Proved** (src/evidence.stet and src/roster.stet), for any results in any order:
@@ -61,7 +68,9 @@ for a canceled trial. Given that check, it's proved that no build is held twice 
 
 **Only tested:** reading the series, the report's words and numbers, that threads obey their jobs and
 stop promptly, and that the hunt goes on until nothing could narrow the range. Generated hunts are
-audited for the last two, on the virtual clock and on threads in many orders.
+audited for the last two, on the virtual clock and on threads in many orders. The reader and the
+planner are tuned, and tests check that they give exactly the answers of the plain ones in
+src/plain_series.tests and src/plain_planner.tests.
 
 Short waits are only tested too, and the planner is a heuristic. On the series tried, it takes the
 fewest rounds that can be promised when costs and weights are equal, and with uneven ones, one worker

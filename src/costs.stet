@@ -94,7 +94,7 @@ pub inline fn Costs.lowest(self, first: Int, last: Int) -> Cost? {
   }
 }
 
-// One copy of this is enough, and keeps the callers of `lowest` small.
+// This isn't inline, to keep the callers of `lowest` small.
 simd fn least_of_wide<T: Ordered + Plain>(minima: Minima<T>, first: Int, last: Int) -> T {
   minima.least(first, last)
 }

@@ -25,6 +25,7 @@ pub table Problem | message: LogLine {
 
 pub type ParseError = bad_line(number: Int, problem: Problem) | no_builds
 
+// Reads a series that's already in memory, as the tests' are.
 pub fn parse(input: [u8]) -> Scenario {
   var parser = Parser(input.size)
   used = parser.read(input)
