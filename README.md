@@ -60,7 +60,8 @@ trials themselves. `bench/load.py tmp/hunter` times a typical load, or compares 
 - A named culprit failed, its predecessor passed, and no earlier build failed.
 - Otherwise the range runs from the last pass before the earliest failure up to that failure. If the
   builds really pass up to some point and fail from there, that point is never ruled out.
-- A result marks a running trial as canceled exactly when the trial is then outside that range.
+- Once all the answers that are due are in, a running trial is marked as canceled exactly when it's
+  outside that range. None is marked before then.
 - The contradictions are exactly the passes that an earlier build's failure conflicts with.
 
 **Checked whenever a trial starts:** its build is inside the range, and no other worker holds it, even

@@ -62,6 +62,14 @@ fn is_inside(build: Int, history: [Record]) -> Bool {
   (passed else -1) < build <= (failed else build)
 }
 
+// Returns the history up to a record, and on through the other answers of that moment. Those are
+// the trials that had run their time by then, whichever worker happened to report first.
+fn through_moment(history: [Record], at: Int) -> [Record] {
+  var end = at + 1
+  while history[end..].any(later => later.trial.due <= history[end - 1].ended) { end += 1 }
+  history[..end]
+}
+
 // `slack` is how long a worker may take to notice that its trial is canceled.
 pub fn expect_rules_kept(builds: [Build], hunt: Hunt, slack: Duration) {
   history = hunt.history
@@ -72,13 +80,16 @@ pub fn expect_rules_kept(builds: [Build], hunt: Hunt, slack: Duration) {
       expect builds[build].outcome == outcome
       expect record.ended - record.trial.started >= builds[build].cost
     } else {
-      expect List.filled_by(at, seen => is_inside(build, history[..seen + 1])).has(false)
+      moments = List.filled_by(at, seen => through_moment(history, seen).size)
+      expect moments.any(end => end <= at and not is_inside(build, history[..end]))
     }
 
     for seen, earlier in history[..at] {
       if earlier.ended <= record.trial.started { continue }
       expect earlier.trial.build != build and earlier.worker != record.worker
-      if not is_inside(build, history[..seen + 1]) { expect record.ended <= earlier.ended + slack }
+      if not is_inside(build, through_moment(history, seen)) {
+        expect record.ended <= earlier.ended + slack
+      }
     }
   }
 

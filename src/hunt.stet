@@ -21,7 +21,7 @@ pub fn Hunt.new(take series: Frozen<Series>, workers: Size) -> Hunt {
 
   roster = Roster(series.size, workers)
   var hunt = Hunt { series, roster }
-  hunt.deal(0s)
+  hunt.deal()
   hunt
 }
 
@@ -37,18 +37,19 @@ pub fn Hunt.finish(edit self, worker: Int, outcome: Outcome?, now: Duration) {
     :idle => panic("an idle worker has no trial to finish")
   }
 
-  @roster.finish(worker, outcome)
+  @roster.finish(worker, outcome, now)
   if outcome == :unusable {
     @planner.note_unusable(@series.value, @roster.evidence, trial.build)
   }
 
   @history.push(Record { worker, trial, ended: now, outcome })
-  @deal(now)
+  @deal()
 }
 
 // Gives the idle workers new trials. If another worker is about to report, its `finish` does that
 // instead, since trials that are placed together and with more answers divide the doubt better.
-fn Hunt.deal(edit self, now: Duration) {
+fn Hunt.deal(edit self) {
+  now = @roster.now
   var idle = List<Int>(), running = List<Int>()
   for worker, job in @roster.jobs {
     match job {

@@ -9,7 +9,17 @@ fn hunt_in(text: Str, workers: Size) -> Hunt { run(scenarios.parse(text), worker
 
 test "any hunt keeps the rules" (before: List<Sketch>, after: List<Sketch>, workers: Workers) {
   builds = audit.builds_of(before, after)
-  audit.expect_rules_kept(builds, hunt_in(audit.text_of(builds), workers), slack: 0s)
+  hunt = hunt_in(audit.text_of(builds), workers)
+  audit.expect_rules_kept(builds, hunt, slack: 0s)
+
+  // No answer comes late on this clock, so no trial is ever canceled and then needed after all.
+  expect Set.of(hunt.history.map(record => record.trial.build)).size == hunt.history.size
+}
+
+test "a trial goes on if the answers of one moment together leave it inside the range" {
+  hunt = hunt_in("1 pass 2s\n2 fail 1s\n3 pass 1s\n4 pass 2s", 3)
+  expect hunt.history.map(record => record.outcome) == [:passed, :failed, :passed]
+  expect hunt.waited() == 2s
 }
 
 // A round of k trials has k + 1 possible results, so no hunter can promise fewer rounds.

@@ -17,21 +17,35 @@ pub fn Job.build(self) -> Int? {
   }
 }
 
-pub type Roster { pub readonly evidence: Evidence, pub readonly jobs: List<Job> }
+// Says whether the job's trial has run its time, so that its worker is about to report.
+pub fn Job.is_due(self, now: Duration) -> Bool {
+  match self {
+    :idle => false
+    :running(trial) | :canceled(trial) => trial.due <= now
+  }
+}
+
+pub type Roster {
+  pub readonly evidence: Evidence,
+  pub readonly jobs: List<Job>,
+  pub readonly now: Duration = 0s,  // When the last trial ended.
+}
   // No build is tested twice at once.
   claim every a in 0..@jobs.size {
     every b in 0..@jobs.size {
       a == b or @jobs[a] is :idle or @jobs[a].build() != @jobs[b].build()
     }
   }
-  // No trial is left running outside the range of suspects.
-  claim every job in @jobs {
+  // No trial is left running outside the range of suspects, once the answers that are due are in.
+  claim @jobs.any(job => job.is_due(@now)) or every job in @jobs {
     if job is :running(trial) { @evidence.is_suspect(trial.build) }
   }
 
 pub fn Roster.new(builds: Size, workers: Size) -> Roster {
   Roster { evidence: Evidence(builds), jobs: List<Job>.filled(workers, :idle) }
 }
+
+pub spec fn Roster.awaits_answer(self) -> Bool { @jobs.any(job => job.is_due(@now)) }
 
 pub fn Roster.start(edit self, worker: Int, trial: Trial) {
   require 0 <= worker < @jobs.size and @jobs[worker] is :idle
@@ -45,12 +59,15 @@ pub fn Roster.start(edit self, worker: Int, trial: Trial) {
   @jobs[worker] = :running(trial)
 }
 
-// Ends a worker's trial, and cancels the trials that its outcome makes pointless. A canceled trial
-// has no outcome, unless it finished before its worker noticed.
-pub fn Roster.finish(edit self, worker: Int, outcome: Outcome?) {
+// Ends a worker's trial, and cancels the trials that the results have made pointless. A canceled
+// trial has no outcome, unless it finished before its worker noticed.
+//
+// If another worker is about to report, its `finish` does the canceling instead, since its answer
+// may contradict this one and move the range back.
+pub fn Roster.finish(edit self, worker: Int, outcome: Outcome?, now: Duration) {
   require 0 <= worker < @jobs.size and @jobs[worker] is not :idle
   require outcome is not none or @jobs[worker] is :canceled(_)
-  claim @jobs.size == old @jobs.size and @jobs[worker] is :idle
+  claim @jobs.size == old @jobs.size and @jobs[worker] is :idle and @now == now
 
   // The outcome counts for the build that this worker held, even if it came late.
   claim if (old @jobs)[worker].build() is some(build) {
@@ -59,11 +76,12 @@ pub fn Roster.finish(edit self, worker: Int, outcome: Outcome?) {
         == old @evidence.failures + (if outcome == :failed { [build] } else { [] })
   }
 
-  // Another trial is canceled exactly when it has fallen outside the range of suspects.
+  // Another trial is canceled exactly when it's outside the range, and no answer is still due.
   claim every other, before in old @jobs {
     if other != worker {
       @jobs[other] == match before {
-        :running(trial) if not @evidence.is_suspect(trial.build) => :canceled(trial)
+        :running(trial) if not @awaits_answer() and not @evidence.is_suspect(trial.build) =>
+          :canceled(trial)
         else => before
       }
     }
@@ -72,6 +90,9 @@ pub fn Roster.finish(edit self, worker: Int, outcome: Outcome?) {
   build = @jobs[worker].build() else panic("a worker that isn't idle holds a build")
   @jobs[worker] = :idle
   if outcome is some(seen) { @evidence.record(build, seen) }
+  @now = now
+  if @jobs.any(job => job.is_due(now)) { return }
+
   for edit job in @jobs {
     if job is :running(trial) and not @evidence.is_suspect(trial.build) { job = :canceled(trial) }
   }

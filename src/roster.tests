@@ -1,4 +1,7 @@
-fn trial_of(build: Int) -> Trial { Trial { build, started: 0s, due: 1s } }
+// Build 5 is due first, then build 2, and then build 8.
+fn trial_of(build: Int) -> Trial {
+  Trial { build, started: 0s, due: if build == 5 { 1s } else { build * 1s } }
+}
 
 // Three workers, on builds 2, 5 and 8 of ten.
 fn busy_roster() -> Roster {
@@ -9,25 +12,33 @@ fn busy_roster() -> Roster {
 
 test "a pass cancels the trials before it, and a failure those after it" {
   var passing = busy_roster(), failing = busy_roster()
-  passing.finish(1, :passed)
+  passing.finish(1, :passed, 1s)
   expect passing.jobs == [:canceled(trial_of(2)), :idle, :running(trial_of(8))]
-  failing.finish(1, :failed)
+  failing.finish(1, :failed, 1s)
   expect failing.jobs == [:running(trial_of(2)), :idle, :canceled(trial_of(8))]
 }
 
 test "an unusable build cancels nothing" {
   var roster = busy_roster()
-  roster.finish(1, :unusable)
+  roster.finish(1, :unusable, 1s)
   expect roster.jobs == [:running(trial_of(2)), :idle, :running(trial_of(8))]
 }
 
 test "an answer that beats its cancellation still counts" {
   var roster = busy_roster()
-  roster.finish(1, :passed)
-  roster.finish(0, :failed)
+  roster.finish(1, :passed, 1s)
+  roster.finish(0, :failed, 2s)
   expect roster.evidence.contradictions() == [5]
   expect roster.jobs == [:idle, :idle, :canceled(trial_of(8))]
 
-  roster.finish(2, none)
+  roster.finish(2, none, 2s)
   expect roster.evidence.verdict() == :between(none, 2)
+}
+
+test "nothing is canceled until all the answers that are due are in" {
+  var roster = busy_roster()
+  roster.finish(1, :failed, 2s)
+  expect roster.jobs == [:running(trial_of(2)), :idle, :running(trial_of(8))]
+  roster.finish(0, :unusable, 2s)
+  expect roster.jobs == [:idle, :idle, :canceled(trial_of(8))]
 }
