@@ -1,4 +1,5 @@
 // These tests run the real main on a simulated machine.
+import sim
 import server/scenarios { CommandResult, run_command, start_command, write_file }
 
 const nightly = """
@@ -35,6 +36,45 @@ test "a line may be longer than the buffer that it's read into" with scenarios {
     from_file = run_command("--instant long")
     expect from_file.stdout.starts_with("Culprit: build 3 failed, and build 2 passed.\n")
     expect run_command("--instant", input: long) == from_file
+  })
+}
+
+// A series whose last build is the culprit, so that any shorter part of it gives another report.
+fn ending_in_failure(builds: Int) -> Text {
+  List.filled_by(builds - 1, build => "{build + 1} pass 1s\n").join("") + "{builds} fail 1s\n"
+}
+
+test "a file that shrinks while it's read is refused" with scenarios {
+  with_tool(() => {
+    is_small = each(true, false)  // It fills less than one buffer, or else several.
+    whole = ending_in_failure(if is_small { 100 } else { 4000 })
+    cut = whole.first_bytes(each(0, 30, whole.size - 1))
+    write_file("series", cut)
+    if_cut_first = run_command("--instant series")
+    write_file("series", whole)
+    if_whole = run_command("--instant series")
+    expect if_whole.exit_code == 0
+
+    // Cuts the file just before each file operation in turn, until there are no more.
+    var results = List<CommandResult>()
+    loop {
+      write_file("series", whole)
+      (result, cutting) = sim.pause_at_file_operation(
+        results.size + 1,
+        1m,
+        () => run_command("--instant series"),
+        _ => write_file("series", cut),
+      )
+
+      if cutting is none { break }
+      results.push(result)
+    }
+
+    // The cut comes before the file's size is taken, and then during the reads. Only a small file
+    // is looked at again once it has all been read.
+    results.dedup()
+    if is_small { expect results.pop() == if_whole }
+    expect results == [if_cut_first, refusal(`"series": it's busy`)]
   })
 }
 
