@@ -8,19 +8,37 @@ import ./hunt { Hunt, Record }
 pub type Kind = ordinary | flaky | unusable | skipped
 pub type Workers = Int where 1 <= it <= 6
 type Few = Int where 0 <= it <= 5
-pub data Sketch { kind: Kind, extra_builds: Few, extra_seconds: Few, weight: u8 }
 
-// A build that's skipped has no outcome.
-pub data Build { outcome: Outcome?, cost: Duration, weight: Int }
-
-// Returns a series of at least one build, which breaks where `before` ends.
-pub fn builds_of(before: [Sketch], after: [Sketch]) -> List<Build> {
-  builds = before.flat_map(sketch => expand(sketch, :passed, :failed))
-    + after.flat_map(sketch => expand(sketch, :failed, :passed))
-  if builds.is_empty() { [Build { outcome: :failed, cost: 1s, weight: 1 }] } else { builds }
+// Builds that are alike, whose numbers start `gap` after the last. They take a line each, or else
+// share one as a range.
+pub data Sketch {
+  kind: Kind,
+  gap: Few,
+  extra_builds: Few,
+  is_range: Bool,
+  extra_seconds: Few,
+  weight: u8,
 }
 
-fn expand(sketch: Sketch, usual: Outcome, opposite: Outcome) -> List<Build> {
+// A build that's skipped has no outcome.
+pub data Build { number: Int, outcome: Outcome?, cost: Duration }
+
+// A series' text, and the builds that it stands for.
+pub data Sample { text: Text = "", builds: List<Build> = [] }
+
+// Returns a series of at least one build, which breaks where `before` ends.
+pub fn sample_of(before: [Sketch], after: [Sketch]) -> Sample {
+  if before.is_empty() and after.is_empty() {
+    return Sample { text: "0 fail 1s", builds: [Build { number: 0, outcome: :failed, cost: 1s }] }
+  }
+
+  var sample = Sample {}
+  for sketch in before { sample.add(sketch, :passed, :failed) }
+  for sketch in after { sample.add(sketch, :failed, :passed) }
+  sample
+}
+
+fn Sample.add(edit self, sketch: Sketch, usual: Outcome, opposite: Outcome) {
   outcome: Outcome? = match sketch.kind {
     :ordinary => usual
     :flaky => opposite
@@ -28,30 +46,29 @@ fn expand(sketch: Sketch, usual: Outcome, opposite: Outcome) -> List<Build> {
     :skipped => none
   }
 
-  build = Build { outcome, cost: (1 + sketch.extra_seconds) * 1s, weight: sketch.weight }
-  List.filled(1 + sketch.extra_builds, build)
-}
-
-pub fn text_of(builds: [Build]) -> Text {
-  var text = ""
-  for number, build in builds {
-    text.add(match build.outcome {
-      none => "{number} skip {build.weight}\n"
-      some(:passed) => "{number} pass {build.cost} {build.weight}\n"
-      some(:failed) => "{number} fail {build.cost} {build.weight}\n"
-      some(:unusable) => "{number} unusable {build.cost} {build.weight}\n"
-    })
+  cost = (1 + sketch.extra_seconds) * 1s
+  words = match outcome {
+    none => "skip {sketch.weight}"
+    some(:passed) => "pass {cost} {sketch.weight}"
+    some(:failed) => "fail {cost} {sketch.weight}"
+    some(:unusable) => "unusable {cost} {sketch.weight}"
   }
 
-  text
+  first = (@builds.last()?.number else -1) + 1 + sketch.gap
+  last = first + sketch.extra_builds
+  if sketch.is_range { @text.add("{first}-{last} {words}\n") }
+  for number in first..=last {
+    if not sketch.is_range { @text.add("{number} {words}\n") }
+    @builds.push(Build { number, outcome, cost })
+  }
 }
 
-fn with_outcome(history: [Record], outcome: Outcome) -> List<Int> {
+pub fn with_outcome(history: [Record], outcome: Outcome) -> List<Int> {
   history.filter(record => record.outcome == outcome).map(record => record.trial.build)
 }
 
 // Returns the earliest failure, and the last pass before it.
-fn bounds(history: [Record]) -> (Int?, Int?) {
+pub fn bounds(history: [Record]) -> (Int?, Int?) {
   failed = with_outcome(history, :failed).min()
   passes = with_outcome(history, :passed).filter(build => build < (failed else Int.max_value()))
   (passes.max(), failed)
@@ -74,6 +91,21 @@ fn through_moment(history: [Record], at: Int) -> [Record] {
 pub fn expect_rules_kept(builds: [Build], hunt: Hunt, slack: Duration) {
   history = hunt.history
   expect hunt.is_over()
+  expect_fair_trials(builds, history, slack)
+
+  (passed, failed) = bounds(history)
+  expected: Verdict = if passed is some(low) and failed == low + 1 {
+    :culprit(low + 1)
+  } else {
+    :between(passed, failed)
+  }
+
+  expect hunt.roster.evidence.verdict() == expected
+  expect hunt.roster.evidence.contradictions()
+    == with_outcome(history, :passed).filter(build => failed is some(high) and build > high)
+}
+
+pub fn expect_fair_trials(builds: [Build], history: [Record], slack: Duration) {
   for at, record in history {
     build = record.trial.build
     if record.outcome is some(outcome) {
@@ -93,18 +125,8 @@ pub fn expect_rules_kept(builds: [Build], hunt: Hunt, slack: Duration) {
     }
   }
 
-  (passed, failed) = bounds(history)
-  expected: Verdict = if passed is some(low) and failed == low + 1 {
-    :culprit(low + 1)
-  } else {
-    :between(passed, failed)
-  }
-
-  expect hunt.roster.evidence.verdict() == expected
-  expect hunt.roster.evidence.contradictions()
-    == with_outcome(history, :passed).filter(build => failed is some(high) and build > high)
-
   // Nothing is left in the range that could have narrowed it.
+  (passed, failed) = bounds(history)
   for build in (passed else -1) + 1..(failed else builds.size) {
     expect builds[build].outcome is none or with_outcome(history, :unusable).has(build)
   }

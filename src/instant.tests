@@ -8,9 +8,9 @@ import ./scenario as scenarios
 fn hunt_in(text: Str, workers: Size) -> Hunt { run(scenarios.parse(text), workers) }
 
 test "any hunt keeps the rules" (before: List<Sketch>, after: List<Sketch>, workers: Workers) {
-  builds = audit.builds_of(before, after)
-  hunt = hunt_in(audit.text_of(builds), workers)
-  audit.expect_rules_kept(builds, hunt, slack: 0s)
+  sample = audit.sample_of(before, after)
+  hunt = hunt_in(sample.text, workers)
+  audit.expect_rules_kept(sample.builds, hunt, slack: 0s)
 
   // No answer comes late on this clock, so no trial is ever canceled and then needed after all.
   expect Set.of(hunt.history.map(record => record.trial.build)).size == hunt.history.size

@@ -1,6 +1,8 @@
 // These tests run the real main on a simulated machine.
 import sim
 import server/scenarios { CommandResult, run_command, start_command, write_file }
+import ./audit { Sketch, Workers }
+import ./printout
 
 const nightly = """
   # builds  result    cost  weight
@@ -26,6 +28,22 @@ test "a series is read from a file or from standard input" with scenarios {
     expect from_file.stdout.starts_with("Culprit: build 6 failed, and build 5 passed.\n")
     expect run_command("--instant", input: nightly) == from_file
     expect run_command("--instant -", input: nightly) == from_file
+  })
+}
+
+test "any series gets a true report and exit code, on either clock" (
+  before: List<Sketch>,
+  after: List<Sketch>,
+  workers: Workers,
+  is_instant: Bool,
+) with scenarios {
+  with_tool(() => {
+    sim.set_max_delay(0ms)
+    sample = audit.sample_of(before, after)
+    clock = if is_instant { "--instant" } else { "--speed 1" }
+    result = run_command("{clock} --timeline -j {workers}", input: sample.text)
+    expect result.stderr == ""
+    printout.expect_true(sample.builds, workers, result.stdout, result.exit_code)
   })
 }
 

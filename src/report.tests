@@ -50,4 +50,11 @@ test "the timeline lists each trial" {
     """
 }
 
+test duration_text {
+  999_999us => "999.999ms"
+  1019ms    => "1.01s"
+  59_999ms  => "59.99s"
+  60_999ms  => "1m0s"
+}
+
 expect summary(hunt_in("1-2 pass 30000y", 2)) fails TooLong {}

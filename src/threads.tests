@@ -9,11 +9,11 @@ test "the rules hold however the threads interleave" (
   after: Sketches,
   workers: Workers,
 ) {
-  builds = audit.builds_of(before, after)
-  scenario = scenarios.parse(audit.text_of(builds))
+  sample = audit.sample_of(before, after)
+  scenario = scenarios.parse(sample.text)
   sim.set_max_delay(5ms)
   hunt = simulate(only: [], () => run(scenario, workers, 1))
-  audit.expect_rules_kept(builds, hunt, slack: 50ms)
+  audit.expect_rules_kept(sample.builds, hunt, slack: 50ms)
 }
 
 test "workers that answer at the same moment all count" {
