@@ -41,15 +41,24 @@ pub type Batch {
   // Costs in seconds are quicker to read, so that's tried until it first leaves a line unread.
   has_other_lines: Bool = false,
 }
+  claim @numbers.all(number => number < 1 << 30)  // So counting on from one can't wrap.
 
 pub fn Batch.new() -> Batch { Batch {} }
 
 // Returns how many bytes of the batch come before a line. Line `size` is the one after the batch.
 pub fn Batch.start_of(self, line: Count) -> Int { @starts[line] }
 
-// Returns the end of the run of lines from `first` that were read, and have consecutive numbers.
+// The lines in `first..end` were read, and have consecutive numbers.
+pub spec fn Batch.is_run(self, first: Int, end: Int) -> Bool {
+  0 <= first <= end <= @size and every line in first..end {
+    @millis[line] != unread and @numbers[line] == @numbers[first] + (line - first)
+  }
+}
+
+// Returns the end of the run of lines from `first`.
 pub simd fn Batch.run_end(self, first: Int) -> Count {
   require 0 <= first < @size
+  claim @is_run(first, result)
 
   if @millis[first] == unread { return first }
   offset = @numbers[first] -% u32(first)

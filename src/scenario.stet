@@ -10,8 +10,32 @@ import ./series { Draft, Series, Stretch }
 
 // The outcomes are kept out of the series, so that the planner can't peek at them.
 pub type Scenario { pub readonly series: Frozen<Series>, outcomes: List<Outcome> }
+  claim @outcomes.size == @series.stretches.size
 
-pub fn Scenario.outcome(self, build: Int) -> Outcome { @outcomes[@series.stretch_of(build)] }
+// What each line was read as, leaving out those that are blank.
+pub spec fn Scenario.lines(self) -> List<(Stretch, Outcome)> {
+  paired(@series.stretches, @outcomes)
+}
+
+spec fn paired(stretches: [Stretch], outcomes: [Outcome]) -> List<(Stretch, Outcome)> {
+  require stretches.size == outcomes.size
+
+  range_list(0, stretches.size).map(at => (stretches[at], outcomes[at]))
+}
+
+pub fn Scenario.outcome(self, build: Int) -> Outcome {
+  require 0 <= build < @series.size
+
+  // A build's number is on some line, and the build has the outcome that's written there.
+  spec number = @series.builds()[build].number
+  claim any (stretch, _) in @lines() { stretch.has(number) }
+  claim every (stretch, outcome) in @lines() {
+    if stretch.has(number) { result == outcome }
+  }
+
+  prove @lines()[@series.builds()[build].stretch].0.has(number)
+  @outcomes[@series.stretch_of(build)]
+}
 
 pub table Problem | message: LogLine {
   not_utf8        | "the line isn't UTF-8"
@@ -39,6 +63,9 @@ pub type Parser {
   line_number: Int = 0,
   error: ParseError? = none,  // The first one. The lines after it are ignored.
 }
+  claim @outcomes.size == @draft.stretches.size
+
+pub spec fn Parser.lines(self) -> List<(Stretch, Outcome)> { paired(@draft.stretches, @outcomes) }
 
 // Few series have shorter lines than this on average. Room that isn't used costs next to nothing.
 const short_line_bytes = 12
@@ -89,9 +116,7 @@ fn Parser.add_batch(edit self, batch: Batch, text: [u8]) {
   while line < batch.size and @error is none {
     end = batch.run_end(line)
     if end > line and (@draft.last_number else -1) < batch.numbers[line] {
-      @draft.add_builds(batch.numbers[line], batch.millis[line..end], batch.weights[line..end])
-      add_outcomes(edit @outcomes, batch.outcomes[line..end])
-      @line_number += end - line
+      @add_run(batch, line, end)
       line = end
     } else {
       @add_line(text[batch.start_of(line)..batch.start_of(line + 1) - 1])
@@ -100,13 +125,40 @@ fn Parser.add_batch(edit self, batch: Batch, text: [u8]) {
   }
 }
 
+// Adds the batch's lines in `first..end`.
+inline fn Parser.add_run(edit self, batch: Batch, first: Int, end: Int) {
+  proved require batch.is_run(first, end)
+
+  // Each line keeps its own number and outcome.
+  claim (old @lines()).is_prefix_of(@lines()) and @lines().size == old @lines().size + end - first
+  claim every line in first..end {
+    (stretch, outcome) = @lines()[old @lines().size + line - first]
+    stretch.first_number == stretch.last_number == batch.numbers[line]
+      and outcome == outcome_at(batch.outcomes[line])
+  }
+
+  @draft.add_builds(batch.numbers[first], batch.millis[first..end], batch.weights[first..end])
+  add_outcomes(edit @outcomes, batch.outcomes[first..end])
+  @line_number += end - first
+}
+
+spec fn outcome_at(position: u32) -> Outcome { Outcome.all.get(position) else :unusable }
+
 simd fn add_outcomes(edit outcomes: List<Outcome>, positions: [u32]) {
+  claim outcomes == old outcomes + positions.map(position => outcome_at(position))
+
   for position in positions {
     outcomes.push(if position == 0 { :passed } else if position == 1 { :failed } else { :unusable })
   }
 }
 
 fn Parser.add_line(edit self, line: [u8]) {
+  // Unless the series is refused, a line that isn't blank is added just as it was parsed.
+  spec words = line.cut('#').0
+  claim if @error is none {
+    @lines() == old @lines() + if words.trim().is_empty() { [] } else { [parse_line(words)] }
+  }
+
   @line_number += 1
   (content, _comment) = line.cut('#')
   if content.trim().is_empty() { return }

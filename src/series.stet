@@ -3,6 +3,8 @@
 // Builds are addressed by position, counted from 0, so gaps in their numbers don't matter. Alike
 // neighbors are stored once, as a stretch, and every query takes logarithmic time at most. Most
 // stretches are one build, numbered after the last, so only the exceptions to that are listed.
+part proofs/series
+
 import ./costs { Cost, CostList, Costs }
 import ./weights { Totals }
 
@@ -11,6 +13,29 @@ pub data Stretch { first_number: Size, last_number: Size, cost: Cost?, weight: S
   where first_number <= last_number
 
 pub fn Stretch.size(self) -> Int { @last_number - @first_number + 1 }
+
+// The plain form of a series, which the proofs compare the stored one with. It lists every build,
+// with its number and the index of its stretch.
+pub spec data Build { number: Int, stretch: Int }
+
+pub spec fn builds_of(stretches: [Stretch]) -> List<Build> {
+  claim every build in result {
+    0 <= build.stretch < stretches.size and stretches[build.stretch].has(build.number)
+  }
+
+  last = stretches.last() else return []
+  stretch = stretches.size - 1
+  builds_of(stretches[..stretch])
+    + range_list(last.first_number, last.last_number + 1).map(number => Build { number, stretch })
+}
+
+pub spec fn Stretch.has(self, number: Int) -> Bool { @first_number <= number <= @last_number }
+
+pub spec fn are_rising(stretches: [Stretch]) -> Bool {
+  every later in 0..stretches.size {
+    every at in 0..later { stretches[at].last_number < stretches[later].first_number }
+  }
+}
 
 // A build whose number doesn't follow on from the one before it.
 data Jump { build: Int, number: Int }
@@ -30,25 +55,44 @@ fn Range.repeats_weight(self, build: Int) -> i128 {
 pub type Draft {
   pub readonly size: Size = 0,
   pub readonly last_number: Int? = none,
-  stretches: Size = 0,
+  pub readonly stretches: ProofOnly<List<Stretch>> = proof_only([]),
+  stretch_count: Size = 0,
   costs: CostList,
   weights: Totals,
   jumps: List<Jump> = [],
   ranges: List<Range> = [],
 }
+  claim @size == builds_of(@stretches).size and @stretch_count == @stretches.size
+  claim jumps_fit(@jumps, builds_of(@stretches)) and ranges_fit(@ranges, builds_of(@stretches))
+  claim are_rising(@stretches)
+    and @stretches.all(stretch => stretch.last_number <= (@last_number else -1))
+  // The next build would be found too, if it were no exception.
+  claim match @jumps.last() {
+    some(jump) => @last_number is some(last) and last + 1 == jump.number + (@size - jump.build)
+    none => @last_number is none
+  }
+  claim match @ranges.last() {
+    some(range) => range.last < @size and @stretch_count == range.stretch + (@size - range.last)
+    none => @stretch_count == @size
+  }
 
 // `room` is a guess at the number of stretches.
-pub fn Draft.new(room: Size) -> Draft { Draft { costs: CostList(room), weights: Totals(room) } }
+pub fn Draft.new(room: Size) -> Draft {
+  claim result.stretches == []
+
+  Draft { costs: CostList(room), weights: Totals(room) }
+}
 
 pub fn Draft.add(edit self, stretch: Stretch) {
   require (@last_number else -1) < stretch.first_number
+  claim @stretches == old @stretches + [stretch]
 
-  @take_numbers(stretch.first_number, stretch.last_number)
+  note_jump(edit @jumps, @last_number, Jump { build: @size, number: stretch.first_number })
   if stretch.size() > 1 {
     @ranges.push(Range {
       first: @size,
       last: @size + stretch.size() - 1,
-      stretch: @stretches,
+      stretch: @stretch_count,
       weight: stretch.weight,
       earlier_repeats_weight: @ranges.last()?.repeats_weight(@size) else 0,
     })
@@ -56,40 +100,63 @@ pub fn Draft.add(edit self, stretch: Stretch) {
 
   @costs.push(stretch.cost)
   @weights.push(stretch.weight)
-  @stretches += 1
+  @stretches = proof_only(@stretches + [stretch])
+  @stretch_count += 1
+  @last_number = stretch.last_number
   @size += stretch.size()
 }
 
 // Adds builds with consecutive numbers, each as a stretch. Their costs are in milliseconds.
-pub fn Draft.add_builds(edit self, first_number: Size, millis: [u32], weights: [u32]) {
+pub fn Draft.add_builds(edit self, first_number: u32, millis: [u32], weights: [u32]) {
   require (@last_number else -1) < first_number and 0 < millis.size == weights.size
+  claim @stretches == old @stretches + singles(first_number, millis, weights)
 
-  @take_numbers(first_number, first_number + millis.size - 1)
+  proof singles_follow_on(@stretches, singles(first_number, millis, weights), first_number)
+  note_jump(edit @jumps, @last_number, Jump { build: @size, number: first_number })
   @costs.extend(millis)
   @weights.extend(weights)
-  @stretches += millis.size
+  @stretches = proof_only(@stretches + singles(first_number, millis, weights))
+  @stretch_count += millis.size
+  @last_number = first_number + millis.size - 1
   @size += millis.size
 }
 
-fn Draft.take_numbers(edit self, first: Int, last: Int) {
-  if @last_number != first - 1 { @jumps.push(Jump { build: @size, number: first }) }
-  @last_number = last
+pub spec fn singles(first_number: u32, millis: [u32], weights: [u32]) -> List<Stretch> {
+  require millis.size == weights.size <= 1 << 48
+
+  range_list(0, millis.size).map(at => Stretch {
+    first_number: first_number + at,
+    last_number: first_number + at,
+    cost: if millis[at] == costs.no_millis { none } else { Cost.of(millis[at] * 1ms) },
+    weight: weights[at],
+  })
+}
+
+// Lists a build, unless its number follows on from `last_number`.
+fn note_jump(edit jumps: List<Jump>, last_number: Int?, jump: Jump) {
+  if last_number != jump.number - 1 { jumps.push(jump) }
 }
 
 pub type Series {
   pub readonly size: Size,
+  pub readonly stretches: ProofOnly<List<Stretch>>,
   costs: Costs,     // For each stretch.
   weights: Totals,  // For each stretch's first build.
   jumps: List<Jump>,
   ranges: List<Range>,
 }
+  claim @size == builds_of(@stretches).size and are_rising(@stretches)
+  claim jumps_fit(@jumps, builds_of(@stretches)) and ranges_fit(@ranges, builds_of(@stretches))
 
 pub fn Series.new(take draft: Draft) -> Series {
   require draft.size > 0
+  claim result.stretches == old draft.stretches
 
-  Draft { size, costs, weights, jumps, ranges, .. } = take draft
-  Series { size, costs: Costs(costs), weights, jumps, ranges }
+  Draft { size, stretches, costs, weights, jumps, ranges, .. } = take draft
+  Series { size, stretches, costs: Costs(costs), weights, jumps, ranges }
 }
+
+pub spec fn Series.builds(self) -> List<Build> { builds_of(@stretches) }
 
 // Returns the last range that starts no later than a build.
 inline fn Series.range_by(self, build: Int) -> read Range? {
@@ -99,6 +166,7 @@ inline fn Series.range_by(self, build: Int) -> read Range? {
 // Returns the index of the stretch that holds a build.
 pub fn Series.stretch_of(self, build: Int) -> Int {
   require 0 <= build < @size
+  claim result == @builds()[build].stretch
 
   @range_by(build)?.stretch_of(build) else build
 }
@@ -106,6 +174,7 @@ pub fn Series.stretch_of(self, build: Int) -> Int {
 // Returns the number by which the user knows a build.
 pub fn Series.number(self, build: Int) -> Int {
   require 0 <= build < @size
+  claim result == @builds()[build].number
 
   jump = @jumps[@jumps.partition_point(other => other.build <= build) - 1]
   jump.number + (build - jump.build)

@@ -1,0 +1,44 @@
+// Why a series' lists of exceptions give the same answers as a list of all its builds.
+part of series
+
+// Each build's number counts on from the last jump that's no later.
+spec fn jumps_fit(jumps: [Jump], builds: [Build]) -> Bool {
+  (if jumps.is_empty() { builds.is_empty() } else { jumps[0].build == 0 })
+    and every at, jump in jumps {
+      jump.build < builds.size and every build in 0..builds.size {
+        if jump.build <= build and (at == jumps.size - 1 or build < jumps[at + 1].build) {
+          builds[build].number == jump.number + (build - jump.build)
+        }
+      }
+    }
+}
+
+// Each build's stretch counts on from the last range that starts no later, or else from 0.
+spec fn ranges_fit(ranges: [Range], builds: [Build]) -> Bool {
+  (every build in 0..builds.size {
+    if ranges.is_empty() or build < ranges[0].first { builds[build].stretch == build }
+  })
+    and every at, range in ranges {
+      range.first < builds.size and every build in 0..builds.size {
+        if range.first <= build and (at == ranges.size - 1 or build < ranges[at + 1].first) {
+          builds[build].stretch == range.stretch + max(build - range.last, 0)
+        }
+      }
+    }
+}
+
+proof fn singles_follow_on(before: [Stretch], added: [Stretch], first_number: Int) {
+  require every at, stretch in added {
+    stretch.first_number == stretch.last_number == first_number + at
+  }
+
+  decreases added.size
+  claim builds_of(before + added)
+    == builds_of(before) + range_list(0, added.size)
+      .map(at => Build { number: first_number + at, stretch: before.size + at })
+
+  if not added.is_empty() {
+    singles_follow_on(before, added[..added.size - 1], first_number)
+    prove (before + added)[..before.size + added.size - 1] == before + added[..added.size - 1]
+  }
+}
