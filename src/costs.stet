@@ -11,7 +11,30 @@ const no_micros = Int.max_value()
 
 pub type CostList = seconds(List<u16>) | millis(List<u32>) | micros(List<Int>)
 
-pub fn CostList.new(room: Size) -> CostList { :seconds(with_room<u16>(room)) }
+// Claims speak of costs in microseconds, whatever width they're stored in.
+pub spec fn micros_of(cost: Cost?) -> Int { cost?.micros() else no_micros }
+
+pub spec fn cost_of(micros: Int) -> Cost? {
+  if 0 < micros < no_micros { Cost.of(micros * 1us) } else { none }
+}
+
+spec fn scaled(units: Int, unit_micros: Int, no_cost: Int) -> Int {
+  if units == no_cost { no_micros } else { units * unit_micros }
+}
+
+pub spec fn CostList.in_micros(self) -> List<Int> {
+  match self {
+    :seconds(items) => items.map(n => scaled(n, 1_000_000, no_seconds))
+    :millis(items) => items.map(n => scaled(n, 1000, no_millis))
+    :micros(items) => items.map(n => scaled(n, 1, no_micros))
+  }
+}
+
+pub fn CostList.new(room: Size) -> CostList {
+  claim result.in_micros() == []
+
+  :seconds(with_room<u16>(room))
+}
 
 fn with_room<T: Plain>(room: Size) -> List<T> {
   var items = List<T>()
@@ -20,6 +43,8 @@ fn with_room<T: Plain>(room: Size) -> List<T> {
 }
 
 pub fn CostList.push(edit self, cost: Cost?) {
+  claim @in_micros() == old @in_micros() + [micros_of(cost)]
+
   if @try_push(cost) { return }
   @widen()
   @push(cost)  // allow(deep-input): there are only three widths.
@@ -27,10 +52,18 @@ pub fn CostList.push(edit self, cost: Cost?) {
 
 // Adds costs that are given in milliseconds, or as `no_millis`.
 pub simd fn CostList.extend(edit self, millis: [u32]) {
+  claim @in_micros() == old @in_micros() + millis.map(n => scaled(n, 1000, no_millis))
+
   if edit self is :seconds(items) {
     start = items.size
     var misfits: u32 = 0
-    for n in millis {
+    spec before = items
+    for at, n in millis {
+      invariant items.size == start + at and before.is_prefix_of(items)
+      invariant misfits != 0 or every done in 0..at {
+        scaled(items[start + done], 1_000_000, no_seconds) == scaled(millis[done], 1000, no_millis)
+      }
+
       seconds = n / 1000
       misfits |= if n == no_millis { 0 } else { (n - seconds * 1000) | u32(seconds >= no_seconds) }
       items.push(u16(min(seconds, no_seconds)))
@@ -50,6 +83,8 @@ fn millis_to_micros(n: u32) -> Int {
 }
 
 fn CostList.try_push(edit self, cost: Cost?) -> Bool {
+  claim @in_micros() == old @in_micros() + if result { [micros_of(cost)] } else { [] }
+
   match edit self {
     :seconds(items) => items.push(u16(in_units(cost, 1_000_000, no_seconds) else return false))
     :millis(items) => items.push(u32(in_units(cost, 1000, no_millis) else return false))
@@ -67,6 +102,8 @@ inline fn in_units(cost: Cost?, unit_micros: Int, no_cost: Int) -> Int? {
 }
 
 fn CostList.widen(edit self) {
+  claim @in_micros() == old @in_micros() and self is not :seconds(_)
+
   self = match self {
     :seconds(items) =>
       :millis(items.map(n => if n == no_seconds { no_millis } else { u32(n) * 1000 }))
@@ -77,7 +114,17 @@ fn CostList.widen(edit self) {
 
 pub type Costs = seconds(Minima<u16>) | millis(Minima<u32>) | micros(Minima<Int>)
 
+pub spec fn Costs.in_micros(self) -> List<Int> {
+  match self {
+    :seconds(minima) => minima.items().map(n => scaled(n, 1_000_000, no_seconds))
+    :millis(minima) => minima.items().map(n => scaled(n, 1000, no_millis))
+    :micros(minima) => minima.items().map(n => scaled(n, 1, no_micros))
+  }
+}
+
 pub fn Costs.new(take list: CostList) -> Costs {
+  claim result.in_micros() == old list.in_micros()
+
   match take list {
     :seconds(items) => :seconds(Minima(items, no_seconds))
     :millis(items) => :millis(Minima(items, no_millis))
@@ -87,6 +134,10 @@ pub fn Costs.new(take list: CostList) -> Costs {
 
 // Returns the lowest of the costs in `first..=last`, or none if there's no cost there.
 pub inline fn Costs.lowest(self, first: Int, last: Int) -> Cost? {
+  claim 0 <= first <= last < @in_micros().size
+  claim every at in first..=last { micros_of(result) <= @in_micros()[at] }
+  claim any at in first..=last { result == cost_of(@in_micros()[at]) }
+
   match self {
     :seconds(minima) => from_units(minima.least(first, last), 1s, no_seconds)
     :millis(minima) => from_units(least_of_wide(minima, first, last), 1ms, no_millis)

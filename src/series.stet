@@ -5,7 +5,7 @@
 // stretches are one build, numbered after the last, so only the exceptions to that are listed.
 part proofs/series
 
-import ./costs { Cost, CostList, Costs }
+import ./costs { Cost, CostList, Costs, micros_of, no_millis }
 import ./weights { Totals }
 
 // Consecutive builds that are alike. They have no cost if they're known to be unusable.
@@ -66,6 +66,7 @@ pub type Draft {
   claim jumps_fit(@jumps, builds_of(@stretches)) and ranges_fit(@ranges, builds_of(@stretches))
   claim are_rising(@stretches)
     and @stretches.all(stretch => stretch.last_number <= (@last_number else -1))
+  claim @costs.in_micros() == @stretches.map(stretch => micros_of(stretch.cost))
   // The next build would be found too, if it were no exception.
   claim match @jumps.last() {
     some(jump) => @last_number is some(last) and last + 1 == jump.number + (@size - jump.build)
@@ -109,6 +110,7 @@ pub fn Draft.add(edit self, stretch: Stretch) {
 // Adds builds with consecutive numbers, each as a stretch. Their costs are in milliseconds.
 pub fn Draft.add_builds(edit self, first_number: u32, millis: [u32], weights: [u32]) {
   require (@last_number else -1) < first_number and 0 < millis.size == weights.size
+  proved require not millis.has(0)
   claim @stretches == old @stretches + singles(first_number, millis, weights)
 
   proof singles_follow_on(@stretches, singles(first_number, millis, weights), first_number)
@@ -127,7 +129,7 @@ pub spec fn singles(first_number: u32, millis: [u32], weights: [u32]) -> List<St
   range_list(0, millis.size).map(at => Stretch {
     first_number: first_number + at,
     last_number: first_number + at,
-    cost: if millis[at] == costs.no_millis { none } else { Cost.of(millis[at] * 1ms) },
+    cost: if millis[at] == no_millis { none } else { Cost.of(millis[at] * 1ms) },
     weight: weights[at],
   })
 }
@@ -147,6 +149,7 @@ pub type Series {
 }
   claim @size == builds_of(@stretches).size and are_rising(@stretches)
   claim jumps_fit(@jumps, builds_of(@stretches)) and ranges_fit(@ranges, builds_of(@stretches))
+  claim @costs.in_micros() == @stretches.map(stretch => micros_of(stretch.cost))
 
 pub fn Series.new(take draft: Draft) -> Series {
   require draft.size > 0
@@ -157,6 +160,11 @@ pub fn Series.new(take draft: Draft) -> Series {
 }
 
 pub spec fn Series.builds(self) -> List<Build> { builds_of(@stretches) }
+
+// The cost on a build's line.
+pub spec fn Series.given_cost(self, build: Int) -> Cost? {
+  @stretches[(try @builds().get(build)).stretch].cost
+}
 
 // Returns the last range that starts no later than a build.
 inline fn Series.range_by(self, build: Int) -> read Range? {
@@ -181,16 +189,26 @@ pub fn Series.number(self, build: Int) -> Int {
 }
 
 // Returns how long a build's trial takes, or none if the build is known to be unusable.
-pub simd fn Series.cost(self, build: Int) -> Cost? { @lowest_cost(build, build) }
+pub simd fn Series.cost(self, build: Int) -> Cost? {
+  claim result == @given_cost(build)
+
+  @lowest_cost(build, build)
+}
 
 // Returns the lowest cost of the builds in `first..=last`, or none if none of them can be tested.
 pub inline fn Series.lowest_cost(self, first: Int, last: Int) -> Cost? {
+  claim every build in first..=last { micros_of(result) <= micros_of(@given_cost(build)) }
+  claim first > last or any build in first..=last { result == @given_cost(build) }
+
+  proof spans_match(@stretches, first, last)
   if @ranges.is_empty() { return @costs.lowest(first, last) }
   @lowest_cost_with_ranges(first, last)
 }
 
 // Says whether there's a build in `first..=last` that isn't known to be unusable.
 pub simd fn Series.can_test_any(self, first: Int, last: Int) -> Bool {
+  claim result == any build in first..=last { @given_cost(build) is not none }
+
   first <= last and @lowest_cost(first, last) is not none
 }
 

@@ -42,3 +42,30 @@ proof fn singles_follow_on(before: [Stretch], added: [Stretch], first_number: In
     prove (before + added)[..before.size + added.size - 1] == before + added[..added.size - 1]
   }
 }
+
+// Each build is in the same stretch as the one before it, or in the next.
+proof fn no_stretch_is_skipped(stretches: [Stretch]) {
+  spec builds = builds_of(stretches)
+  claim (builds.last()?.stretch else -1) == stretches.size - 1
+  claim every at in 1..builds.size { 0 <= builds[at].stretch - builds[at - 1].stretch <= 1 }
+
+  if not stretches.is_empty() { no_stretch_is_skipped(stretches[..stretches.size - 1]) }
+}
+
+// The builds in `first..=last` are in just the stretches from the first one's to the last one's.
+proof fn spans_match(stretches: [Stretch], first: Int, last: Int) {
+  decreases last - first
+
+  spec builds = builds_of(stretches)
+  claim if 0 <= first <= last < builds.size {
+    (every at in first..=last {
+      builds[first].stretch <= builds[at].stretch <= builds[last].stretch
+    })
+      and every stretch in builds[first].stretch..=builds[last].stretch {
+        any at in first..=last { builds[at].stretch == stretch }
+      }
+  }
+
+  no_stretch_is_skipped(stretches)
+  if first < last { spans_match(stretches, first, last - 1) }
+}
