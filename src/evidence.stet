@@ -24,9 +24,23 @@ pub type Evidence {
   claim every build in @passes {
     0 <= build < @size and not (@last_pass < build < @first_failure)
   }
+  claim @unusable.all(build => 0 <= build < @size)
+  claim every later in 0..@unusable.size {
+    every at in 0..later { @unusable[at] <= @unusable[later] }
+  }
+
+// Says whether a trial of this build has had this outcome.
+pub spec fn Evidence.has(self, build: Int, outcome: Outcome) -> Bool {
+  match outcome {
+    :passed => @passes.has(build)
+    :failed => @failures.has(build)
+    :unusable => @unusable.has(build)
+  }
+}
 
 pub fn Evidence.new(size: Size) -> Evidence {
   claim result.size == size and result.passes == [] and result.failures == []
+  claim result.unusable == []
 
   Evidence { size, first_failure: size }
 }
@@ -37,6 +51,7 @@ pub fn Evidence.record(edit self, build: Int, outcome: Outcome) {
   // No result is lost or made up.
   claim @passes == if outcome is :passed { old @passes + [build] } else { old @passes }
   claim @failures == if outcome is :failed { old @failures + [build] } else { old @failures }
+  claim is_permutation(@unusable, old @unusable + if outcome is :unusable { [build] } else { [] })
   claim @size == old @size
 
   match outcome {

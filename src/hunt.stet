@@ -12,17 +12,25 @@ pub type Hunt {
   pub readonly series: Frozen<Series>,
   pub readonly roster: Roster,
   pub readonly history: List<Record> = [],  // In the order that the trials ended.
-  planner: Planner = Planner(),
+  planner: Planner,
 }
+  claim @roster.evidence.size == @series.size
+  // The verdict rests on just the results that the timeline lists.
+  claim every build: Int {
+    every outcome: Outcome {
+      @roster.evidence.has(build, outcome)
+        == @history.any(record => record.trial.build == build and record.outcome == outcome)
+    }
+  }
 
 // Begins a hunt, with its first trials started at time 0.
 pub fn Hunt.new(take series: Frozen<Series>, workers: Size) -> Hunt {
   require workers >= 1
+  claim result.series.stretches == old series.stretches and result.history == []
 
-  roster = Roster(series.size, workers)
-  var hunt = Hunt { series, roster }
-  hunt.deal()
-  hunt
+  var roster = Roster(series.size, workers), planner = Planner()
+  deal(series.value, edit planner, edit roster)
+  Hunt { series, roster, planner }
 }
 
 pub fn Hunt.job(self, worker: Int) -> Job { @roster.jobs[worker] }
@@ -32,6 +40,11 @@ pub fn Hunt.is_over(self) -> Bool { @roster.jobs.all(job => job is :idle) }
 pub fn Hunt.waited(self) -> Duration { @history.last()?.ended else 0s }
 
 pub fn Hunt.finish(edit self, worker: Int, outcome: Outcome?, now: Duration) {
+  // The trial that the worker held joins the history, with this outcome.
+  claim old @job(worker) is :running(held) | :canceled(held)
+    and @history == old @history + [Record { worker, trial: held, ended: now, outcome }]
+  claim @series.stretches == old @series.stretches
+
   trial = match @job(worker) {
     :running(held) | :canceled(held) => held
     :idle => panic("an idle worker has no trial to finish")
@@ -43,15 +56,17 @@ pub fn Hunt.finish(edit self, worker: Int, outcome: Outcome?, now: Duration) {
   }
 
   @history.push(Record { worker, trial, ended: now, outcome })
-  @deal()
+  deal(@series.value, edit @planner, edit @roster)
 }
 
 // Gives the idle workers new trials. If another worker is about to report, its `finish` does that
 // instead, since trials that are placed together and with more answers divide the doubt better.
-fn Hunt.deal(edit self) {
-  now = @roster.now
+fn deal(series: Series, edit planner: Planner, edit roster: Roster) {
+  claim roster.evidence == old roster.evidence
+
+  now = roster.now
   var idle = List<Int>(), running = List<Int>()
-  for worker, job in @roster.jobs {
+  for worker, job in roster.jobs {
     match job {
       :idle => idle.push(worker)
       :running(trial) if trial.due > now => running.push(trial.build)
@@ -60,10 +75,10 @@ fn Hunt.deal(edit self) {
   }
 
   // allow(slow-guard): it looks at each running trial once, which planning does anyway.
-  for at, build in @planner.choose(@series.value, @roster.evidence, running, idle.size) {
-    cost = @series.cost(build) else panic("the planner only chooses builds that can be tested")
+  for at, build in planner.choose(series, roster.evidence, running, idle.size) {
+    cost = series.cost(build) else panic("the planner only chooses builds that can be tested")
 
     // allow(slow-guard): it checks that no other worker has the build, and workers are few.
-    @roster.start(idle[at], Trial { build, started: now, due: now + cost })
+    roster.start(idle[at], Trial { build, started: now, due: now + cost })
   }
 }

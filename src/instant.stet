@@ -1,10 +1,18 @@
 // Runs a hunt on a virtual clock, so it takes no time and always goes the same way.
-import ./hunt { Hunt }
+import ./hunt { Hunt, Record }
 import ./scenario { Scenario }
 
 pub fn run(scenario: Scenario, workers: Size) -> Hunt {
+  claim result.is_over() and result.series.stretches == scenario.series.stretches
+
+  // Each trial's outcome is its own build's.
+  claim is_faithful(result.history, scenario)
+
   var hunt = Hunt(scenario.series, workers), now = 0s
   while next_to_end(hunt, now) is some(end) {
+    invariant is_faithful(hunt.history, scenario)
+    invariant hunt.series.stretches == scenario.series.stretches
+
     now = end.time
     outcome = if end.is_complete { some(scenario.outcome(end.build)) } else { none }
     hunt.finish(end.worker, outcome, now)
@@ -13,10 +21,21 @@ pub fn run(scenario: Scenario, workers: Size) -> Hunt {
   hunt
 }
 
+pub spec fn is_faithful(history: [Record], scenario: Scenario) -> Bool {
+  every record in history {
+    record.outcome is none or record.outcome == scenario.given_outcome(record.trial.build)
+  }
+}
+
 data End { worker: Int, build: Int, time: Duration, is_complete: Bool }
 
 // A canceled trial ends at once, but it still has its answer if it was due at that very moment.
 fn next_to_end(hunt: Hunt, now: Duration) -> End? {
+  claim match result {
+    some(end) => hunt.roster.jobs.get(end.worker) is some(job) and job.build() == end.build
+    none => hunt.is_over()
+  }
+
   var next: End? = none
   for worker, job in hunt.roster.jobs {
     (trial, time) = match job {

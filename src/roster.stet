@@ -74,6 +74,10 @@ pub fn Roster.finish(edit self, worker: Int, outcome: Outcome?, now: Duration) {
     @evidence.passes == old @evidence.passes + (if outcome == :passed { [build] } else { [] })
       and @evidence.failures
         == old @evidence.failures + (if outcome == :failed { [build] } else { [] })
+      and is_permutation(
+        @evidence.unusable,
+        old @evidence.unusable + (if outcome == :unusable { [build] } else { [] }),
+      )
   }
 
   // Another trial is canceled exactly when it's outside the range, and no answer is still due.

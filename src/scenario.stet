@@ -23,8 +23,14 @@ spec fn paired(stretches: [Stretch], outcomes: [Outcome]) -> List<(Stretch, Outc
   range_list(0, stretches.size).map(at => (stretches[at], outcomes[at]))
 }
 
+// The outcome on a build's line.
+pub spec fn Scenario.given_outcome(self, build: Int) -> Outcome? {
+  @outcomes[(try @series.builds().get(build)).stretch]
+}
+
 pub fn Scenario.outcome(self, build: Int) -> Outcome {
   require 0 <= build < @series.size
+  claim result == @given_outcome(build)
 
   // A build's number is on some line, and the build has the outcome that's written there.
   spec number = @series.builds()[build].number
