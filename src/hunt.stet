@@ -1,6 +1,6 @@
 // The hunt as a state machine with no clock or threads of its own. Its workers look up their jobs,
 // and report each trial's end to `finish`, which cancels and deals out the others.
-import ./evidence { Outcome }
+import ./evidence { Evidence, Outcome }
 import ./planner { Planner }
 import ./roster { Job, Roster, Trial }
 import ./series { Series }
@@ -15,6 +15,8 @@ pub type Hunt {
   planner: Planner,
 }
   claim @roster.evidence.size == @series.size
+  // The hunt doesn't end while a build could still narrow the range. `deal` checks that.
+  claim if @roster.jobs.all(job => job is :idle) { has_tried_all(@series.value, @roster.evidence) }
   // The verdict rests on just the results that the timeline lists.
   claim every build: Int {
     every outcome: Outcome {
@@ -22,6 +24,17 @@ pub type Hunt {
         == @history.any(record => record.trial.build == build and record.outcome == outcome)
     }
   }
+
+// Every build inside the range is one to skip, or has been tried and found unusable.
+pub spec fn has_tried_all(series: Series, evidence: Evidence) -> Bool {
+  are_unusable(series, evidence, evidence.last_pass + 1, evidence.first_failure)
+}
+
+pub spec fn are_unusable(series: Series, evidence: Evidence, first: Int, end: Int) -> Bool {
+  every build in first..end {
+    series.given_cost(build) is none or evidence.unusable.has(build)
+  }
+}
 
 // Begins a hunt, with its first trials started at time 0.
 pub fn Hunt.new(take series: Frozen<Series>, workers: Size) -> Hunt {
@@ -63,6 +76,7 @@ pub fn Hunt.finish(edit self, worker: Int, outcome: Outcome?, now: Duration) {
 // instead, since trials that are placed together and with more answers divide the doubt better.
 fn deal(series: Series, edit planner: Planner, edit roster: Roster) {
   claim roster.evidence == old roster.evidence
+  claim if roster.jobs.all(job => job is :idle) { has_tried_all(series, roster.evidence) }
 
   now = roster.now
   var idle = List<Int>(), running = List<Int>()
@@ -81,4 +95,26 @@ fn deal(series: Series, edit planner: Planner, edit roster: Roster) {
     // allow(slow-guard): it checks that no other worker has the build, and workers are few.
     roster.start(idle[at], Trial { build, started: now, due: now + cost })
   }
+
+  if roster.jobs.all(job => job is :idle) and can_narrow(series, roster.evidence) {
+    panic("the planner only stops when no build could narrow the range")
+  }
+}
+
+// Looks between each unusable build and the next, without the planner's help.
+fn can_narrow(series: Series, evidence: Evidence) -> Bool {
+  claim result == not has_tried_all(series, evidence)
+
+  var first = evidence.last_pass + 1
+  for at, build in evidence.unusable {
+    invariant evidence.last_pass < first
+      and are_unusable(series, evidence, evidence.last_pass + 1, first)
+    invariant evidence.unusable[..at].all(earlier => earlier < first)
+
+    if build >= evidence.first_failure { break }
+    if series.can_test_any(first, build - 1) { return true }
+    first = max(first, build + 1)
+  }
+
+  series.can_test_any(first, evidence.first_failure - 1)
 }
