@@ -52,6 +52,12 @@ pub fn Hunt.is_over(self) -> Bool { @roster.jobs.all(job => job is :idle) }
 
 pub fn Hunt.waited(self) -> Duration { @history.last()?.ended else 0s }
 
+pub spec fn Hunt.has_contradiction(self) -> Bool {
+  any passed in @roster.evidence.passes {
+    @roster.evidence.failures.any(failed => failed <= passed)
+  }
+}
+
 pub fn Hunt.finish(edit self, worker: Int, outcome: Outcome?, now: Duration) {
   // The trial that the worker held joins the history, with this outcome.
   claim old @job(worker) is :running(held) | :canceled(held)

@@ -8,6 +8,16 @@ pub fn run(scenario: Scenario, workers: Size) -> Hunt {
   // Each trial's outcome is its own build's.
   claim is_faithful(result.history, scenario)
 
+  // So by the series' own lines, a culprit fails and its predecessor passes, and no build inside a
+  // range could have given an answer.
+  claim if result.roster.evidence.verdict() is :culprit(build) {
+    scenario.given_outcome(build) == :failed and scenario.given_outcome(build - 1) == :passed
+  }
+
+  claim every build in result.roster.evidence.last_pass + 1..result.roster.evidence.first_failure {
+    scenario.series.given_cost(build) is none or scenario.given_outcome(build) == :unusable
+  }
+
   var hunt = Hunt(scenario.series, workers), now = 0s
   while next_to_end(hunt, now) is some(end) {
     invariant is_faithful(hunt.history, scenario)

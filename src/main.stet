@@ -50,6 +50,13 @@ fn run(options: Options) -> u8 {
 }
 
 fn exit_code(hunt: Hunt) -> u8 {
+  claim (result == 4) == hunt.has_contradiction()
+
+  // A script is only told of success if some build failed just after one that passed.
+  claim if result == 0 {
+    any failed in hunt.roster.evidence.failures { hunt.roster.evidence.passes.has(failed - 1) }
+  }
+
   evidence = hunt.roster.evidence
   if not evidence.contradictions().is_empty() { return 4 }
   if evidence.verdict() is :culprit(_) { 0 } else { 1 }

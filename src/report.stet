@@ -1,8 +1,8 @@
 // Puts a finished hunt into words.
 import time
 import unicode
-import ./evidence { Verdict }
-import ./hunt { Hunt, Record }
+import ./evidence { Evidence }
+import ./hunt { Hunt, Record, has_tried_all }
 import ./series { Series }
 
 // What a trial was good for. All but the first are waste.
@@ -17,8 +17,18 @@ const longest_duration = (1 << 60) * 1us
 pub data TooLong {}
 
 pub fn summary(hunt: Hunt) -> Text {
+  require hunt.is_over()
+  claim if succeeds {
+    blames_rightly(result, hunt.series.value, hunt.roster.evidence)
+  }
+
+  // If a build passed after an earlier one failed, the next line says so.
+  claim if succeeds and hunt.has_contradiction() {
+    result.starts_with("{verdict_line(hunt.series.value, hunt.roster.evidence)}\nContradiction: ")
+  }
+
   evidence = hunt.roster.evidence
-  var text = "{verdict_line(hunt.series.value, evidence.verdict())}\n"
+  var text = "{verdict_line(hunt.series.value, evidence)}\n"
 
   contradictions = evidence.contradictions().sorted()
   if not contradictions.is_empty() {
@@ -31,10 +41,21 @@ pub fn summary(hunt: Hunt) -> Text {
   text + effort_lines(hunt)
 }
 
-fn verdict_line(series: Series, verdict: Verdict) -> Text {
+// The report begins with the culprit's and its predecessor's own numbers, or else blames no build.
+pub spec fn blames_rightly(text: [u8], series: Series, evidence: Evidence) -> Bool {
+  :culprit(build) = evidence.verdict() else return text.starts_with("No culprit: ")
+  series.builds().get(build) is some(bad)
+    and series.builds().get(build - 1) is some(good)
+    and text.starts_with("Culprit: build {bad.number} failed, and build {good.number} passed.")
+}
+
+fn verdict_line(series: Series, evidence: Evidence) -> Text {
+  proved require has_tried_all(series, evidence)  // That's why it can call the suspects unusable.
+  claim blames_rightly(result, series, evidence)
+
   first = series.number(0)
   last = series.number(series.size - 1)
-  match verdict {
+  match evidence.verdict() {
     :culprit(build) => {
       "Culprit: build {series.number(build)} failed, and build {series.number(build - 1)} passed."
     }
