@@ -40,6 +40,7 @@ pub spec fn are_unusable(series: Series, evidence: Evidence, first: Int, end: In
 pub fn Hunt.new(take series: Frozen<Series>, workers: Size) -> Hunt {
   require workers >= 1
   claim result.series.stretches == old series.stretches and result.history == []
+  claim result.roster.jobs.all(job => job is not :canceled(_))
 
   var roster = Roster(series.size, workers), planner = Planner()
   deal(series.value, edit planner, edit roster)
@@ -64,6 +65,20 @@ pub fn Hunt.finish(edit self, worker: Int, outcome: Outcome?, now: Duration) {
     and @history == old @history + [Record { worker, trial: held, ended: now, outcome }]
   claim @series.stretches == old @series.stretches
 
+  // A trial is only canceled before it's due, and once its build is cleared. Only a canceled
+  // trial's late answer can undo that.
+  claim every job in @roster.jobs {
+    if job is :canceled(trial) and not (old @roster.jobs).has(job) {
+      trial.due > now and @roster.has_cleared(trial.build)
+    }
+  }
+
+  claim if outcome is none or old @job(worker) is :running(_) {
+    every build: Int {
+      if old @roster.has_cleared(build) { @roster.has_cleared(build) }
+    }
+  }
+
   trial = match @job(worker) {
     :running(held) | :canceled(held) => held
     :idle => panic("an idle worker has no trial to finish")
@@ -82,6 +97,11 @@ pub fn Hunt.finish(edit self, worker: Int, outcome: Outcome?, now: Duration) {
 // instead, since trials that are placed together and with more answers divide the doubt better.
 fn deal(series: Series, edit planner: Planner, edit roster: Roster) {
   claim roster.evidence == old roster.evidence
+  claim every job in roster.jobs {
+    (old roster.jobs).has(job)
+      or (job is :running(trial) and roster.evidence.last_pass < trial.build)
+  }
+
   claim if roster.jobs.all(job => job is :idle) { has_tried_all(series, roster.evidence) }
 
   now = roster.now

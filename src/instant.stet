@@ -18,10 +18,22 @@ pub fn run(scenario: Scenario, workers: Size) -> Hunt {
     scenario.series.given_cost(build) is none or scenario.given_outcome(build) == :unusable
   }
 
+  // No trial that was canceled turns out to have been needed.
+  claim every record in result.history {
+    record.outcome is not none or not result.roster.evidence.is_suspect(record.trial.build)
+  }
+
   var hunt = Hunt(scenario.series, workers), now = 0s
   while next_to_end(hunt, now) is some(end) {
     invariant is_faithful(hunt.history, scenario)
     invariant hunt.series.stretches == scenario.series.stretches
+    invariant every job in hunt.roster.jobs {
+      if job is :canceled(trial) { trial.due > now and hunt.roster.has_cleared(trial.build) }
+    }
+
+    invariant every record in hunt.history {
+      record.outcome is not none or hunt.roster.has_cleared(record.trial.build)
+    }
 
     now = end.time
     outcome = if end.is_complete { some(scenario.outcome(end.build)) } else { none }
@@ -44,6 +56,15 @@ fn next_to_end(hunt: Hunt, now: Duration) -> End? {
   claim match result {
     some(end) => hunt.roster.jobs.get(end.worker) is some(job) and job.build() == end.build
     none => hunt.is_over()
+  }
+
+  // No time passes while a trial is being stopped.
+  claim if result is some(end) {
+    every worker, job in hunt.roster.jobs {
+      if job is :canceled(trial) {
+        end.time <= now and if worker == end.worker { end.is_complete == (trial.due <= now) }
+      }
+    }
   }
 
   var next: End? = none

@@ -30,6 +30,7 @@ pub type Roster {
   pub readonly jobs: List<Job>,
   pub readonly now: Duration = 0s,  // When the last trial ended.
 }
+  claim @jobs.all(job => (job.build() else 0) >= 0)
   // No build is tested twice at once.
   claim every a in 0..@jobs.size {
     every b in 0..@jobs.size {
@@ -46,6 +47,15 @@ pub fn Roster.new(builds: Size, workers: Size) -> Roster {
 }
 
 pub spec fn Roster.awaits_answer(self) -> Bool { @jobs.any(job => job.is_due(@now)) }
+
+// The build is outside the range, and no running trial's answer could bring it back in.
+pub spec fn Roster.has_cleared(self, build: Int) -> Bool {
+  build > @evidence.first_failure or any passed in @evidence.passes {
+    build <= passed < @evidence.first_failure and every job in @jobs {
+      if job is :running(trial) { passed < trial.build }
+    }
+  }
+}
 
 pub fn Roster.start(edit self, worker: Int, trial: Trial) {
   require 0 <= worker < @jobs.size and @jobs[worker] is :idle
