@@ -4,6 +4,8 @@
 // It refuses nothing. Any other line, right or wrong, is marked as unread and left to the parser.
 // Every lane goes through every step, so numbers may wrap in lanes that are then marked or ignored.
 // They're all u32s, because the vector code for a mix of widths is several times slower.
+part proofs/batch
+
 import masks
 import cpu/simd512
 import ./costs { no_millis }
@@ -69,10 +71,25 @@ pub simd fn Batch.run_end(self, first: Int) -> Count {
   @size
 }
 
+// The batch has the text's first lines, with none left out, split or run together.
+pub spec fn Batch.has_lines_of(self, text: [u8]) -> Bool { are_lines(text, @starts, @size) }
+
+spec fn are_lines(text: [u8], starts: [u32], count: Int) -> Bool {
+  0 <= count < starts.size and starts[0] == 0 and every line in 0..count {
+    end = Int(starts[line + 1]) - 1
+    has_no_newline(text, starts[line], end) and text.get(end) == '\n'
+  }
+}
+
+spec fn has_no_newline(text: [u8], from: Int, to: Int) -> Bool {
+  0 <= from <= to <= text.size and every at in from..to { text[at] != '\n' }
+}
+
 // Replaces the batch with some of the lines from `start`. It may have none, if the first is very
 // long or ends near the end of the text.
 pub fn Batch.read(edit self, text: [u8], start: Size) {
   require lookbehind <= start <= text.size - lookahead
+  claim @has_lines_of(text[start..])
 
   @find_lines(text[start - lookbehind..].first_items(max_bytes))
   @has_other_lines = @has_other_lines or not @read_lines_in_seconds()
@@ -81,22 +98,30 @@ pub fn Batch.read(edit self, text: [u8], start: Size) {
 
 simd fn Batch.find_lines(edit self, text: [u8]) {
   require lookbehind + lookahead <= text.size <= max_bytes
+  claim are_noted(text, @starts, @heads, @size)
 
   simd512.enable()
   @note_start(0, text, lookbehind)
   var found: Size = 0, at: Size = lookbehind
   while found < capacity and at <= text.size - lookahead {
+    invariant are_noted(text, @starts, @heads, min(found, capacity))
+    invariant found >= capacity or has_no_newline(text, lookbehind + @starts[found], at)
+
     var newlines = masks.bitmask_x64(lane => text[at + lane] == '\n')
     count = newlines.count_ones()
     for line in 0..usual_lines {
-      @note_start(found + line + 1, text, at + masks.first_set_bit(newlines) + 1)
-      newlines = masks.clear_first_set_bit(newlines)
+      invariant newlines.count_ones() == max(count - line, 0)
+      invariant is_scanned(text, @starts, @heads, found + min(line, count), at, newlines)
+
+      @note_next(found + line, text, at, edit newlines)
     }
 
     if count > usual_lines {
       for line in found + usual_lines..min(found + count, capacity) {
-        @note_start(line + 1, text, at + masks.first_set_bit(newlines) + 1)
-        newlines = masks.clear_first_set_bit(newlines)
+        invariant newlines.count_ones() == found + count - line
+        invariant is_scanned(text, @starts, @heads, line, at, newlines)
+
+        @note_next(line, text, at, edit newlines)
       }
     }
 
@@ -107,7 +132,29 @@ simd fn Batch.find_lines(edit self, text: [u8]) {
   @size = min(found, capacity)
 }
 
+// Ends a line at the first of the newlines that are left in the block at `at`.
+inline fn Batch.note_next(edit self, line: Int, text: [u8], at: Size, edit newlines: u64) {
+  claim newlines.count_ones() == max(old newlines.count_ones() - 1, 0)
+  claim every done in 0..=line {
+    if is_scanned(text, old @starts, old @heads, done, at, old newlines) {
+      if old newlines == 0 {
+        is_scanned(text, @starts, @heads, done, at, newlines)
+      } else {
+        done < line or is_scanned(text, @starts, @heads, line + 1, at, newlines)
+      }
+    }
+  }
+
+  proof one_bit_is_cleared(newlines)
+  @note_start(line + 1, text, at + masks.first_set_bit(newlines) + 1)
+  newlines = masks.clear_first_set_bit(newlines)
+}
+
 inline fn Batch.note_start(edit self, line: Int, text: [u8], start: Int) {
+  claim 0 <= line < room and @starts == (old @starts).with_item_at(line, u32(start - lookbehind))
+  claim has_head(text, start, @heads, line)
+  claim every earlier in 0..line * edge { @heads[earlier] == (old @heads)[earlier] }
+
   @starts[line] = u32(start - lookbehind)
   @tails[line * edge..(line + 1) * edge].copy_from(text[start - edge..start])
   @heads[line * edge..(line + 1) * edge].copy_from(text[start..start + edge])
