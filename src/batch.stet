@@ -85,15 +85,49 @@ spec fn has_no_newline(text: [u8], from: Int, to: Int) -> Bool {
   0 <= from <= to <= text.size and every at in from..to { text[at] != '\n' }
 }
 
+// The text at `start` is this number in decimal, a space, and the word for this outcome.
+pub spec fn begins_as(text: [u8], start: Int, number: Int, outcome: Int) -> Bool {
+  any digits in 1..8 {
+    has_number(text, start, start + digits, number) and has_word(text, start + digits, outcome)
+  }
+}
+
+spec fn has_number(text: [u8], from: Int, to: Int, number: Int) -> Bool {
+  0 <= from <= to <= text.size
+    and (every at in from..to { text[at].is_digit() })
+    and value_of_digits(text[from..to], 10) == number
+}
+
+spec fn has_word(text: [u8], at: Int, outcome: Int) -> Bool {
+  match outcome {
+    0 => appears_at(text, " pass", at)
+    1 => appears_at(text, " fail", at)
+    2 => appears_at(text, " unusable", at) or appears_at(text, " skip", at)
+    else => false
+  }
+}
+
 // Replaces the batch with some of the lines from `start`. It may have none, if the first is very
 // long or ends near the end of the text.
 pub fn Batch.read(edit self, text: [u8], start: Size) {
   require lookbehind <= start <= text.size - lookahead
   claim @has_lines_of(text[start..])
 
+  // A line that's read gets the number and the outcome that it begins with.
+  claim every line in 0..@size {
+    @millis[line] == unread
+      or begins_as(text, start + @starts[line], @numbers[line], @outcomes[line])
+  }
+
   @find_lines(text[start - lookbehind..].first_items(max_bytes))
   @has_other_lines = @has_other_lines or not @read_lines_in_seconds()
   if @has_other_lines { @read_lines_in_any_units() }
+  prove every line in 0..@size {
+    @millis[line] == unread
+      or begins_as(text, start + @starts[line], @numbers[line], @outcomes[line])
+  } by {
+    head_is_right(text, start + @starts[line], @heads, line)
+  }
 }
 
 simd fn Batch.find_lines(edit self, text: [u8]) {
@@ -161,11 +195,15 @@ inline fn Batch.note_start(edit self, line: Int, text: [u8], start: Int) {
 }
 
 simd fn Batch.read_lines_in_seconds(edit self) -> Bool {
+  claim @has_read_heads(@size)
+
   simd512.enable()
   @read_lines(read_seconds)
 }
 
 simd fn Batch.read_lines_in_any_units(edit self) {
+  claim @has_read_heads(@size)
+
   simd512.enable()
   _ = @read_lines(read_any_cost)
 }
@@ -175,6 +213,8 @@ inline fn Batch.read_lines(edit self, read_cost: fn(Backward) -> CostText) -> Bo
   var least = no_millis
   size = u32(@size)
   for line in 0..(@size + lanes - 1) / lanes * lanes {
+    invariant @has_read_heads(line)
+
     at = line * edge
     head = read_head(
       @heads.load_le32(at),
@@ -361,6 +401,17 @@ inline fn value_of_eight(first: u32, last: u32) -> u32 {
 
 // Joins the digits in pairs, and then joins the two pairs.
 inline fn value_of_four(digits: u32) -> u32 {
+  claim if (digits & 15) < 10
+      and (digits >> 8) & 15 < 10
+      and (digits >> 16) & 15 < 10
+      and (digits >> 24) & 15 < 10 {
+    result
+      == 1000 * (digits & 15)
+        + 100 * ((digits >> 8) & 15)
+        + 10 * ((digits >> 16) & 15)
+        + ((digits >> 24) & 15)
+  }
+
   pairs = (((digits & 0x0f0f_0f0f) *% (10 * 0x100 + 1)) >> 8) & 0x00ff_00ff
   (pairs *% (100 * 0x1_0000 + 1)) >> 16
 }
