@@ -213,7 +213,7 @@ inline fn Batch.read_lines(edit self, read_cost: fn(Backward) -> CostText) -> Bo
   var least = no_millis
   size = u32(@size)
   for line in 0..(@size + lanes - 1) / lanes * lanes {
-    invariant @has_read_heads(line)
+    invariant @has_read_heads(line)  // Each pass only writes its own line.
 
     at = line * edge
     head = read_head(

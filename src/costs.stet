@@ -60,6 +60,8 @@ pub simd fn CostList.extend(edit self, millis: [u32]) {
     spec before = items
     for at, n in millis {
       invariant items.size == start + at and before.is_prefix_of(items)
+
+      // Until there's a misfit, the seconds stand for the very same costs.
       invariant misfits != 0 or every done in 0..at {
         scaled(items[start + done], 1_000_000, no_seconds) == scaled(millis[done], 1000, no_millis)
       }

@@ -25,13 +25,11 @@ pub simd fn Minima.new<T: Ordered + Plain>(take items: List<T>, greatest: T) -> 
   var start = 0, count = size
   while count > block {
     invariant is_layout(layout, size) and layout.last() == Level { start, count }
-    invariant items.size == start + count and (old items).is_prefix_of(items)
     invariant has_minima(items, layout, greatest)
 
     spec below = items
     for index in 0..count / block {
       invariant items.size == start + count + index and below.is_prefix_of(items)
-      invariant items.all(item => item <= greatest)
       invariant sums_up(items, Level { start, count }, index)
 
       part = items[start + index * block..][..block]

@@ -65,7 +65,7 @@ proof fn head_is_right(text: [u8], start: Int, heads: [u8], line: Int) {
     fourth: heads.load_le32(at + 12),
   }
 
-  prove every k in 0..16 { text[start + k] == words.byte(k) } by { cases k }
+  prove every k in 0..16 { text[start + k] == words.byte(k) }
   if head.is_valid {
     digits = words.digits()
     digits_are_found(words)
@@ -75,7 +75,6 @@ proof fn head_is_right(text: [u8], start: Int, heads: [u8], line: Int) {
       k > digits or value_of_digits(text[start..start + k], 10) == words.value(k)
     }
 
-    prove has_number(text, start, start + digits, head.number)
     prove has_word(text, start + digits, head.outcome)
   }
 }
@@ -141,8 +140,8 @@ proof fn words_are_shifted(words: Words, digits: Int) {
   spec middle = if digits >= 4 { words.second } else { words.first }
   spec later = if digits >= 4 { words.third } else { words.second }
   spec latest = if digits >= 4 { words.fourth } else { words.third }
-  claim words.has(digits + 1, shift_up(later, middle, bits)) by { cases digits }
-  claim words.has(digits + 5, shift_up(latest, later, bits)) by { cases digits }
+  claim words.has(digits + 1, shift_up(later, middle, bits))
+  claim words.has(digits + 5, shift_up(latest, later, bits))
 }
 
 proof fn digits_are_added_up(words: Words, digits: Int) {
@@ -151,13 +150,9 @@ proof fn digits_are_added_up(words: Words, digits: Int) {
   spec bits = u32(8 * (digits & 3))
   spec earlier = if digits >= 4 { words.first } else { u32(0) }
   spec middle = if digits >= 4 { words.second } else { words.first }
-  claim value_of_four(shift_down(earlier, 0, bits)) == words.four_before(digits - 4) by {
-    cases digits
-  }
+  claim value_of_four(shift_down(earlier, 0, bits)) == words.four_before(digits - 4)
 
-  claim value_of_four(shift_down(middle, earlier, bits)) == words.four_before(digits) by {
-    cases digits
-  }
+  claim value_of_four(shift_down(middle, earlier, bits)) == words.four_before(digits)
 }
 
 spec fn Words.digit(self, at: Int) -> Int {
@@ -177,7 +172,6 @@ proof fn number_is_read_right(words: Words) {
   digits_are_found(words)
   digits_are_added_up(words, digits)
   prove every at in 0..digits { words.digit(at) == Int(words.byte(at)) - 48 }
-  prove words.head().number == 10_000 * words.four_before(digits - 4) + words.four_before(digits)
   prove every k in 0..digits + 1 {
     words.value(k) == 10_000 * words.four_before(k - 4) + words.four_before(k)
   }

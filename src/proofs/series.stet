@@ -39,7 +39,6 @@ proof fn singles_follow_on(before: [Stretch], added: [Stretch], first_number: In
 
   if not added.is_empty() {
     singles_follow_on(before, added[..added.size - 1], first_number)
-    prove (before + added)[..before.size + added.size - 1] == before + added[..added.size - 1]
   }
 }
 
