@@ -51,6 +51,7 @@ fn run(options: Options) -> u8 {
 
 fn exit_code(hunt: Hunt) -> u8 {
   claim (result == 4) == hunt.has_contradiction()
+  claim result == 4 or result == if hunt.roster.evidence.verdict() is :culprit(_) { 0 } else { 1 }
 
   // A script is only told of success if some build failed just after one that passed.
   claim if result == 0 {

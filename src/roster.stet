@@ -18,7 +18,7 @@ pub fn Job.build(self) -> Int? {
 }
 
 // Says whether the job's trial has run its time, so that its worker is about to report.
-pub fn Job.is_due(self, now: Duration) -> Bool {
+fn Job.is_due(self, now: Duration) -> Bool {
   match self {
     :idle => false
     :running(trial) | :canceled(trial) => trial.due <= now
@@ -38,7 +38,7 @@ pub type Roster {
     }
   }
   // No trial is left running outside the range of suspects, once the answers that are due are in.
-  claim @jobs.any(job => job.is_due(@now)) or every job in @jobs {
+  claim awaits_answer(@jobs, @now) or every job in @jobs {
     if job is :running(trial) { @evidence.is_suspect(trial.build) }
   }
 
@@ -46,7 +46,12 @@ pub fn Roster.new(builds: Size, workers: Size) -> Roster {
   Roster { evidence: Evidence(builds), jobs: List<Job>.filled(workers, :idle) }
 }
 
-pub spec fn Roster.awaits_answer(self) -> Bool { @jobs.any(job => job.is_due(@now)) }
+// This doesn't call `is_due`, so that a slip there would break the claims.
+pub spec fn awaits_answer(jobs: [Job], now: Duration) -> Bool {
+  any job in jobs {
+    job is :running(trial) | :canceled(trial) and trial.due <= now
+  }
+}
 
 // The build is outside the range, and no running trial's answer could bring it back in.
 pub spec fn Roster.has_cleared(self, build: Int) -> Bool {
@@ -94,8 +99,9 @@ pub fn Roster.finish(edit self, worker: Int, outcome: Outcome?, now: Duration) {
   claim every other, before in old @jobs {
     if other != worker {
       @jobs[other] == match before {
-        :running(trial) if not @awaits_answer() and not @evidence.is_suspect(trial.build) =>
-          :canceled(trial)
+        :running(trial)
+          if not awaits_answer(@jobs, now) and not @evidence.is_suspect(trial.build) =>
+            :canceled(trial)
         else => before
       }
     }

@@ -4,7 +4,7 @@
 //     BUILDS skip [WEIGHT]
 import time
 import ./batch { Batch, lookahead, lookbehind }
-import ./costs { Cost }
+import ./costs { Cost, no_millis }
 import ./evidence { Outcome }
 import ./series { Draft, Series, Stretch }
 
@@ -107,6 +107,8 @@ pub fn Parser.read(edit self, text: [u8]) -> Size {
 
 // Reads the last piece.
 pub fn Parser.finish(take self, text: [u8]) -> Scenario {
+  claim if succeeds { (old @lines()).is_prefix_of(result.lines()) }
+
   for line in text.split('\n') {
     if @error is none { @add_line(line) }
   }
@@ -135,12 +137,13 @@ fn Parser.add_batch(edit self, batch: Batch, text: [u8]) {
 inline fn Parser.add_run(edit self, batch: Batch, first: Int, end: Int) {
   proved require batch.is_run(first, end)
 
-  // Each line keeps its own number and outcome.
+  // Each line keeps its own number, outcome and cost.
   claim (old @lines()).is_prefix_of(@lines()) and @lines().size == old @lines().size + end - first
   claim every line in first..end {
     (stretch, outcome) = @lines()[old @lines().size + line - first]
     stretch.first_number == stretch.last_number == batch.numbers[line]
       and outcome == outcome_at(batch.outcomes[line])
+      and (stretch.cost?.ms() else no_millis) == batch.millis[line]
   }
 
   @draft.add_builds(batch.numbers[first], batch.millis[first..end], batch.weights[first..end])
