@@ -56,22 +56,46 @@ trials themselves. `bench/load.py tmp/hunter` times a typical load, or compares 
   Planning for 5,000 of those takes 0.02 s, and for 100,000 it takes 0.9 s.
 
 ## What's proved, and what isn't
-**Proved** (src/evidence.stet and src/roster.stet), for any results in any order:
+`stet prove --list-claims` lists the claims themselves.
+
+**Proved of a hunt,** for any results in any order:
 - A named culprit failed, its predecessor passed, and no earlier build failed.
 - Otherwise the range runs from the last pass before the earliest failure up to that failure. If the
   builds really pass up to some point and fail from there, that point is never ruled out.
+- The verdict rests on just the results that the workers reported, unusable ones included.
 - Once all the answers that are due are in, a running trial is marked as canceled exactly when it's
   outside that range. None is marked before then.
 - The contradictions are exactly the passes that an earlier build's failure conflicts with.
+- The report begins with the numbers of the culprit and its predecessor, or else with "No culprit".
+  It has a line for any contradiction, and the choice among exit codes 0, 1 and 4 is the table's.
 
-**Checked whenever a trial starts:** its build is inside the range, and no other worker holds it, even
-for a canceled trial. Given that check, it's proved that no build is held twice at once.
+**Proved on the virtual clock alone:** each trial gets the outcome on its own build's line, and no
+canceled trial is inside the final range.
 
-**Only tested:** reading the series, the report's words and numbers, that threads obey their jobs and
-stop promptly, and that the hunt goes on until nothing could narrow the range. Generated hunts are
-audited for the last two, on the virtual clock and on threads in many orders. The reader and the
-planner are tuned, and tests check that they give exactly the answers of the plain ones in
-src/plain_series.tests and src/plain_planner.tests.
+**Proved of the series:**
+- Once lines are parsed, the tuned storage gives back each build's own number, outcome and cost. It
+  finds the lowest cost in any span, and so whether the span has only builds to `skip`.
+- The vector reader splits its text at just the newlines. A line that it reads gets the number and
+  the outcome that the line begins with.
+
+**Checked as it runs,** so a mistake by the planner stops the hunter instead of misleading you:
+- Whenever a trial starts, its build is inside the range, and no other worker holds it, even for a
+  canceled trial. Given that check, it's proved that no build is held twice at once.
+- When a hunt ends, every build that could have narrowed the range has been tried and found unusable,
+  or is one to `skip`. It's proved that this check is exact, and that no report is made without it.
+
+**Only tested:**
+- The rest of reading: the vector reader's costs and weights, the words of other lines, that each
+  line is passed on once and in order, and that a file which shrinks is refused. So are the sums of
+  the weights.
+- That the tuned reader and planner, each as a whole, give exactly the answers of the plain ones in
+  src/plain_series.tests and src/plain_planner.tests, and that a hunt ends and passes both checks.
+- That threads obey their jobs, report their own builds' outcomes and stop promptly.
+- The rest of the report, including a range's and a contradiction's numbers and the effort figures,
+  and that the command prints it and exits with the code that was chosen.
+
+Generated hunts, with gaps and ranges, are audited on the virtual clock and on threads in many orders.
+Another test runs the whole command on them, and works out its report and exit code from its timeline.
 
 Short waits are only tested too, and the planner is a heuristic. On the series tried, it takes the
 fewest rounds that can be promised when costs and weights are equal, and with uneven ones, one worker
