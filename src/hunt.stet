@@ -63,7 +63,7 @@ pub fn Hunt.finish(edit self, worker: Int, outcome: Outcome?, now: Duration) {
   // The trial that the worker held joins the history, with this outcome.
   claim old @job(worker) is :running(held) | :canceled(held)
     and @history == old @history + [Record { worker, trial: held, ended: now, outcome }]
-  claim @series.stretches == old @series.stretches
+  claim @series.stretches == old @series.stretches and @roster.now == now
 
   // A trial is only canceled before it's due, and once its build is cleared. Only a canceled
   // trial's late answer can undo that.
@@ -96,7 +96,7 @@ pub fn Hunt.finish(edit self, worker: Int, outcome: Outcome?, now: Duration) {
 // Gives the idle workers new trials. If another worker is about to report, its `finish` does that
 // instead, since trials that are placed together and with more answers divide the doubt better.
 fn deal(series: Series, edit planner: Planner, edit roster: Roster) {
-  claim roster.evidence == old roster.evidence
+  claim roster.evidence == old roster.evidence and roster.now == old roster.now
   claim every job in roster.jobs {
     (old roster.jobs).has(job)
       or (job is :running(trial) and roster.evidence.last_pass < trial.build)
