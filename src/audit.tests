@@ -114,6 +114,7 @@ pub fn expect_fair_trials(builds: [Build], history: [Record], slack: Duration) {
     } else {
       moments = List.filled_by(at, seen => through_moment(history, seen).size)
       expect moments.any(end => end <= at and not is_inside(build, history[..end]))
+      expect not is_inside(build, history)
     }
 
     for seen, earlier in history[..at] {
@@ -124,6 +125,9 @@ pub fn expect_fair_trials(builds: [Build], history: [Record], slack: Duration) {
       }
     }
   }
+
+  // No build is started twice.
+  expect Set.of(history.map(record => record.trial.build)).size == history.size
 
   // Nothing is left in the range that could have narrowed it.
   (passed, failed) = bounds(history)

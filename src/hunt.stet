@@ -24,6 +24,13 @@ pub type Hunt {
         == @history.any(record => record.trial.build == build and record.outcome == outcome)
     }
   }
+  // A trial that's canceled is never needed after all, however late any worker reports.
+  claim every job in @roster.jobs {
+    if job is :canceled(trial) { @roster.has_cleared(trial.build) }
+  }
+  claim every record in @history {
+    record.outcome is not none or @roster.has_cleared(record.trial.build)
+  }
 
 // Every build inside the range is one to skip, or has been tried and found unusable.
 pub spec fn has_tried_all(series: Series, evidence: Evidence) -> Bool {

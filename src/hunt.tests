@@ -1,4 +1,6 @@
-import ./scenario
+import random
+import ./audit { Sketch, Workers }
+import ./scenario { Scenario }
 
 test "the range can be narrowed until its last untried build has an answer" {
   series = scenario.parse("0-2 pass 1s\n3-4 skip\n5-9 fail 1s").series
@@ -22,4 +24,43 @@ test "a worker that's slow to stop doesn't get another build tested over again" 
   hunt.finish(3, :failed, 10m)
   expect hunt.is_over()
   expect hunt.history.map(record => record.outcome) == [:passed, none, none, :failed]
+}
+
+const max_lateness = 3s
+
+// Plays workers that report up to `max_lateness` after their trials are due or canceled. Like the
+// threads, they give an answer if the trial's time is up by then.
+fn hunt_with_late_workers(simulated: Scenario, workers: Size, seed: Int) -> Hunt {
+  var rng = random.new(seed), hunt = Hunt(simulated.series, workers)
+  var seen = List<Job>.filled(workers, :idle), reports = List<Duration?>.filled(workers, none)
+  loop {
+    for worker, job in hunt.roster.jobs {
+      if job == seen[worker] { continue }
+      lateness = rng.between(0, max_lateness.seconds()) * 1s
+      reports[worker] = match job {
+        :idle => none
+        :running(trial) => trial.due + lateness
+        :canceled(_) => hunt.roster.now + lateness
+      }
+    }
+
+    seen = hunt.roster.jobs
+    now = reports.filter_map(report => report).min() else return hunt
+    worker = reports.find(now) else panic("it's one of them")
+    :running(trial) | :canceled(trial) = seen[worker] else panic("an idle worker has no report")
+    hunt.finish(worker, if trial.due <= now { simulated.outcome(trial.build) } else { none }, now)
+  }
+}
+
+test "the rules hold however late the workers report" (
+  before: List<Sketch>,
+  after: List<Sketch>,
+  workers: Workers,
+  seed: u32,
+) {
+  sample = audit.sample_of(before, after)
+  hunt = hunt_with_late_workers(scenario.parse(sample.text), workers, seed)
+
+  // A trial's end may wait for every other worker's report in turn, and then for its own.
+  audit.expect_rules_kept(sample.builds, hunt, slack: max_lateness * workers)
 }

@@ -11,9 +11,6 @@ test "any hunt keeps the rules" (before: List<Sketch>, after: List<Sketch>, work
   sample = audit.sample_of(before, after)
   hunt = hunt_in(sample.text, workers)
   audit.expect_rules_kept(sample.builds, hunt, slack: 0s)
-
-  // No answer comes late on this clock, so no trial is ever canceled and then needed after all.
-  expect Set.of(hunt.history.map(record => record.trial.build)).size == hunt.history.size
 }
 
 test "a trial goes on if the answers of one moment together leave it inside the range" {
