@@ -22,11 +22,10 @@
 ## Other rules
 - Build numbers may have gaps. A build's predecessor is the one before it in the series.
 - A build of weight 0 is suspected last, but can still be named.
-- A canceled trial's answer counts if the trial had already run its full time. Since pointless trials
-  are canceled, that's the only way a contradiction shows, and a flaky series may well show none.
 - Answers that are due at the same moment count together, so nothing is canceled until all are in.
-- On threads, a canceled trial's late answer can move the range back over another canceled build,
-  which may then be tested again. With `--instant`, no build is ever started twice.
+  On threads, so do any that fall due while those are being reported. Since pointless trials are
+  canceled, that's the only way a contradiction shows, and a flaky series may well show none.
+- A canceled trial has no answer, however slow its thread is to stop. No build is started twice.
 - Idle workers get no new trials while another is due to report or is being stopped.
 - Build numbers and weights are below 2^56, and there are at most 256 workers. A hunt whose effort
   adds up to over 36,000 years is refused, since its times can't be counted.

@@ -62,15 +62,14 @@ trials themselves. `bench/load.py tmp/hunter` times a typical load, or compares 
 - A named culprit failed, its predecessor passed, and no earlier build failed.
 - Otherwise the range runs from the last pass before the earliest failure up to that failure. If the
   builds really pass up to some point and fail from there, that point is never ruled out.
-- The verdict rests on just the results that the workers reported, unusable ones included.
+- The verdict rests on just the results of the trials that weren't canceled, unusable ones included.
 - Once all the answers that are due are in, a running trial is marked as canceled exactly when it's
-  outside that range. None is marked before then.
+  outside that range. None is marked before then, and no canceled trial is ever inside the range again.
 - The contradictions are exactly the passes that an earlier build's failure conflicts with.
 - The report begins with the numbers of the culprit and its predecessor, or else with "No culprit".
   It has a line for any contradiction, and the choice among exit codes 0, 1 and 4 is the table's.
 
-**Proved on the virtual clock alone:** each trial gets the outcome on its own build's line, and no
-canceled trial is inside the final range.
+**Proved on the virtual clock alone:** each trial gets the outcome on its own build's line.
 
 **Proved of the series:**
 - Once lines are parsed, the tuned storage gives back each build's own number, outcome and cost. It
@@ -94,8 +93,9 @@ canceled trial is inside the final range.
 - The rest of the report, including a range's and a contradiction's numbers and the effort figures,
   and that the command prints it and exits with the code that was chosen.
 
-Generated hunts, with gaps and ranges, are audited on the virtual clock and on threads in many orders.
-Another test runs the whole command on them, and works out its report and exit code from its timeline.
+Generated hunts, with gaps and ranges, are audited on the virtual clock, on threads in many orders, and
+with workers that report late. Another test runs the whole command on them, and works out its report
+and exit code from its timeline.
 
 Short waits are only tested too, and the planner is a heuristic. On the series tried, it takes the
 fewest rounds that can be promised when costs and weights are equal, and with uneven ones, one worker

@@ -5,7 +5,7 @@ import ./planner { Planner }
 import ./roster { Job, Roster, Trial }
 import ./series { Series }
 
-// A trial that has ended. It has no outcome if it was canceled in time.
+// A trial that has ended. It has no outcome if it was canceled.
 pub data Record { worker: Int, trial: Trial, ended: Duration, outcome: Outcome? }
 
 pub type Hunt {
@@ -66,28 +66,27 @@ pub spec fn Hunt.has_contradiction(self) -> Bool {
   }
 }
 
-pub fn Hunt.finish(edit self, worker: Int, outcome: Outcome?, now: Duration) {
-  // The trial that the worker held joins the history, with this outcome.
+// A canceled trial was over before it was due, so it has no outcome, even if its worker was slow to
+// notice and gives an `answer`.
+pub fn Hunt.finish(edit self, worker: Int, answer: Outcome?, now: Duration) {
+  // The trial that the worker held joins the history, and a running trial's answer always counts.
+  spec counted = if (old @job(worker)) is :running(_) { answer } else { none }
   claim old @job(worker) is :running(held) | :canceled(held)
-    and @history == old @history + [Record { worker, trial: held, ended: now, outcome }]
+    and @history == old @history + [Record { worker, trial: held, ended: now, outcome: counted }]
   claim @series.stretches == old @series.stretches and @roster.now == now
 
-  // A trial is only canceled before it's due, and once its build is cleared. Only a canceled
-  // trial's late answer can undo that.
+  // A trial is only canceled before it's due, and a build that's cleared stays so.
   claim every job in @roster.jobs {
-    if job is :canceled(trial) and not (old @roster.jobs).has(job) {
-      trial.due > now and @roster.has_cleared(trial.build)
-    }
+    if job is :canceled(trial) and not (old @roster.jobs).has(job) { trial.due > now }
   }
 
-  claim if outcome is none or old @job(worker) is :running(_) {
-    every build: Int {
-      if old @roster.has_cleared(build) { @roster.has_cleared(build) }
-    }
+  claim every build: Int {
+    if old @roster.has_cleared(build) { @roster.has_cleared(build) }
   }
 
-  trial = match @job(worker) {
-    :running(held) | :canceled(held) => held
+  (trial, outcome): (Trial, Outcome?) = match @job(worker) {
+    :running(held) => (held, answer)
+    :canceled(held) => (held, none)
     :idle => panic("an idle worker has no trial to finish")
   }
 

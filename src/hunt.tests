@@ -28,8 +28,8 @@ test "a worker that's slow to stop doesn't get another build tested over again" 
 
 const max_lateness = 3s
 
-// Plays workers that report up to `max_lateness` after their trials are due or canceled. Like the
-// threads, they give an answer if the trial's time is up by then.
+// Plays workers that report up to `max_lateness` after their trials are due or canceled. They give
+// an answer if the trial's time is up by then.
 fn hunt_with_late_workers(simulated: Scenario, workers: Size, seed: Int) -> Hunt {
   var rng = random.new(seed), hunt = Hunt(simulated.series, workers)
   var seen = List<Job>.filled(workers, :idle), reports = List<Duration?>.filled(workers, none)

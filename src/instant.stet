@@ -27,17 +27,9 @@ pub fn run(scenario: Scenario, workers: Size) -> Hunt {
   while next_to_end(hunt, now) is some(end) {
     invariant is_faithful(hunt.history, scenario)
     invariant hunt.series.stretches == scenario.series.stretches
-    invariant every job in hunt.roster.jobs {
-      if job is :canceled(trial) { trial.due > now and hunt.roster.has_cleared(trial.build) }
-    }
-
-    invariant every record in hunt.history {
-      record.outcome is not none or hunt.roster.has_cleared(record.trial.build)
-    }
 
     now = end.time
-    outcome = if end.is_complete { some(scenario.outcome(end.build)) } else { none }
-    hunt.finish(end.worker, outcome, now)
+    hunt.finish(end.worker, scenario.outcome(end.build), now)
   }
 
   hunt
@@ -49,9 +41,9 @@ pub spec fn is_faithful(history: [Record], scenario: Scenario) -> Bool {
   }
 }
 
-data End { worker: Int, build: Int, time: Duration, is_complete: Bool }
+data End { worker: Int, build: Int, time: Duration }
 
-// A canceled trial ends at once, but it still has its answer if it was due at that very moment.
+// A canceled trial ends at once.
 fn next_to_end(hunt: Hunt, now: Duration) -> End? {
   claim match result {
     some(end) => hunt.roster.jobs.get(end.worker) is some(job) and job.build() == end.build
@@ -60,10 +52,8 @@ fn next_to_end(hunt: Hunt, now: Duration) -> End? {
 
   // No time passes while a trial is being stopped.
   claim if result is some(end) {
-    every worker, job in hunt.roster.jobs {
-      if job is :canceled(trial) {
-        end.time <= now and if worker == end.worker { end.is_complete == (trial.due <= now) }
-      }
+    every job in hunt.roster.jobs {
+      if job is :canceled(_) { end.time <= now }
     }
   }
 
@@ -76,7 +66,7 @@ fn next_to_end(hunt: Hunt, now: Duration) -> End? {
     }
 
     if next is some(sooner) and sooner.time <= time { continue }
-    next = End { worker, build: trial.build, time, is_complete: trial.due <= time }
+    next = End { worker, build: trial.build, time }
   }
 
   next

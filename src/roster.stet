@@ -75,16 +75,16 @@ pub fn Roster.start(edit self, worker: Int, trial: Trial) {
 }
 
 // Ends a worker's trial, and cancels the trials that the results have made pointless. A canceled
-// trial has no outcome, unless it finished before its worker noticed.
+// trial has no outcome, since one could move the range back over the others that were canceled.
 //
 // If another worker is about to report, its `finish` does the canceling instead, since its answer
 // may contradict this one and move the range back.
 pub fn Roster.finish(edit self, worker: Int, outcome: Outcome?, now: Duration) {
   require 0 <= worker < @jobs.size and @jobs[worker] is not :idle
-  require outcome is not none or @jobs[worker] is :canceled(_)
+  require (outcome is none) == (@jobs[worker] is :canceled(_))
   claim @jobs.size == old @jobs.size and @jobs[worker] is :idle and @now == now
 
-  // The outcome counts for the build that this worker held, even if it came late.
+  // The outcome counts for the build that this worker held.
   claim if (old @jobs)[worker].build() is some(build) {
     @evidence.passes == old @evidence.passes + (if outcome == :passed { [build] } else { [] })
       and @evidence.failures

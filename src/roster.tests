@@ -24,9 +24,9 @@ test "an unusable build cancels nothing" {
   expect roster.jobs == [:running(trial_of(2)), :idle, :running(trial_of(8))]
 }
 
-test "an answer that beats its cancellation still counts" {
+test "an answer that's due by the time of another still counts" {
   var roster = busy_roster()
-  roster.finish(1, :passed, 1s)
+  roster.finish(1, :passed, 2s)
   roster.finish(0, :failed, 2s)
   expect roster.evidence.contradictions() == [5]
   expect roster.jobs == [:idle, :idle, :canceled(trial_of(8))]

@@ -83,11 +83,10 @@ fn work(worker: Int, scenario: Scenario, stopwatch: Stopwatch) {
   }
 }
 
-// Waits until the trial is due or canceled, and returns whether it ran to its end. It may do so
-// although it's canceled, and that's how contradictions come to light.
+// Waits until the trial is due or canceled, and returns whether it saw the trial to its end.
 fn sit_out(trial: Trial, worker: Int, stopwatch: Stopwatch) -> Bool {
   while stopwatch.now() < trial.due {
-    if Board.job(worker) is :canceled(_) { return stopwatch.now() >= trial.due }
+    if Board.job(worker) is :canceled(_) { return false }
 
     left = stopwatch.real_time_until(trial.due)
     if left <= wake_delay and stopwatch.watch_until(trial.due) { return true }
