@@ -41,6 +41,16 @@ test "each kind of waste is counted" {
     """
 }
 
+test "a pass that's contradicted doesn't make the culprit's predecessor redundant" {
+  hunt = hunt_in("1 pass 5s\n2 fail 1s\n3 pass 1s", 3)
+  expect summary(hunt).lines()[..4] == [
+    "Culprit: build 2 failed, and build 1 passed.",
+    "Contradiction: build 2 failed, but 3 passed. The earliest failure was trusted.",
+    "Waited: 5s, with 3 workers.",
+    "Wasted: 0s of 7s of effort (0%).",
+  ]
+}
+
 test "the timeline lists each trial" {
   expect timeline(hunt_in("7 fail 1.5s\n8 fail 2m", 2)) == """
     start   end  worker  build  result
