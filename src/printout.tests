@@ -106,15 +106,16 @@ fn tally_words(history: [Record]) -> Text {
   words
 }
 
-// An answer was useful if it was the last pass or the first failure that was known when it came.
+// An answer was useful if the report would have named it, had the hunt ended when it came.
 fn row_of(record: Record, history: [Record]) -> Text {
-  known = history.filter(other => other.ended <= record.ended)
-  best = match record.outcome {
+  build = record.trial.build
+  (low, high) = audit.bounds(history.filter(other => other.ended <= record.ended))
+  is_named = match record.outcome {
     none => return "canceled"
     some(:unusable) => return "unusable"
-    some(:passed) => audit.with_outcome(known, :passed).max()
-    some(:failed) => audit.with_outcome(known, :failed).min()
+    some(:passed) => build == low or build > (high else build)
+    some(:failed) => build == high
   }
 
-  if best == record.trial.build { "useful" } else { "redundant" }
+  if is_named { "useful" } else { "redundant" }
 }

@@ -84,7 +84,7 @@ fn effort_lines(hunt: Hunt) -> Text {
   var tallies = List.filled(Use.all.size, Tally {}), total = 0s
   for record in hunt.history {
     effort = record.ended - record.trial.started
-    edit tally = tallies[Int(use_of(record, answers))]
+    edit tally = tallies[Int(use_of(record, answers, hunt.roster.evidence))]
     tally.trials += 1
     tally.effort += effort
     total += effort
@@ -109,7 +109,16 @@ fn effort_lines(hunt: Hunt) -> Text {
     """
 }
 
-fn use_of(record: Record, answers: [Record]) -> Use {
+fn use_of(record: Record, answers: [Record], evidence: Evidence) -> Use {
+  proved require every other in answers {
+    other.outcome is some(seen) and evidence.has(other.trial.build, seen)
+  }
+
+  // No answer that the verdict or a contradiction rests on is counted as waste.
+  spec tested = record.trial.build
+  claim if record.outcome == :failed and tested == evidence.first_failure { result is :useful }
+  claim if record.outcome == :passed and tested >= evidence.last_pass { result is :useful }
+
   outcome = record.outcome else return :canceled
   if outcome is :unusable { return :unusable }
 
