@@ -17,9 +17,10 @@ redundant       2   12m0s
 canceled        7  25m40s
 unusable       10   10m0s
 ```
-A trial is *redundant* if it gave an answer, but one that was due no later said more. `--workers N`
-changes the four workers, and `--timeline` lists every trial. Threads report the time that really
-passed, times the speed, so any delay in waking a thread is multiplied too.
+A trial is *redundant* if it gave an answer, but one that was due no later said more. A pass that's
+reported as a contradiction is useful, and makes no other redundant. `--workers N` changes the four
+workers, and `--timeline` lists every trial. Threads report the time that really passed, times the
+speed, so any delay in waking a thread is multiplied too.
 
 | Exit code | Meaning |
 |-|-|
@@ -68,6 +69,7 @@ trials themselves. `bench/load.py tmp/hunter` times a typical load, or compares 
 - The contradictions are exactly the passes that an earlier build's failure conflicts with.
 - The report begins with the numbers of the culprit and its predecessor, or else with "No culprit".
   It has a line for any contradiction, and the choice among exit codes 0, 1 and 4 is the table's.
+- The earliest failure, the last pass before it and any contradictions are each classed as useful.
 
 **Proved on the virtual clock alone:** each trial gets the outcome on its own build's line.
 
@@ -90,8 +92,8 @@ trials themselves. `bench/load.py tmp/hunter` times a typical load, or compares 
 - That the tuned reader and planner, each as a whole, give exactly the answers of the plain ones in
   src/plain_series.tests and src/plain_planner.tests, and that a hunt ends and passes both checks.
 - That threads obey their jobs, report their own builds' outcomes and stop promptly.
-- The rest of the report, including a range's and a contradiction's numbers and the effort figures,
-  and that the command prints it and exits with the code that was chosen.
+- The rest of the report, including a range's and a contradiction's numbers and the sums of effort,
+  which other trials are redundant, and that the command prints it and exits with the code that was chosen.
 
 Generated hunts, with gaps and ranges, are audited on the virtual clock, on threads in many orders, and
 with workers that report late. Another test runs the whole command on them, and works out its report

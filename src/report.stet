@@ -125,7 +125,7 @@ fn use_of(record: Record, answers: [Record], evidence: Evidence) -> Use {
   build = record.trial.build
   is_outdone = answers.any(other => {
     says_more = if outcome is :passed {
-      other.trial.build > build
+      build < other.trial.build < evidence.first_failure  // A contradicted pass clears nothing.
     } else {
       other.trial.build < build
     }
