@@ -149,6 +149,15 @@ test "bad input is refused" with scenarios {
   })
 }
 
+test "input that's wrong from its first line is refused although it never ends" with scenarios {
+  with_tool(() => {
+    process = start_command("--instant")
+    process.type_text("y\n".repeat(1000))
+    expect process.wait_for_exit(1m) == 2
+    expect process.stderr().starts_with("hunter: line 1: ")
+  })
+}
+
 test "a lost report is an error" with scenarios {
   with_tool(() => {
     process = start_command("nightly")
