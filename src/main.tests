@@ -3,6 +3,7 @@ import sim
 import server/scenarios { CommandResult, run_command, start_command, write_file }
 import ./audit { Sketch, Workers }
 import ./printout
+import ./samples { Style }
 
 const nightly = """
   # builds  result    cost  weight
@@ -155,6 +156,24 @@ test "input that's wrong from its first line is refused although it never ends" 
     process.type_text("y\n".repeat(1000))
     expect process.wait_for_exit(1m) == 2
     expect process.stderr().starts_with("hunter: line 1: ")
+  })
+}
+
+test "any bad line is refused soon after it's read, while more input may come" (
+  style: Style,
+  lines: u8,
+  seed: u32,
+) with scenarios {
+  with_tool(() => {
+    good = samples.series_text(style, 1 + Int(lines), seed)
+    bad = each("oops", "0 pass 1s", "99999999999999999 fail 1s", "9999999 fail 0s")
+    input = "{good}{bad}\n{"# There's more to come.\n".repeat(10)}"
+    if_closed = run_command("--instant", input: input)
+    expect if_closed.stderr.starts_with("hunter: line {Int(lines) + 2}: ")
+
+    process = start_command("--instant")
+    process.type_text(input)
+    expect process.wait_for_exit(1m) == 2 and process.stderr() == if_closed.stderr
   })
 }
 
