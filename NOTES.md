@@ -29,4 +29,5 @@
 - Idle workers get no new trials while another is due to report or is being stopped.
 - Build numbers and weights are below 2^56, and there are at most 256 workers. A hunt whose effort
   adds up to over 36,000 years is refused, since its times can't be counted.
+- A series is refused at its first bad line, without waiting for the input to end.
 - Ctrl-C ends the hunt with no report.

@@ -63,12 +63,7 @@ pub fn parse(input: [u8]) -> Scenario {
 }
 
 // Reads a series a piece at a time, so that its text is never all in memory.
-pub type Parser {
-  draft: Draft,
-  outcomes: List<Outcome>,
-  line_number: Int = 0,
-  error: ParseError? = none,  // The first one. The lines after it are ignored.
-}
+pub type Parser { draft: Draft, outcomes: List<Outcome>, line_number: Int = 0 }
   claim @outcomes.size == @draft.stretches.size
 
 pub spec fn Parser.lines(self) -> List<(Stretch, Outcome)> { paired(@draft.stretches, @outcomes) }
@@ -85,11 +80,10 @@ pub fn Parser.new(expected_bytes: Size) -> Parser {
 }
 
 // Reads lines from the start of `text`, and returns how many bytes it used. The next piece has to
-// begin with the rest.
+// begin with the rest. It fails at the first bad line.
 pub fn Parser.read(edit self, text: [u8]) -> Size {
   var batch = Batch(), used = 0
-  while @error is none {
-    if used > text.size - lookahead { return used }
+  while used <= text.size - lookahead {
     if used >= lookbehind {
       batch.read(text, used)
       @add_batch(batch, text[used..])
@@ -102,26 +96,23 @@ pub fn Parser.read(edit self, text: [u8]) -> Size {
     used += size + 1
   }
 
-  text.size
+  used
 }
 
 // Reads the last piece.
 pub fn Parser.finish(take self, text: [u8]) -> Scenario {
   claim if succeeds { (old @lines()).is_prefix_of(result.lines()) }
 
-  for line in text.split('\n') {
-    if @error is none { @add_line(line) }
-  }
+  for line in text.split('\n') { @add_line(line) }
 
-  Parser { draft, outcomes, error, .. } = take self
-  if error is some(first) { fail first }
+  Parser { draft, outcomes, .. } = take self
   if draft.size == 0 { fail ParseError.no_builds }
   Scenario { series: Frozen.of(Series(draft)), outcomes }
 }
 
 fn Parser.add_batch(edit self, batch: Batch, text: [u8]) {
   var line = 0
-  while line < batch.size and @error is none {
+  while line < batch.size {
     end = batch.run_end(line)
     if end > line and (@draft.last_number else -1) < batch.numbers[line] {
       @add_run(batch, line, end)
@@ -164,7 +155,7 @@ simd fn add_outcomes(edit outcomes: List<Outcome>, positions: [u32]) {
 fn Parser.add_line(edit self, line: [u8]) {
   // Unless the series is refused, a line that isn't blank is added just as it was parsed.
   spec words = line.cut('#').0
-  claim if @error is none {
+  claim if succeeds {
     @lines() == old @lines() + if words.trim().is_empty() { [] } else { [parse_line(words)] }
   }
 
@@ -173,13 +164,11 @@ fn Parser.add_line(edit self, line: [u8]) {
   if content.trim().is_empty() { return }
 
   (stretch, outcome) = parse_line(content) catch problem {
-    @error = :bad_line(@line_number, problem)
-    return
+    fail ParseError.bad_line(@line_number, problem)
   }
 
   if @draft.last_number is some(previous) and stretch.first_number <= previous {
-    @error = :bad_line(@line_number, :out_of_order)
-    return
+    fail ParseError.bad_line(@line_number, :out_of_order)
   }
 
   @draft.add(stretch)
