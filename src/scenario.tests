@@ -78,6 +78,11 @@ test "the text may be cut anywhere" (style: Style, seed: u32, sizes: List<u8>) {
   expect_same(parser.finish(text.bytes[used..]), plain_series.parse(text))
 }
 
+test "a huge file that isn't a series is refused like any other" {
+  var parser = Parser(1 << 50)
+  expect parser.read("oops\n".repeat(100)) fails :bad_line(1, :bad_shape)
+}
+
 test "the first bad line is the one that's reported" {
   expect parse("1 pass 1s\n\n1 pass 1s\n2 oops 1s\n3") fails :bad_line(3, :out_of_order)
 }
