@@ -78,6 +78,13 @@ test "the text may be cut anywhere" (style: Style, seed: u32, sizes: List<u8>) {
   expect_same(parser.finish(text.bytes[used..]), plain_series.parse(text))
 }
 
+test "the size that's expected makes no difference" (style: Style, seed: u32, expected: Size) {
+  text = samples.series_text(style, 60, seed)
+  var parser = Parser(expected)
+  used = parser.read(text)
+  expect_same(parser.finish(text.bytes[used..]), plain_series.parse(text))
+}
+
 test "a huge file that isn't a series is refused like any other" {
   var parser = Parser(1 << 50)
   expect parser.read("oops\n".repeat(100)) fails :bad_line(1, :bad_shape)
