@@ -71,9 +71,12 @@ pub spec fn Parser.lines(self) -> List<(Stretch, Outcome)> { paired(@draft.stret
 // Few series have shorter lines than this on average. Room that isn't used costs next to nothing.
 const short_line_bytes = 12
 
+// A huge file may not be a series at all, so room for more lines than this is made as they come.
+const max_room = 1 << 24
+
 // `expected_bytes` is the size of the text, or 0 if that isn't known.
 pub fn Parser.new(expected_bytes: Size) -> Parser {
-  room = expected_bytes / short_line_bytes
+  room = min(expected_bytes / short_line_bytes, max_room)
   var outcomes = List<Outcome>()
   outcomes.reserve(room)
   Parser { draft: Draft(room), outcomes }
