@@ -9,6 +9,10 @@
   contradictions, and the hunt goes on below it.
 - **Are the ends of the series taken on trust?** No. A culprit has to be seen to fail, and its
   predecessor to pass, so the first and last builds are tested like any other when that's needed.
+- **Should a hunt give up in a long run of unusable builds?** It doesn't, since any one of them might
+  narrow the range. So a breakage behind `1-1000000000 unusable 1s` is hunted until time or memory
+  runs out, and Ctrl-C then gives no report. It could instead stop at a limit, or at Ctrl-C, and
+  report the range so far.
 
 ## Rules that must always hold
 1. The build that I'm told to blame failed its test, and the build just before it passed.

@@ -54,7 +54,8 @@ trials themselves. `bench/load.py tmp/hunter` times a typical load, or compares 
 - Lines for one build each, with single spaces and no comment, are read over ten times as fast
   as others. Their build numbers may have 7 digits, and their weights 3.
 - A breakage inside a run of unusable builds is the slow case, since they all have to be tried.
-  Planning for 5,000 of those takes 0.02 s, and for 100,000 it takes 0.9 s.
+  Planning for 5,000 of those takes 0.02 s, and for 100,000 it takes 0.9 s, or 5 s with 256 workers.
+  Beyond that the time grows with the square of their number, so a million take a minute.
 
 ## What's proved, and what isn't
 `stet prove --list-claims` lists the claims themselves.
@@ -87,8 +88,8 @@ trials themselves. `bench/load.py tmp/hunter` times a typical load, or compares 
 
 **Only tested:**
 - The rest of reading: the vector reader's costs and weights, the words of other lines, that each
-  line is passed on once and in order, and that a file which shrinks is refused. So are the sums of
-  the weights.
+  line is passed on once and in order, that a bad line is refused promptly, and that a file which
+  shrinks is refused. So are the sums of the weights.
 - That the tuned reader and planner, each as a whole, give exactly the answers of the plain ones in
   src/plain_series.tests and src/plain_planner.tests, and that a hunt ends and passes both checks.
 - That threads obey their jobs, report their own builds' outcomes and stop promptly.
@@ -100,5 +101,6 @@ with workers that report late. Another test runs the whole command on them, and 
 and exit code from its timeline.
 
 Short waits are only tested too, and the planner is a heuristic. On the series tried, it takes the
-fewest rounds that can be promised when costs and weights are equal, and with uneven ones, one worker
-is within 10% of the best possible strategy.
+fewest rounds that can be promised when costs and weights are equal. With costs that differ by up to
+20 times, one worker is within 10% of the best possible strategy. Where they differ by thousands of
+times, it has been seen to wait 38% longer than the best.
