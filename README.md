@@ -66,7 +66,7 @@ trials themselves. `bench/load.py tmp/hunter` times a typical load, or compares 
   builds really pass up to some point and fail from there, that point is never ruled out.
 - The verdict rests on just the results of the trials that weren't canceled, unusable ones included.
 - Once all the answers that are due are in, a running trial is marked as canceled exactly when it's
-  outside that range. None is marked before then, and no canceled trial is ever inside the range again.
+  outside that range. None is marked before then, and no canceled trial comes back into the range.
 - The contradictions are exactly the passes that an earlier build's failure conflicts with.
 - The report begins with the numbers of the culprit and its predecessor, or else with "No culprit".
   It has a line for any contradiction, and the choice among exit codes 0, 1 and 4 is the table's.
@@ -94,7 +94,8 @@ trials themselves. `bench/load.py tmp/hunter` times a typical load, or compares 
   src/plain_series.tests and src/plain_planner.tests, and that a hunt ends and passes both checks.
 - That threads obey their jobs, report their own builds' outcomes and stop promptly.
 - The rest of the report, including a range's and a contradiction's numbers and the sums of effort,
-  which other trials are redundant, and that the command prints it and exits with the code that was chosen.
+  which other trials are redundant, and that the command prints the report and exits with the code
+  that was chosen.
 
 Generated hunts, with gaps and ranges, are audited on the virtual clock, on threads in many orders, and
 with workers that report late. Another test runs the whole command on them, and works out its report
