@@ -48,7 +48,11 @@ fn hunt_with_late_workers(simulated: Scenario, workers: Size, seed: Int) -> Hunt
     now = reports.filter_map(report => report).min() else return hunt
     worker = reports.find(now) else panic("it's one of them")
     :running(trial) | :canceled(trial) = seen[worker] else panic("an idle worker has no report")
-    hunt.finish(worker, if trial.due <= now { simulated.outcome(trial.build) } else { none }, now)
+    hunt.finish(
+      worker,
+      if trial.due <= now { simulated.outcome(trial.build, 0) } else { none },
+      now,
+    )
   }
 }
 

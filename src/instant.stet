@@ -11,11 +11,11 @@ pub fn run(scenario: Scenario, workers: Size) -> Hunt {
   // So by the series' own lines, a culprit fails and its predecessor passes, and no build inside a
   // range could have given an answer.
   claim if result.roster.evidence.verdict() is :culprit(build) {
-    scenario.given_outcome(build) == :failed and scenario.given_outcome(build - 1) == :passed
+    scenario.given_outcome(build, 0) == :failed and scenario.given_outcome(build - 1, 0) == :passed
   }
 
   claim every build in result.roster.evidence.last_pass + 1..result.roster.evidence.first_failure {
-    scenario.series.given_cost(build) is none or scenario.given_outcome(build) == :unusable
+    scenario.series.given_cost(build) is none or scenario.given_outcome(build, 0) == :unusable
   }
 
   // No trial that was canceled turns out to have been needed.
@@ -29,7 +29,7 @@ pub fn run(scenario: Scenario, workers: Size) -> Hunt {
     invariant hunt.series.stretches == scenario.series.stretches
 
     now = end.time
-    hunt.finish(end.worker, scenario.outcome(end.build), now)
+    hunt.finish(end.worker, scenario.outcome(end.build, 0), now)
   }
 
   hunt
@@ -37,7 +37,7 @@ pub fn run(scenario: Scenario, workers: Size) -> Hunt {
 
 pub spec fn is_faithful(history: [Record], scenario: Scenario) -> Bool {
   every record in history {
-    record.outcome is none or record.outcome == scenario.given_outcome(record.trial.build)
+    record.outcome is none or record.outcome == scenario.given_outcome(record.trial.build, 0)
   }
 }
 

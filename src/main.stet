@@ -14,6 +14,7 @@ type Workers = Int where 1 <= it <= 256  // The runtime can start no more thread
 // Each line of FILE, or of standard input, describes a build such as 7 or a range such as 7-20:
 //   BUILDS pass|fail|unusable COST [WEIGHT]
 //   BUILDS skip [WEIGHT]
+// A flaky build's result is a list of its answers, such as fail,pass. The last one repeats.
 //
 // Exits with 0 if it names a culprit, 1 if it can't, 2 for bad input, 3 if the report was lost, and
 // 4 if results contradict each other.

@@ -268,7 +268,7 @@ pub fn trials(scenario: Scenario, workers: Size) -> List<Trial> {
     next = endings.filter_map(end => end).sorted_by(end => end.0)
     (time, worker, trial) = next.first() else return ended
     now = time
-    outcome = if trial.due <= now { some(scenario.outcome(trial.build)) } else { none }
+    outcome = if trial.due <= now { some(scenario.outcome(trial.build, 0)) } else { none }
     roster.finish(worker, outcome, now)
     ended.push(trial)
   }

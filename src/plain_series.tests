@@ -89,18 +89,21 @@ pub fn Series.weight_through(self, build: Int) -> i128 {
 }
 
 // The outcomes are kept out of the series, so that the planner can't peek at them.
-pub type Scenario { pub readonly series: Series, outcomes: List<Outcome> }
+pub type Scenario { pub readonly series: Series, outcomes: List<List<Outcome>> }
 
-pub fn Scenario.outcome(self, build: Int) -> Outcome { @outcomes[@series.stretch_of(build)] }
+pub fn Scenario.outcome(self, build: Int, earlier_answers: Size) -> Outcome {
+  words = @outcomes[@series.stretch_of(build)]
+  words[min(earlier_answers, words.size - 1)]
+}
 
 pub fn parse(input: [u8]) -> Scenario {
-  var stretches = List<Stretch>(), outcomes = List<Outcome>(), line_number = 0
+  var stretches = List<Stretch>(), outcomes = List<List<Outcome>>(), line_number = 0
   for line in input.split('\n') {
     line_number += 1
     (content, _comment) = line.cut('#')
     if content.trim().is_empty() { continue }
 
-    (stretch, outcome) = parse_line(content) catch problem {
+    (stretch, words) = parse_line(content) catch problem {
       fail ParseError.bad_line(line_number, problem)
     }
 
@@ -109,22 +112,22 @@ pub fn parse(input: [u8]) -> Scenario {
     }
 
     stretches.push(stretch)
-    outcomes.push(outcome)
+    outcomes.push(words)
   }
 
   if stretches.is_empty() { fail ParseError.no_builds }
   Scenario { series: Series(stretches), outcomes }
 }
 
-fn parse_line(line: [u8]) -> (Stretch, Outcome) {
+fn parse_line(line: [u8]) -> (Stretch, List<Outcome>) {
   text = line.utf8() else fail Problem.not_utf8
   match text.words().list() {
-    [builds, "skip"] => (parse_stretch(builds, none, "1"), :unusable)
-    [builds, "skip", weight] => (parse_stretch(builds, none, weight), :unusable)
+    [builds, "skip"] => (parse_stretch(builds, none, "1"), [:unusable])
+    [builds, "skip", weight] => (parse_stretch(builds, none, weight), [:unusable])
     [_, "skip", ..] => fail Problem.bad_shape
-    [builds, word, cost] => (parse_stretch(builds, parse_cost(cost), "1"), parse_outcome(word))
+    [builds, word, cost] => (parse_stretch(builds, parse_cost(cost), "1"), parse_outcomes(word))
     [builds, word, cost, weight] => {
-      (parse_stretch(builds, parse_cost(cost), weight), parse_outcome(word))
+      (parse_stretch(builds, parse_cost(cost), weight), parse_outcomes(word))
     }
     else => fail Problem.bad_shape
   }
@@ -148,6 +151,12 @@ fn parse_number(text: Str) -> Size? {
 fn parse_cost(text: Str) -> Cost {
   duration = time.parse_duration(text) else fail Problem.bad_cost
   Cost.of(duration) else fail Problem.bad_cost
+}
+
+fn parse_outcomes(text: Str) -> List<Outcome> {
+  words = text.split(',').list()
+  if words.size > 1 and not words.all(word => word is "pass" | "fail") { fail Problem.bad_list }
+  words.map(parse_outcome)
 }
 
 fn parse_outcome(word: Str) -> Outcome {

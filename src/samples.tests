@@ -5,13 +5,14 @@ pub type Costs = equal | seconds | minutes | millis | micros | days | mixed
 pub type Weights = unstated | zero | small | thousands | huge | rarely_huge
 pub type Numbers = consecutive | long | gaps | ranges
 
-pub data Style { costs: Costs, weights: Weights, numbers: Numbers, is_flaky: Bool }
+pub data Style { costs: Costs, weights: Weights, numbers: Numbers, is_flaky: Bool, has_lists: Bool }
 
 pub const typical = Style {
   costs: :seconds,
   weights: :small,
   numbers: :consecutive,
   is_flaky: false,
+  has_lists: false,
 }
 
 // Some builds are skipped or unusable, alone and in runs. With one seed in five, the breakage is
@@ -40,6 +41,12 @@ pub fn series_text(style: Style, lines: Int, seed: Int) -> Text {
 
     is_bad = (line >= first_bad) != (style.is_flaky and rng.below(5) == 0)
     text.add(" {if word != "" { word[..] } else if is_bad { "fail" } else { "pass" }}")
+    if style.has_lists and word == "" {
+      while rng.below(3) == 0 {
+        text.add(if rng.below(2) == 0 { ",pass" } else { ",fail" })
+      }
+    }
+
     if word != "skip" { text.add(" {cost(edit rng, style.costs)}") }
     text.add("{weight(edit rng, style.weights)}\n")
     number += if style.numbers is :gaps | :ranges { rng.between(1, 2) } else { 1 }

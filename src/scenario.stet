@@ -1,6 +1,7 @@
 // A simulated series, as read from a file. Each line describes a build or a stretch of them:
 //
 //     BUILDS pass|fail|unusable COST [WEIGHT]
+//     BUILDS pass|fail,pass|fail... COST [WEIGHT]
 //     BUILDS skip [WEIGHT]
 import time
 import ./batch { Batch, lookahead, lookbehind }
@@ -8,39 +9,66 @@ import ./costs { Cost, no_millis }
 import ./evidence { Outcome }
 import ./series { Draft, Series, Stretch }
 
+pub type Answer = Outcome where it is not :unusable
+
+// What each build on a line gives when it's tested, in order. The last of them repeats.
+pub data Results { first: Outcome, later: List<Answer> = [] }
+
+pub spec fn Results.after(self, answers: Int) -> Outcome {
+  if answers <= 0 or @later.is_empty() { @first } else { @later[min(answers, @later.size) - 1] }
+}
+
+// Few lines have a list, so the rest of each is kept apart, by the index of its stretch.
+type Lists = Map<Int, List<Answer>>
+
 // The outcomes are kept out of the series, so that the planner can't peek at them.
-pub type Scenario { pub readonly series: Frozen<Series>, outcomes: List<Outcome> }
+pub type Scenario { pub readonly series: Frozen<Series>, outcomes: List<Outcome>, lists: Lists }
   claim @outcomes.size == @series.stretches.size
 
 // What each line was read as, leaving out those that are blank.
-pub spec fn Scenario.lines(self) -> List<(Stretch, Outcome)> {
-  paired(@series.stretches, @outcomes)
+pub spec fn Scenario.lines(self) -> List<(Stretch, Results)> {
+  paired(@series.stretches, @outcomes, @lists)
 }
 
-spec fn paired(stretches: [Stretch], outcomes: [Outcome]) -> List<(Stretch, Outcome)> {
+spec fn paired(
+  stretches: [Stretch],
+  outcomes: [Outcome],
+  lists: Lists,
+) -> List<(Stretch, Results)> {
   require stretches.size == outcomes.size
 
-  range_list(0, stretches.size).map(at => (stretches[at], outcomes[at]))
+  range_list(0, stretches.size).map(at => (stretches[at], results_at(outcomes, lists, at)))
 }
 
-// The outcome on a build's line.
-pub spec fn Scenario.given_outcome(self, build: Int) -> Outcome? {
-  @outcomes[(try @series.builds().get(build)).stretch]
+spec fn results_at(outcomes: [Outcome], lists: Lists, at: Int) -> Results {
+  require 0 <= at < outcomes.size
+
+  Results { first: outcomes[at], later: lists.get(at) else [] }
 }
 
-pub fn Scenario.outcome(self, build: Int) -> Outcome {
+// The outcome on a build's line, for when it has already given this many answers.
+pub spec fn Scenario.given_outcome(self, build: Int, answers: Int) -> Outcome? {
+  results_at(@outcomes, @lists, (try @series.builds().get(build)).stretch).after(answers)
+}
+
+pub fn Scenario.outcome(self, build: Int, earlier_answers: Size) -> Outcome {
   require 0 <= build < @series.size
-  claim result == @given_outcome(build)
+  claim result == @given_outcome(build, earlier_answers)
 
   // A build's number is on some line, and the build has the outcome that's written there.
   spec number = @series.builds()[build].number
   claim any (stretch, _) in @lines() { stretch.has(number) }
-  claim every (stretch, outcome) in @lines() {
-    if stretch.has(number) { result == outcome }
+  claim every (stretch, results) in @lines() {
+    if stretch.has(number) { result == results.after(earlier_answers) }
   }
 
   prove @lines()[@series.builds()[build].stretch].0.has(number)
-  @outcomes[@series.stretch_of(build)]
+  at = @series.stretch_of(build)
+  if @lists.get(at) is some(later) and later.first_items(earlier_answers).last() is some(answer) {
+    return answer
+  }
+
+  @outcomes[at]
 }
 
 pub table Problem | message: LogLine {
@@ -49,6 +77,7 @@ pub table Problem | message: LogLine {
   bad_builds      | "expected a build such as 7, or a range such as 7-20, with numbers below 2^56"
   out_of_order    | "build numbers must be higher than those on earlier lines"
   bad_result      | "expected pass, fail, unusable or skip"
+  bad_list        | "expected only pass and fail in a list, such as fail,fail,pass"
   bad_cost        | "expected a cost above zero, such as 250ms, 90s or 1h30m"
   bad_weight      | "expected a weight that's a whole number from 0, and below 2^56"
 }
@@ -63,10 +92,18 @@ pub fn parse(input: [u8]) -> Scenario {
 }
 
 // Reads a series a piece at a time, so that its text is never all in memory.
-pub type Parser { draft: Draft, outcomes: List<Outcome>, line_number: Int = 0 }
+pub type Parser {
+  draft: Draft,
+  outcomes: List<Outcome>,
+  lists: Lists = Map(),
+  line_number: Int = 0,
+}
   claim @outcomes.size == @draft.stretches.size
+  claim every at, _ in @lists { at < @outcomes.size }
 
-pub spec fn Parser.lines(self) -> List<(Stretch, Outcome)> { paired(@draft.stretches, @outcomes) }
+pub spec fn Parser.lines(self) -> List<(Stretch, Results)> {
+  paired(@draft.stretches, @outcomes, @lists)
+}
 
 // Few series have shorter lines than this on average. Room that isn't used costs next to nothing.
 const short_line_bytes = 12
@@ -108,9 +145,9 @@ pub fn Parser.finish(take self, text: [u8]) -> Scenario {
 
   for line in text.split('\n') { @add_line(line) }
 
-  Parser { draft, outcomes, .. } = take self
+  Parser { draft, outcomes, lists, .. } = take self
   if draft.size == 0 { fail ParseError.no_builds }
-  Scenario { series: Frozen.of(Series(draft)), outcomes }
+  Scenario { series: Frozen.of(Series(draft)), outcomes, lists }
 }
 
 fn Parser.add_batch(edit self, batch: Batch, text: [u8]) {
@@ -134,9 +171,9 @@ inline fn Parser.add_run(edit self, batch: Batch, first: Int, end: Int) {
   // Each line keeps its own number, outcome and cost.
   claim (old @lines()).is_prefix_of(@lines()) and @lines().size == old @lines().size + end - first
   claim every line in first..end {
-    (stretch, outcome) = @lines()[old @lines().size + line - first]
+    (stretch, results) = @lines()[old @lines().size + line - first]
     stretch.first_number == stretch.last_number == batch.numbers[line]
-      and outcome == outcome_at(batch.outcomes[line])
+      and results == Results { first: outcome_at(batch.outcomes[line]) }
       and (stretch.cost?.ms() else no_millis) == batch.millis[line]
   }
 
@@ -166,7 +203,7 @@ fn Parser.add_line(edit self, line: [u8]) {
   (content, _comment) = line.cut('#')
   if content.trim().is_empty() { return }
 
-  (stretch, outcome) = parse_line(content) catch problem {
+  (stretch, results) = parse_line(content) catch problem {
     fail ParseError.bad_line(@line_number, problem)
   }
 
@@ -175,10 +212,11 @@ fn Parser.add_line(edit self, line: [u8]) {
   }
 
   @draft.add(stretch)
-  @outcomes.push(outcome)
+  if not results.later.is_empty() { @lists[@outcomes.size] = results.later }
+  @outcomes.push(results.first)
 }
 
-fn parse_line(line: [u8]) -> (Stretch, Outcome) {
+fn parse_line(line: [u8]) -> (Stretch, Results) {
   text = line.utf8() else fail Problem.not_utf8
   var words: [Str; 4] = [""; 4], count = 0
   for word in text.words() {
@@ -188,12 +226,12 @@ fn parse_line(line: [u8]) -> (Stretch, Outcome) {
   }
 
   match words[..count] {
-    [builds, "skip"] => (parse_stretch(builds, none, "1"), :unusable)
-    [builds, "skip", weight] => (parse_stretch(builds, none, weight), :unusable)
+    [builds, "skip"] => (parse_stretch(builds, none, "1"), Results { first: :unusable })
+    [builds, "skip", weight] => (parse_stretch(builds, none, weight), Results { first: :unusable })
     [_, "skip", ..] => fail Problem.bad_shape
-    [builds, word, cost] => (parse_stretch(builds, parse_cost(cost), "1"), parse_outcome(word))
+    [builds, word, cost] => (parse_stretch(builds, parse_cost(cost), "1"), parse_results(word))
     [builds, word, cost, weight] => {
-      (parse_stretch(builds, parse_cost(cost), weight), parse_outcome(word))
+      (parse_stretch(builds, parse_cost(cost), weight), parse_results(word))
     }
     else => fail Problem.bad_shape
   }
@@ -226,11 +264,22 @@ fn whole_seconds(text: Str) -> Duration? {
   (try digits.parse_digits(10)) * 1s
 }
 
-fn parse_outcome(word: Str) -> Outcome {
+fn parse_results(text: Str) -> Results {
+  match text {
+    "pass" => Results { first: :passed }
+    "fail" => Results { first: :failed }
+    "unusable" => Results { first: :unusable }
+    else => {
+      (first, some(rest)) = text.cut(',') else fail Problem.bad_result
+      Results { first: parse_answer(first), later: rest.split(',').map(parse_answer) }
+    }
+  }
+}
+
+fn parse_answer(word: Str) -> Answer {
   match word {
     "pass" => :passed
     "fail" => :failed
-    "unusable" => :unusable
-    else => fail Problem.bad_result
+    else => fail Problem.bad_list
   }
 }

@@ -12,8 +12,16 @@ test "every kind of line is read" {
   expect builds.map(build => series.number(build)) == [10, 11, 12, 13, 14, 20, 21]
   expect builds.map(build => series.cost(build)) == [90s, 90s, 90s, none, none, 90m, 5ms]
   expect builds.map(build => series.weight_through(build)) == [1, 2, 3, 4, 4, 11, 12]
-  expect builds.map(build => scenario.outcome(build))
+  expect builds.map(build => scenario.outcome(build, 0))
     == [:passed, :passed, :passed, :unusable, :unusable, :unusable, :failed]
+}
+
+test "each build's answers follow its line's list, whose last word repeats" {
+  scenario = parse("1 pass 1s\n7-8 fail,pass,fail,pass 5m 3\n9 fail 1s")
+  build = each(1, 2)
+  expect [0, 1, 2, 3, 4, 99].map(answers => scenario.outcome(build, answers))
+    == [:failed, :passed, :failed, :passed, :passed, :passed]
+  expect scenario.outcome(0, 1) == :passed and scenario.outcome(3, 1) == :failed
 }
 
 fn problem_in(second_line: [u8]) -> Problem? {
@@ -37,6 +45,13 @@ test problem_in {
   "6-72057594037927936 fail 1s" => :bad_builds
   "5-9 fail 1s"                 => :out_of_order
   "6 broken 1s"                 => :bad_result
+  "6 fail,pass,pass 1s 2"       => none
+  "6 fail,unusable 1s"          => :bad_list
+  "6 skip,pass 1s"              => :bad_list
+  "6 fail, 1s"                  => :bad_list
+  "6 ,fail 1s"                  => :bad_list
+  "6 fail,,pass 1s"             => :bad_list
+  "6 fail,pass"                 => :bad_shape
   "6 fail 0s"                   => :bad_cost
   "6 fail -1s"                  => :bad_cost
   "6 fail 10"                   => :bad_cost
@@ -52,7 +67,10 @@ fn expect_same(fast: Scenario, plain: plain_series.Scenario) {
   size = plain.series.size
   expect fast.series.size == size
   for build in plain.series.edges() {
-    expect fast.outcome(build) == plain.outcome(build)
+    for answers in 0..4 {
+      expect fast.outcome(build, answers) == plain.outcome(build, answers)
+    }
+
     expect fast.series.number(build) == plain.series.number(build)
     expect fast.series.cost(build) == plain.series.cost(build)
     expect fast.series.weight_through(build) == plain.series.weight_through(build)
@@ -120,6 +138,7 @@ const usual_lines: List<Text> = [
   "31415 fail 1200000ms 20",
   "314 pass 99h59m",
   "31 skip 10",
+  "31 pass,fail 5s",
 ]
 
 test "a line with any byte changed, added or dropped gets the plain reader's answer" {
@@ -128,7 +147,7 @@ test "a line with any byte changed, added or dropped gets the plain reader's ans
   for at in 0..=line.size {
     after = line[min(at + 1, line.size)..]
     expect_plain_answer(among_others(concat([line[..at], after]), has_comment))
-    for byte in concat(["09/: \t\r\n#-.smhu", [u8(0), 0xb5, 0xff]]) {
+    for byte in concat(["09/: \t\r\n#-.,smhu", [u8(0), 0xb5, 0xff]]) {
       expect_plain_answer(among_others(concat([line[..at], [byte], after]), has_comment))
       expect_plain_answer(among_others(concat([line[..at], [byte], line[at..]]), has_comment))
     }

@@ -79,7 +79,7 @@ fn work(worker: Int, scenario: Scenario, stopwatch: Stopwatch) {
     }
 
     is_complete = sit_out(trial, worker, stopwatch)
-    Board.finish(worker, if is_complete { some(scenario.outcome(trial.build)) } else { none })
+    Board.finish(worker, if is_complete { some(scenario.outcome(trial.build, 0)) } else { none })
   }
 }
 
