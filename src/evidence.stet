@@ -8,14 +8,28 @@ pub type Verdict =
   // none if no such result was seen.
   | between(passed: Int?, failed: Int?)
 
+// A build that has ever given the trusted result counts as that, which overturns its other answers.
+pub table Trust | trusted: Outcome | doubted: Outcome {
+  pass          | :passed          | :failed
+  fail          | :failed          | :passed
+}
+
+pub type Times = Int where it >= 1
+
+// The doubted build has to give its result this many `times`. The default repeats nothing.
+pub data Policy { times: Times = 1, trust: Trust = :pass }
+
 // The suspects are the builds after `last_pass`, up to and including `first_failure`.
 pub type Evidence {
   pub readonly size: Size,
-  pub readonly passes: List<Int> = [],
-  pub readonly failures: List<Int> = [],
+  pub readonly policy: Policy,
+  pub readonly passes: List<Int> = [],    // The builds that count as passed.
+  pub readonly failures: List<Int> = [],  // The builds that count as failed.
+  pub readonly flaky: Set<Int> = Set(),   // The builds that gave both results.
   pub readonly unusable: List<Int> = [],  // In ascending order.
   pub readonly first_failure: Int,        // This is `size` if no build has failed.
   pub readonly last_pass: Int = -1,       // The last one before `first_failure`, or else -1.
+  answers: Map<Int, Size> = Map(),        // How many times each build has passed or failed.
 }
   claim -1 <= @last_pass < @first_failure <= @size
   claim @first_failure == @size or @failures.has(@first_failure)
@@ -28,9 +42,21 @@ pub type Evidence {
   claim every later in 0..@unusable.size {
     every at in 0..later { @unusable[at] <= @unusable[later] }
   }
+  claim every build in @passes { not @failures.has(build) }
+  claim every build in @flaky {
+    @counts_as(build, @policy.trust.trusted) and @answers_of(build) > 1
+  }
+  claim every build: Int {
+    (@answers_of(build) > 0) == (@passes.has(build) or @failures.has(build))
+      and @answers_of(build) <= @policy.times
+  }
 
 // Says whether a trial of this build has had this outcome.
 pub spec fn Evidence.has(self, build: Int, outcome: Outcome) -> Bool {
+  @counts_as(build, outcome) or (outcome is not :unusable and @flaky.has(build))
+}
+
+pub spec fn Evidence.counts_as(self, build: Int, outcome: Outcome) -> Bool {
   match outcome {
     :passed => @passes.has(build)
     :failed => @failures.has(build)
@@ -38,21 +64,55 @@ pub spec fn Evidence.has(self, build: Int, outcome: Outcome) -> Bool {
   }
 }
 
-pub fn Evidence.new(size: Size) -> Evidence {
-  claim result.size == size and result.passes == [] and result.failures == []
-  claim result.unusable == []
+// The build has neither given the trusted result, nor all the answers that are asked of it.
+pub spec fn Evidence.is_unsettled(self, build: Int) -> Bool {
+  not @has(build, @policy.trust.trusted) and @answers_of(build) < @policy.times
+}
 
-  Evidence { size, first_failure: size }
+pub fn Evidence.answers_of(self, build: Int) -> Size { @answers.get(build) else 0 }
+
+pub fn Evidence.new(size: Size, policy: Policy = Policy {}) -> Evidence {
+  claim result.size == size and result.passes == [] and result.failures == []
+  claim result.unusable == [] and result.policy == policy
+
+  Evidence { size, policy, first_failure: size }
+}
+
+// This is the evidence `before` with one more result, and no other is lost or made up.
+pub spec fn Evidence.follows(self, before: Evidence, build: Int, outcome: Outcome) -> Bool {
+  @size == before.size
+    and @policy == before.policy
+    and is_permutation(@unusable, before.unusable + if outcome is :unusable { [build] } else { [] })
+    and every other: Int {
+      added = if other == build and outcome is not :unusable { 1 } else { 0 }
+      @answers_of(other) == before.answers_of(other) + added and every seen: Outcome {
+        @has(other, seen) == (before.has(other, seen) or (other == build and seen == outcome))
+      }
+    }
 }
 
 pub fn Evidence.record(edit self, build: Int, outcome: Outcome) {
   require 0 <= build < @size
+  proved require @is_unsettled(build)
+  claim @follows(old self, build, outcome)
 
-  // No result is lost or made up.
-  claim @passes == if outcome is :passed { old @passes + [build] } else { old @passes }
-  claim @failures == if outcome is :failed { old @failures + [build] } else { old @failures }
-  claim is_permutation(@unusable, old @unusable + if outcome is :unusable { [build] } else { [] })
-  claim @size == old @size
+  if outcome is not :unusable {
+    earlier_answers = @answers_of(build)
+    @answers[build] = earlier_answers + 1
+    if earlier_answers > 0 and outcome == @policy.trust.doubted { return }
+    if earlier_answers > 0 {
+      // Its earlier answers are overturned.
+      @flaky.add(build)
+      if outcome is :failed {
+        @passes.retain(other => other != build)
+      } else {
+        @failures.retain(other => other != build)
+        @first_failure = @failures.min() else @size
+      }
+
+      @last_pass = last_before(@passes, @first_failure)
+    }
+  }
 
   match outcome {
     :passed => {
@@ -95,6 +155,20 @@ pub fn Evidence.is_suspect(self, build: Int) -> Bool {
   }
 
   @last_pass < build <= @first_failure
+}
+
+// Returns the end of the range that rests on a result which isn't trusted.
+pub fn Evidence.doubted(self) -> Int? {
+  match @policy.trust {
+    :pass => if @first_failure < @size { @first_failure } else { none }
+    :fail => if @last_pass >= 0 { @last_pass } else { none }
+  }
+}
+
+// Returns the doubted build, if it has yet to give its result often enough.
+pub fn Evidence.unconfirmed(self) -> Int? {
+  build = try @doubted()
+  if @answers_of(build) < @policy.times { build } else { none }
 }
 
 // Returns the builds that passed although `first_failure` came no later.

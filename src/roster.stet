@@ -85,14 +85,10 @@ pub fn Roster.finish(edit self, worker: Int, outcome: Outcome?, now: Duration) {
   claim @jobs.size == old @jobs.size and @jobs[worker] is :idle and @now == now
 
   // The outcome counts for the build that this worker held.
-  claim if (old @jobs)[worker].build() is some(build) {
-    @evidence.passes == old @evidence.passes + (if outcome == :passed { [build] } else { [] })
-      and @evidence.failures
-        == old @evidence.failures + (if outcome == :failed { [build] } else { [] })
-      and is_permutation(
-        @evidence.unusable,
-        old @evidence.unusable + (if outcome == :unusable { [build] } else { [] }),
-      )
+  claim if (old @jobs)[worker].build() is some(build) and outcome is some(seen) {
+    @evidence.follows(old @evidence, build, seen)
+  } else {
+    @evidence == old @evidence
   }
 
   // Another trial is canceled exactly when it's outside the range, and no answer is still due.
