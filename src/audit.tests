@@ -1,6 +1,6 @@
 // Generates small series, and checks a finished hunt against the rules in NOTES.md. The check works
 // from the hunt's history and a plain list of builds, and shares no logic with the hunter.
-import ./evidence { Outcome, Verdict }
+import ./evidence { Outcome, Policy, Trust, Verdict }
 import ./hunt { Hunt, Record }
 
 // An `ordinary` build passes before the breakage and fails from there on. A `flaky` one does the
@@ -8,6 +8,15 @@ import ./hunt { Hunt, Record }
 pub type Kind = ordinary | flaky | unusable | skipped
 pub type Workers = Int where 1 <= it <= 6
 type Few = Int where 0 <= it <= 5
+type Later = List<Bool> where it.size <= 4
+type Times = Int where 2 <= it <= 4
+
+pub data Confirming { times: Times, trust: Trust }
+
+pub fn policy_of(confirming: Confirming?) -> Policy {
+  asked = confirming else return Policy {}
+  Policy { times: asked.times, trust: asked.trust }
+}
 
 // Builds that are alike, whose numbers start `gap` after the last. They take a line each, or else
 // share one as a range.
@@ -18,10 +27,11 @@ pub data Sketch {
   is_range: Bool,
   extra_seconds: Few,
   weight: u8,
+  later_passes: Later,  // Whether each answer after the first is a pass.
 }
 
-// A build that's skipped has no outcome.
-pub data Build { number: Int, outcome: Outcome?, cost: Duration }
+// A build's outcomes are in the order that it gives them. One that's skipped has none.
+pub data Build { number: Int, outcomes: List<Outcome>, cost: Duration }
 
 // A series' text, and the builds that it stands for.
 pub data Sample { text: Text = "", builds: List<Build> = [] }
@@ -29,7 +39,10 @@ pub data Sample { text: Text = "", builds: List<Build> = [] }
 // Returns a series of at least one build, which breaks where `before` ends.
 pub fn sample_of(before: [Sketch], after: [Sketch]) -> Sample {
   if before.is_empty() and after.is_empty() {
-    return Sample { text: "0 fail 1s", builds: [Build { number: 0, outcome: :failed, cost: 1s }] }
+    return Sample {
+      text: "0 fail 1s",
+      builds: [Build { number: 0, outcomes: [:failed], cost: 1s }],
+    }
   }
 
   var sample = Sample {}
@@ -39,27 +52,24 @@ pub fn sample_of(before: [Sketch], after: [Sketch]) -> Sample {
 }
 
 fn Sample.add(edit self, sketch: Sketch, usual: Outcome, opposite: Outcome) {
-  outcome: Outcome? = match sketch.kind {
-    :ordinary => usual
-    :flaky => opposite
-    :unusable => :unusable
-    :skipped => none
+  later = sketch.later_passes.map(passes => if passes { Outcome.passed } else { :failed })
+  outcomes: List<Outcome> = match sketch.kind {
+    :ordinary => [usual] + later
+    :flaky => [opposite] + later
+    :unusable => [:unusable]
+    :skipped => []
   }
 
   cost = (1 + sketch.extra_seconds) * 1s
-  words = match outcome {
-    none => "skip {sketch.weight}"
-    some(:passed) => "pass {cost} {sketch.weight}"
-    some(:failed) => "fail {cost} {sketch.weight}"
-    some(:unusable) => "unusable {cost} {sketch.weight}"
-  }
+  list = outcomes.map(outcome => outcome.name.trim_suffix("ed")).join(",")
+  words = if list == "" { "skip {sketch.weight}" } else { "{list} {cost} {sketch.weight}" }
 
   first = (@builds.last()?.number else -1) + 1 + sketch.gap
   last = first + sketch.extra_builds
   if sketch.is_range { @text.add("{first}-{last} {words}\n") }
   for number in first..=last {
     if not sketch.is_range { @text.add("{number} {words}\n") }
-    @builds.push(Build { number, outcome, cost })
+    @builds.push(Build { number, outcomes, cost })
   }
 }
 
@@ -67,16 +77,64 @@ pub fn with_outcome(history: [Record], outcome: Outcome) -> List<Int> {
   history.filter(record => record.outcome == outcome).map(record => record.trial.build)
 }
 
+// Returns the builds that both passed and failed, in order.
+pub fn flaky(history: [Record]) -> List<Int> {
+  Set.of(with_outcome(history, :passed))
+    .intersection(Set.of(with_outcome(history, :failed)))
+    .keys()
+    .sorted()
+}
+
+// Leaves out the answers that were overturned.
+pub fn standing(history: [Record], trust: Trust) -> List<Record> {
+  (kept, dropped) = if trust is :pass {
+    (Outcome.passed, Outcome.failed)
+  } else {
+    (:failed, :passed)
+  }
+
+  settled = Set.of(with_outcome(history, kept))
+  history.filter(record => record.outcome != dropped or not settled.has(record.trial.build))
+}
+
 // Returns the earliest failure, and the last pass before it.
-pub fn bounds(history: [Record]) -> (Int?, Int?) {
-  failed = with_outcome(history, :failed).min()
-  passes = with_outcome(history, :passed).filter(build => build < (failed else Int.max_value()))
+pub fn bounds(history: [Record], trust: Trust) -> (Int?, Int?) {
+  answers = standing(history, trust)
+  failed = with_outcome(answers, :failed).min()
+  passes = with_outcome(answers, :passed).filter(build => build < (failed else Int.max_value()))
   (passes.max(), failed)
 }
 
-fn is_inside(build: Int, history: [Record]) -> Bool {
-  (passed, failed) = bounds(history)
-  (passed else -1) < build <= (failed else build)
+// Returns the builds that count as passed and come after the earliest failure.
+pub fn late_passes(history: [Record], trust: Trust) -> List<Int> {
+  (_, failed) = bounds(history, trust)
+  with_outcome(standing(history, trust), :passed).filter(build => build > (failed else build))
+}
+
+pub fn doubted(history: [Record], trust: Trust) -> Int? {
+  (passed, failed) = bounds(history, trust)
+  if trust is :pass { failed } else { passed }
+}
+
+fn is_inside(build: Int, history: [Record], trust: Trust) -> Bool {
+  (passed, failed) = bounds(history, trust)
+  (passed else -1) < build <= (failed else build) or doubted(history, trust) == build
+}
+
+pub fn answers_of(build: Int, history: [Record]) -> List<Outcome> {
+  history.filter(record => record.trial.build == build).filter_map(record => record.outcome)
+}
+
+// Returns the builds in the range that could narrow it.
+fn untried(builds: [Build], history: [Record], trust: Trust) -> List<Int> {
+  (passed, failed) = bounds(history, trust)
+  unusable = with_outcome(history, :unusable)
+  var left = List<Int>()
+  for build in (passed else -1) + 1..(failed else builds.size) {
+    if not builds[build].outcomes.is_empty() and not unusable.has(build) { left.push(build) }
+  }
+
+  left
 }
 
 // Returns the history up to a record, and on through the other answers of that moment. Those are
@@ -88,12 +146,12 @@ fn through_moment(history: [Record], at: Int) -> [Record] {
 }
 
 // `slack` is how long a worker may take to notice that its trial is canceled.
-pub fn expect_rules_kept(builds: [Build], hunt: Hunt, slack: Duration) {
+pub fn expect_rules_kept(builds: [Build], hunt: Hunt, policy: Policy, slack: Duration) {
   history = hunt.history
   expect hunt.is_over()
-  expect_fair_trials(builds, history, slack)
+  expect_fair_trials(builds, history, policy, slack)
 
-  (passed, failed) = bounds(history)
+  (passed, failed) = bounds(history, policy.trust)
   expected: Verdict = if passed is some(low) and failed == low + 1 {
     :culprit(low + 1)
   } else {
@@ -101,37 +159,71 @@ pub fn expect_rules_kept(builds: [Build], hunt: Hunt, slack: Duration) {
   }
 
   expect hunt.roster.evidence.verdict() == expected
-  expect hunt.roster.evidence.contradictions()
-    == with_outcome(history, :passed).filter(build => failed is some(high) and build > high)
+  expect hunt.roster.evidence.contradictions() == late_passes(history, policy.trust)
+  expect hunt.roster.evidence.flaky == Set.of(flaky(history))
 }
 
-pub fn expect_fair_trials(builds: [Build], history: [Record], slack: Duration) {
+pub fn expect_fair_trials(builds: [Build], history: [Record], policy: Policy, slack: Duration) {
+  trust = policy.trust
   for at, record in history {
     build = record.trial.build
     if record.outcome is some(outcome) {
-      expect builds[build].outcome == outcome
+      listed = builds[build].outcomes
+      expect outcome == listed[min(answers_of(build, history[..at]).size, listed.size - 1)]
       expect record.ended - record.trial.started >= builds[build].cost
     } else {
       moments = List.filled_by(at, seen => through_moment(history, seen).size)
-      expect moments.any(end => end <= at and not is_inside(build, history[..end]))
-      expect not is_inside(build, history)
+      expect moments.any(end => {
+        end <= at
+          and history[end - 1].ended > record.trial.started
+          and not is_inside(build, history[..end], trust)
+      })
+
+      if flaky(history).is_empty() { expect not is_inside(build, history, trust) }
     }
 
     for seen, earlier in history[..at] {
       if earlier.ended <= record.trial.started { continue }
       expect earlier.trial.build != build and earlier.worker != record.worker
-      if not is_inside(build, through_moment(history, seen)) {
+      if not is_inside(build, through_moment(history, seen), trust) {
         expect record.ended <= earlier.ended + slack
       }
     }
+
+    expect_fair_start(builds, history, record, policy)
   }
 
-  // No build is started twice.
-  expect Set.of(history.map(record => record.trial.build)).size == history.size
+  // No build is started twice, unless there's something to confirm.
+  if policy.times == 1 {
+    expect Set.of(history.map(record => record.trial.build)).size == history.size
+  }
 
   // Nothing is left in the range that could have narrowed it.
-  (passed, failed) = bounds(history)
-  for build in (passed else -1) + 1..(failed else builds.size) {
-    expect builds[build].outcome is none or with_outcome(history, :unusable).has(build)
+  expect untried(builds, history, trust) == []
+
+  if doubted(history, trust) is some(build) {
+    result = if trust is :pass { Outcome.failed } else { :passed }
+    expect answers_of(build, history) == List.filled(policy.times, result)
   }
+}
+
+// Only the doubted build is repeated, and it goes ahead of other work just if it's contradicted.
+fn expect_fair_start(builds: [Build], history: [Record], record: Record, policy: Policy) {
+  (build, now) = (record.trial.build, record.trial.started)
+  known = history.filter(other => other.ended <= now)
+  held = history
+    .filter(other => other.trial.started <= now < other.ended)
+    .map(other => other.trial.build)
+  left = untried(builds, known, policy.trust)
+  repeat = doubted(known, policy.trust)
+  if repeat is some(again) and answers_of(again, known).size < policy.times {
+    is_urgent = policy.trust is :pass and not late_passes(known, policy.trust).is_empty()
+    if is_urgent { expect held.has(again) }
+    if build == again {
+      expect is_urgent or left.all(other => held.has(other))
+      return
+    }
+  }
+
+  expect left.has(build)
 }

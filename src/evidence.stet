@@ -165,10 +165,22 @@ pub fn Evidence.doubted(self) -> Int? {
   }
 }
 
+// The doubted build counts as inside the range, even if it passed.
+pub fn Evidence.is_inside(self, build: Int) -> Bool {
+  claim result == (@is_suspect(build) or (@policy.trust is :fail and 0 <= build == @last_pass))
+
+  @is_suspect(build) or @doubted() == build
+}
+
 // Returns the doubted build, if it has yet to give its result often enough.
 pub fn Evidence.unconfirmed(self) -> Int? {
   build = try @doubted()
   if @answers_of(build) < @policy.times { build } else { none }
+}
+
+// Says whether a later build's pass contradicts the doubted one.
+pub fn Evidence.is_doubt_contradicted(self) -> Bool {
+  @policy.trust is :pass and @passes.any(build => build > @first_failure)
 }
 
 // Returns the builds that passed although `first_failure` came no later.

@@ -1,6 +1,6 @@
 // The hunt as a state machine with no clock or threads of its own. Its workers look up their jobs,
 // and report each trial's end to `finish`, which cancels and deals out the others.
-import ./evidence { Evidence, Outcome }
+import ./evidence { Evidence, Outcome, Policy }
 import ./planner { Planner }
 import ./roster { Job, Roster, Trial }
 import ./series { Series }
@@ -17,6 +17,8 @@ pub type Hunt {
   claim @roster.evidence.size == @series.size
   // The hunt doesn't end while a build could still narrow the range. `deal` checks that.
   claim if @roster.jobs.all(job => job is :idle) { has_tried_all(@series.value, @roster.evidence) }
+  // Nor does it end before the doubted build is confirmed.
+  claim if @roster.jobs.all(job => job is :idle) { @roster.evidence.unconfirmed() is none }
   // The verdict rests on just the results that the timeline lists.
   claim every build: Int {
     every outcome: Outcome {
@@ -24,13 +26,22 @@ pub type Hunt {
         == @history.any(record => record.trial.build == build and record.outcome == outcome)
     }
   }
-  // A trial that's canceled is never needed after all, however late any worker reports.
-  claim every job in @roster.jobs {
+  claim every build: Int {
+    @roster.evidence.answers_of(build) == answers_in(@history, build)
+  }
+  // Unless an answer is overturned, a trial that's canceled is never needed after all, however late
+  // any worker reports.
+  claim not @roster.evidence.flaky.is_empty() or every job in @roster.jobs {
     if job is :canceled(trial) { @roster.has_cleared(trial.build) }
   }
-  claim every record in @history {
+  claim not @roster.evidence.flaky.is_empty() or every record in @history {
     record.outcome is not none or @roster.has_cleared(record.trial.build)
   }
+
+// How many of these trials of a build passed or failed.
+pub spec fn answers_in(history: [Record], build: Int) -> Int {
+  history.count(record => record.trial.build == build and record.outcome is some(:passed | :failed))
+}
 
 // Every build inside the range is one to skip, or has been tried and found unusable.
 pub spec fn has_tried_all(series: Series, evidence: Evidence) -> Bool {
@@ -44,12 +55,13 @@ pub spec fn are_unusable(series: Series, evidence: Evidence, first: Int, end: In
 }
 
 // Begins a hunt, with its first trials started at time 0.
-pub fn Hunt.new(take series: Frozen<Series>, workers: Size) -> Hunt {
+pub fn Hunt.new(take series: Frozen<Series>, workers: Size, policy: Policy = Policy {}) -> Hunt {
   require workers >= 1
   claim result.series.stretches == old series.stretches and result.history == []
+  claim result.roster.evidence.policy == policy
   claim result.roster.jobs.all(job => job is not :canceled(_))
 
-  var roster = Roster(series.size, workers), planner = Planner()
+  var roster = Roster(series.size, workers, policy), planner = Planner()
   deal(series.value, edit planner, edit roster)
   Hunt { series, roster, planner }
 }
@@ -74,13 +86,14 @@ pub fn Hunt.finish(edit self, worker: Int, answer: Outcome?, now: Duration) {
   claim old @job(worker) is :running(held) | :canceled(held)
     and @history == old @history + [Record { worker, trial: held, ended: now, outcome: counted }]
   claim @series.stretches == old @series.stretches and @roster.now == now
+  claim @roster.evidence.policy == old @roster.evidence.policy
 
-  // A trial is only canceled before it's due, and a build that's cleared stays so.
+  // A trial is only canceled before it's due, and only an overturned answer undoes a clearing.
   claim every job in @roster.jobs {
     if job is :canceled(trial) and not (old @roster.jobs).has(job) { trial.due > now }
   }
 
-  claim every build: Int {
+  claim not @roster.evidence.flaky.is_empty() or every build: Int {
     if old @roster.has_cleared(build) { @roster.has_cleared(build) }
   }
 
@@ -105,27 +118,37 @@ fn deal(series: Series, edit planner: Planner, edit roster: Roster) {
   claim roster.evidence == old roster.evidence and roster.now == old roster.now
   claim every job in roster.jobs {
     (old roster.jobs).has(job)
-      or (job is :running(trial) and roster.evidence.last_pass < trial.build)
+      or (job is :running(trial) and roster.evidence.is_inside(trial.build))
   }
 
-  claim if roster.jobs.all(job => job is :idle) { has_tried_all(series, roster.evidence) }
+  claim if roster.jobs.all(job => job is :idle) {
+    has_tried_all(series, roster.evidence) and roster.evidence.unconfirmed() is none
+  }
 
   now = roster.now
-  var idle = List<Int>(), running = List<Int>()
+  var idle = List<Int>(), running = List<Int>(), repeat = roster.evidence.unconfirmed()
   for worker, job in roster.jobs {
     match job {
       :idle => idle.push(worker)
-      :running(trial) if trial.due > now => running.push(trial.build)
+      :running(trial) if trial.due > now => {
+        if trial.build == repeat { repeat = none } else { running.push(trial.build) }
+      }
       :running(_) | :canceled(_) => return
     }
   }
 
+  // A repeat gets a worker that's left over, and one is left for it if a pass contradicts it.
+  reserved = if repeat is not none and roster.evidence.is_doubt_contradicted() { 1 } else { 0 }
+
   // allow(slow-guard): it looks at each running trial once, which planning does anyway.
-  for at, build in planner.choose(series, roster.evidence, running, idle.size) {
+  var builds = planner.choose(series, roster.evidence, running, idle.size - reserved)
+  if repeat is some(build) and builds.size < idle.size { builds.push(build) }
+  for at, build in builds {
+    earlier_answers = roster.evidence.answers_of(build)
     cost = series.cost(build) else panic("the planner only chooses builds that can be tested")
 
     // allow(slow-guard): it checks that no other worker has the build, and workers are few.
-    roster.start(idle[at], Trial { build, started: now, due: now + cost })
+    roster.start(idle[at], Trial { build, started: now, due: now + cost, earlier_answers })
   }
 
   if roster.jobs.all(job => job is :idle) and can_narrow(series, roster.evidence) {

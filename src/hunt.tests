@@ -1,5 +1,6 @@
 import random
-import ./audit { Sketch, Workers }
+import ./audit { Confirming, Sketch, Workers }
+import ./instant
 import ./scenario { Scenario }
 
 test "the range can be narrowed until its last untried build has an answer" {
@@ -26,12 +27,19 @@ test "a worker that's slow to stop doesn't get another build tested over again" 
   expect hunt.history.map(record => record.outcome) == [:passed, none, none, :failed]
 }
 
+test "a canceled trial uses up no answer, and its build is tried afresh if the range reopens" {
+  simulated = scenario.parse("0 pass 1s\n1 fail,pass 2s\n2 fail,pass 3s")
+  hunt = instant.run(simulated, 3, Policy { times: 2 })
+  expect hunt.history.map(record => (record.trial.build, record.outcome))
+    == [(0, :passed), (1, :failed), (2, none), (1, :passed), (2, :failed), (2, :passed)]
+}
+
 const max_lateness = 3s
 
 // Plays workers that report up to `max_lateness` after their trials are due or canceled. They give
 // an answer if the trial's time is up by then.
-fn hunt_with_late_workers(simulated: Scenario, workers: Size, seed: Int) -> Hunt {
-  var rng = random.new(seed), hunt = Hunt(simulated.series, workers)
+fn hunt_with_late_workers(simulated: Scenario, workers: Size, policy: Policy, seed: Int) -> Hunt {
+  var rng = random.new(seed), hunt = Hunt(simulated.series, workers, policy)
   var seen = List<Job>.filled(workers, :idle), reports = List<Duration?>.filled(workers, none)
   loop {
     for worker, job in hunt.roster.jobs {
@@ -50,7 +58,7 @@ fn hunt_with_late_workers(simulated: Scenario, workers: Size, seed: Int) -> Hunt
     :running(trial) | :canceled(trial) = seen[worker] else panic("an idle worker has no report")
     hunt.finish(
       worker,
-      if trial.due <= now { simulated.outcome(trial.build, 0) } else { none },
+      if trial.due <= now { simulated.outcome(trial.build, trial.earlier_answers) } else { none },
       now,
     )
   }
@@ -60,11 +68,13 @@ test "the rules hold however late the workers report" (
   before: List<Sketch>,
   after: List<Sketch>,
   workers: Workers,
+  confirming: Confirming,
   seed: u32,
 ) {
   sample = audit.sample_of(before, after)
-  hunt = hunt_with_late_workers(scenario.parse(sample.text), workers, seed)
+  policy = each(Policy {}, audit.policy_of(confirming))
+  hunt = hunt_with_late_workers(scenario.parse(sample.text), workers, policy, seed)
 
   // A trial's end may wait for every other worker's report in turn, and then for its own.
-  audit.expect_rules_kept(sample.builds, hunt, slack: max_lateness * workers)
+  audit.expect_rules_kept(sample.builds, hunt, policy, slack: max_lateness * workers)
 }

@@ -1,52 +1,60 @@
 // Runs a hunt on a virtual clock, so it takes no time and always goes the same way.
-import ./hunt { Hunt, Record }
+import ./evidence { Policy }
+import ./hunt { Hunt, Record, answers_in }
+import ./roster { Trial }
 import ./scenario { Scenario }
 
-pub fn run(scenario: Scenario, workers: Size) -> Hunt {
+pub fn run(scenario: Scenario, workers: Size, policy: Policy = Policy {}) -> Hunt {
   claim result.is_over() and result.series.stretches == scenario.series.stretches
+  claim result.roster.evidence.policy == policy
 
-  // Each trial's outcome is its own build's.
+  // Each trial's outcome is the next one on its own build's line.
   claim is_faithful(result.history, scenario)
 
   // So by the series' own lines, a culprit fails and its predecessor passes, and no build inside a
   // range could have given an answer.
   claim if result.roster.evidence.verdict() is :culprit(build) {
-    scenario.given_outcome(build, 0) == :failed and scenario.given_outcome(build - 1, 0) == :passed
+    (any answers in 0..policy.times { scenario.given_outcome(build, answers) == :failed })
+      and any answers in 0..policy.times { scenario.given_outcome(build - 1, answers) == :passed }
   }
 
   claim every build in result.roster.evidence.last_pass + 1..result.roster.evidence.first_failure {
     scenario.series.given_cost(build) is none or scenario.given_outcome(build, 0) == :unusable
   }
 
-  // No trial that was canceled turns out to have been needed.
-  claim every record in result.history {
+  // No trial that was canceled turns out to have been needed, unless an answer was overturned.
+  claim not result.roster.evidence.flaky.is_empty() or every record in result.history {
     record.outcome is not none or not result.roster.evidence.is_suspect(record.trial.build)
   }
 
-  var hunt = Hunt(scenario.series, workers), now = 0s
+  var hunt = Hunt(scenario.series, workers, policy), now = 0s
   while next_to_end(hunt, now) is some(end) {
     invariant is_faithful(hunt.history, scenario)
     invariant hunt.series.stretches == scenario.series.stretches
+    invariant hunt.roster.evidence.policy == policy
 
     now = end.time
-    hunt.finish(end.worker, scenario.outcome(end.build, 0), now)
+    hunt.finish(end.worker, scenario.outcome(end.trial.build, end.trial.earlier_answers), now)
   }
 
   hunt
 }
 
 pub spec fn is_faithful(history: [Record], scenario: Scenario) -> Bool {
-  every record in history {
-    record.outcome is none or record.outcome == scenario.given_outcome(record.trial.build, 0)
+  every at, record in history {
+    build = record.trial.build
+    record.outcome is none
+      or record.outcome == scenario.given_outcome(build, answers_in(history[..at], build))
   }
 }
 
-data End { worker: Int, build: Int, time: Duration }
+data End { worker: Int, trial: Trial, time: Duration }
 
 // A canceled trial ends at once.
 fn next_to_end(hunt: Hunt, now: Duration) -> End? {
   claim match result {
-    some(end) => hunt.roster.jobs.get(end.worker) is some(job) and job.build() == end.build
+    some(end) => hunt.roster.jobs.get(end.worker) is some(:running(held) | :canceled(held))
+      and held == end.trial
     none => hunt.is_over()
   }
 
@@ -66,7 +74,7 @@ fn next_to_end(hunt: Hunt, now: Duration) -> End? {
     }
 
     if next is some(sooner) and sooner.time <= time { continue }
-    next = End { worker, build: trial.build, time }
+    next = End { worker, trial, time }
   }
 
   next

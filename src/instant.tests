@@ -1,16 +1,28 @@
 import random
-import ./audit { Sketch, Workers }
+import ./audit { Confirming, Sketch, Workers }
 import ./plain_planner
 import ./plain_series
 import ./samples { Style }
 import ./scenario as scenarios
 
-fn hunt_in(text: Str, workers: Size) -> Hunt { run(scenarios.parse(text), workers) }
+fn hunt_in(text: Str, workers: Size, policy: Policy = Policy {}) -> Hunt {
+  run(scenarios.parse(text), workers, policy)
+}
 
 test "any hunt keeps the rules" (before: List<Sketch>, after: List<Sketch>, workers: Workers) {
   sample = audit.sample_of(before, after)
   hunt = hunt_in(sample.text, workers)
-  audit.expect_rules_kept(sample.builds, hunt, slack: 0s)
+  audit.expect_rules_kept(sample.builds, hunt, Policy {}, slack: 0s)
+}
+
+test "any hunt that confirms its answer keeps the rules" (
+  before: List<Sketch>,
+  after: List<Sketch>,
+  workers: Workers,
+  confirming: Confirming,
+) {
+  (sample, policy) = (audit.sample_of(before, after), audit.policy_of(confirming))
+  audit.expect_rules_kept(sample.builds, hunt_in(sample.text, workers, policy), policy, slack: 0s)
 }
 
 test "a trial goes on if the answers of one moment together leave it inside the range" {

@@ -2,7 +2,7 @@
 // audits them, and works out from them what every word of the report and the exit code should be.
 import time
 import ./audit { Build }
-import ./evidence { Outcome }
+import ./evidence { Outcome, Policy }
 import ./hunt { Record }
 import ./roster { Trial }
 
@@ -10,7 +10,7 @@ import ./roster { Trial }
 pub fn expect_true(builds: [Build], workers: Int, printed: Str, exit_code: Int) {
   [summary, tallies, timeline] = printed.split_text("\n\n") else panic("it has three parts")
   history = read_timeline(builds, timeline)
-  audit.expect_fair_trials(builds, history, slack: 0s)
+  audit.expect_fair_trials(builds, history, Policy {}, slack: 0s)
   expect history.all(record => 0 <= record.worker < workers)
 
   (findings, expected_code) = findings_of(builds, history)
@@ -40,7 +40,7 @@ fn read_timeline(builds: [Build], timeline: Str) -> List<Record> {
 
 // Returns the report's first lines, and the exit code.
 fn findings_of(builds: [Build], history: [Record]) -> (List<Text>, Int) {
-  (low, high) = audit.bounds(history)
+  (low, high) = audit.bounds(history, :pass)
   numbers = builds.map(build => build.number)
   has_culprit = low is some(build) and high == build + 1
   headline = headline_of(numbers, low, high)
@@ -109,7 +109,7 @@ fn tally_words(history: [Record]) -> Text {
 // An answer was useful if the report would have named it, had the hunt ended when it came.
 fn row_of(record: Record, history: [Record]) -> Text {
   build = record.trial.build
-  (low, high) = audit.bounds(history.filter(other => other.ended <= record.ended))
+  (low, high) = audit.bounds(history.filter(other => other.ended <= record.ended), :pass)
   is_named = match record.outcome {
     none => return "canceled"
     some(:unusable) => return "unusable"

@@ -1,9 +1,9 @@
 // Which worker is testing which build. Every trial starts and ends here, so the rules about trials
 // hold whatever the planner proposes.
-import ./evidence { Evidence, Outcome }
+import ./evidence { Evidence, Outcome, Policy }
 
-// Times count from the start of the hunt.
-pub data Trial { build: Int, started: Duration, due: Duration }
+// Times count from the start of the hunt. A trial is a *repeat* if its build has answered before.
+pub data Trial { build: Int, started: Duration, due: Duration, earlier_answers: Size = 0 }
 
 pub type Job =
   | idle
@@ -37,13 +37,20 @@ pub type Roster {
       a == b or @jobs[a] is :idle or @jobs[a].build() != @jobs[b].build()
     }
   }
-  // No trial is left running outside the range of suspects, once the answers that are due are in.
+  // No trial is left running outside the range, once the answers that are due are in.
   claim awaits_answer(@jobs, @now) or every job in @jobs {
-    if job is :running(trial) { @evidence.is_suspect(trial.build) }
+    if job is :running(trial) { @evidence.is_inside(trial.build) }
+  }
+  // No build is tested again once it has given the trusted result, or answered often enough.
+  claim every job in @jobs {
+    if job is :running(trial) {
+      @evidence.is_unsettled(trial.build)
+        and trial.earlier_answers == @evidence.answers_of(trial.build)
+    }
   }
 
-pub fn Roster.new(builds: Size, workers: Size) -> Roster {
-  Roster { evidence: Evidence(builds), jobs: List<Job>.filled(workers, :idle) }
+pub fn Roster.new(builds: Size, workers: Size, policy: Policy = Policy {}) -> Roster {
+  Roster { evidence: Evidence(builds, policy), jobs: List<Job>.filled(workers, :idle) }
 }
 
 // This doesn't call `is_due`, so that a slip there would break the claims.
@@ -53,11 +60,11 @@ pub spec fn awaits_answer(jobs: [Job], now: Duration) -> Bool {
   }
 }
 
-// The build is outside the range, and no running trial's answer could bring it back in.
+// The build isn't a suspect, and no running trial could make it one without overturning an answer.
 pub spec fn Roster.has_cleared(self, build: Int) -> Bool {
   build > @evidence.first_failure or any passed in @evidence.passes {
     build <= passed < @evidence.first_failure and every job in @jobs {
-      if job is :running(trial) { passed < trial.build }
+      if job is :running(trial) { passed <= trial.build }
     }
   }
 }
@@ -65,6 +72,8 @@ pub spec fn Roster.has_cleared(self, build: Int) -> Bool {
 pub fn Roster.start(edit self, worker: Int, trial: Trial) {
   require 0 <= worker < @jobs.size and @jobs[worker] is :idle
   require @evidence.last_pass < trial.build < @evidence.first_failure
+    or @evidence.unconfirmed() == trial.build
+  require trial.earlier_answers == @evidence.answers_of(trial.build)
   require @jobs.all(job => job.build() != trial.build)
   claim @evidence == old @evidence and @jobs.size == old @jobs.size
   claim every other, job in @jobs {
@@ -95,9 +104,8 @@ pub fn Roster.finish(edit self, worker: Int, outcome: Outcome?, now: Duration) {
   claim every other, before in old @jobs {
     if other != worker {
       @jobs[other] == match before {
-        :running(trial)
-          if not awaits_answer(@jobs, now) and not @evidence.is_suspect(trial.build) =>
-            :canceled(trial)
+        :running(trial) if not awaits_answer(@jobs, now) and not @evidence.is_inside(trial.build) =>
+          :canceled(trial)
         else => before
       }
     }
@@ -110,6 +118,6 @@ pub fn Roster.finish(edit self, worker: Int, outcome: Outcome?, now: Duration) {
   if @jobs.any(job => job.is_due(now)) { return }
 
   for edit job in @jobs {
-    if job is :running(trial) and not @evidence.is_suspect(trial.build) { job = :canceled(trial) }
+    if job is :running(trial) and not @evidence.is_inside(trial.build) { job = :canceled(trial) }
   }
 }

@@ -42,3 +42,18 @@ test "nothing is canceled until all the answers that are due are in" {
   roster.finish(0, :unusable, 2s)
   expect roster.jobs == [:idle, :idle, :canceled(trial_of(8))]
 }
+
+test "a repeat of the last pass goes on until a later build passes" {
+  var roster = Roster(10, 3, Policy { times: 2, trust: :fail })
+  for worker, build in [2, 5, 8] {
+    roster.start(worker, Trial { build, started: 0s, due: build * 1s })
+  }
+
+  roster.finish(0, :passed, 2s)
+  repeat = Trial { build: 2, started: 2s, due: 9s, earlier_answers: 1 }
+  roster.start(0, repeat)
+  roster.finish(1, :unusable, 5s)
+  expect roster.jobs[0] == :running(repeat)
+  roster.finish(2, :passed, 8s)
+  expect roster.jobs[0] == :canceled(repeat)
+}

@@ -5,7 +5,7 @@
 // cuts short.
 import cores
 import tasks
-import ./evidence { Outcome }
+import ./evidence { Outcome, Policy }
 import ./hunt { Hunt }
 import ./roster { Job, Trial }
 import ./scenario { Scenario }
@@ -62,8 +62,8 @@ fn SharedHunt.finish(edit self, worker: Int, outcome: Outcome?) {
 
 fn SharedHunt.snapshot(self) -> Hunt { @hunt }
 
-pub fn run(scenario: Scenario, workers: Size, speed: Speed) -> Hunt {
-  hunt = Hunt(scenario.series, workers)
+pub fn run(scenario: Scenario, workers: Size, speed: Speed, policy: Policy = Policy {}) -> Hunt {
+  hunt = Hunt(scenario.series, workers, policy)
   stopwatch = Stopwatch { start: Clock.monotonic(), speed }
   with Board = SharedHunt { hunt, stopwatch } {
     cores.each(workers, worker => work(worker, scenario, stopwatch))
@@ -79,7 +79,8 @@ fn work(worker: Int, scenario: Scenario, stopwatch: Stopwatch) {
     }
 
     is_complete = sit_out(trial, worker, stopwatch)
-    Board.finish(worker, if is_complete { some(scenario.outcome(trial.build, 0)) } else { none })
+    outcome = scenario.outcome(trial.build, trial.earlier_answers)
+    Board.finish(worker, if is_complete { some(outcome) } else { none })
   }
 }
 

@@ -1,5 +1,5 @@
 import sim
-import ./audit { Sketch, Workers }
+import ./audit { Confirming, Sketch, Workers }
 import ./scenario as scenarios
 
 type Sketches = List<Sketch> where it.size <= 6
@@ -8,12 +8,14 @@ test "the rules hold however the threads interleave" (
   before: Sketches,
   after: Sketches,
   workers: Workers,
+  confirming: Confirming,
 ) {
+  policy = each(Policy {}, audit.policy_of(confirming))
   sample = audit.sample_of(before, after)
   scenario = scenarios.parse(sample.text)
   sim.set_max_delay(5ms)
-  hunt = simulate(only: [], () => run(scenario, workers, 1))
-  audit.expect_rules_kept(sample.builds, hunt, slack: 50ms)
+  hunt = simulate(only: [], () => run(scenario, workers, 1, policy))
+  audit.expect_rules_kept(sample.builds, hunt, policy, slack: 50ms)
 }
 
 test "workers that answer at the same moment all count" {
