@@ -119,9 +119,9 @@ test "a breakage inside an unusable run is narrowed to that run, with little els
   expect hunt.waited() <= 110s  // The run alone takes 100 rounds.
 }
 
-fn expect_plain_trials(text: Str, workers: Size) {
-  expect hunt_in(text, workers).history.map(record => record.trial)
-    == plain_planner.trials(plain_series.parse(text), workers)
+fn expect_plain_trials(text: Str, workers: Size, policy: Policy = Policy {}) {
+  expect hunt_in(text, workers, policy).history.map(record => record.trial)
+    == plain_planner.trials(plain_series.parse(text), workers, policy)
 }
 
 test "any hunt has the plain planner's trials" (
@@ -133,6 +133,61 @@ test "any hunt has the plain planner's trials" (
   expect_plain_trials(samples.series_text(style, 1 + 3 * Int(lines), seed), workers)
 }
 
+test "any hunt that confirms its answer has the plain planner's trials" (
+  style: Style,
+  lines: u8,
+  seed: u32,
+  workers: Workers,
+  confirming: Confirming,
+) {
+  text = samples.series_text(Style { ..style, has_lists: true }, 1 + Int(lines), seed)
+  expect_plain_trials(text, workers, audit.policy_of(confirming))
+}
+
 test "a hunt of the usual size has the plain planner's trials" {
   expect_plain_trials(samples.series_text(samples.typical, 20_000, each(0..2)), 4)
+}
+
+test "the true culprit is named, unless a build is wrong too many times in a row" (
+  seed: u32,
+  workers: Workers,
+  confirming: Confirming,
+) {
+  var rng = random.new(seed), text = ""
+  size = rng.between(2, 60)
+  first_bad = rng.between(1, size - 1)
+  for build in 0..size {
+    (right, wrong) = if build < first_bad { ("pass", "fail,") } else { ("fail", "pass,") }
+    can_be_wrong = right == confirming.trust.name
+    mistakes = if can_be_wrong { rng.below(confirming.times) } else { 0 }
+    text.add("{build} {wrong.repeat(mistakes)}{right} {rng.between(1, 3)}s\n")
+  }
+
+  evidence = hunt_in(text, workers, audit.policy_of(confirming)).roster.evidence
+  expect evidence.verdict() == :culprit(first_bad)
+
+  // A wrong pass after the earliest failure is never the doubted build, so it isn't overturned.
+  if confirming.trust is :pass { expect evidence.contradictions() == [] }
+}
+
+test "confirming a steady series only adds trials of the final doubted build to the wait" (
+  style: Style,
+  lines: u8,
+  seed: u32,
+  workers: Workers,
+  confirming: Confirming,
+) {
+  steady = Style { ..style, is_flaky: false, has_lists: false }
+  text = samples.series_text(steady, 1 + Int(lines), seed)
+  plain = hunt_in(text, workers)
+  confirmed = hunt_in(text, workers, audit.policy_of(confirming))
+  expect confirmed.roster.evidence.verdict() == plain.roster.evidence.verdict()
+
+  cost = if audit.doubted(confirmed.history, confirming.trust) is some(build) {
+    plain.series.cost(build) else panic("it was tested")
+  } else {
+    0s
+  }
+
+  expect confirmed.waited() <= plain.waited() + cost * (confirming.times - 1)
 }

@@ -1,6 +1,6 @@
 // The plain planner, which works everything out afresh for each choice. Tests check that the fast
 // one makes the very same choices, so change how builds are chosen here first.
-import ./evidence { Evidence }
+import ./evidence { Evidence, Policy }
 import ./plain_series { Scenario, Series }
 import ./roster { Job, Roster, Trial }
 
@@ -247,17 +247,49 @@ fn Plan.appraise(self, span: Span) -> Prospect? {
   Prospect { span, worth: gain * opening.best_chance(first, last) / cost.float_seconds() }
 }
 
+// Returns the builds for `count` idle workers, with any repeat of the doubted build last.
+// `answered` has a build for each answer so far.
+fn next_builds(
+  series: Series,
+  evidence: Evidence,
+  answered: [Int],
+  held: [Int],
+  count: Int,
+) -> List<Int> {
+  Policy { times, trust } = evidence.policy
+  doubted = if trust is :pass { evidence.first_failure } else { evidence.last_pass }
+  running = held.filter(build => build != doubted)
+  fresh = choose(series, evidence, running, count)
+  if held.has(doubted) or not (0 < answered.count(build => build == doubted) < times) {
+    return fresh
+  }
+
+  if trust is :pass and evidence.passes.any(build => build > doubted) {
+    return choose(series, evidence, running, count - 1) + [doubted]
+  }
+
+  if fresh.size < count { fresh + [doubted] } else { fresh }
+}
+
 // Runs a hunt on a virtual clock, and returns its trials in the order that they ended.
-pub fn trials(scenario: Scenario, workers: Size) -> List<Trial> {
-  var roster = Roster(scenario.series.size, workers), ended = List<Trial>(), now = 0s
+pub fn trials(scenario: Scenario, workers: Size, policy: Policy) -> List<Trial> {
+  var roster = Roster(scenario.series.size, workers, policy), ended = List<Trial>(), now = 0s
+  var answered = List<Int>()
   loop {
     held = roster.jobs.filter_map(job => ending(job, now))
     if held.all(((time, _)) => time > now) {
       running = held.map(((_, trial)) => trial.build)
-      for build in choose(scenario.series, roster.evidence, running, workers - held.size) {
+      for build in next_builds(
+        scenario.series,
+        roster.evidence,
+        answered,
+        running,
+        workers - held.size,
+      ) {
         idle = roster.jobs.find(:idle) else panic("too many builds were chosen")
         cost = scenario.series.cost(build) else panic("a skipped build was chosen")
-        roster.start(idle, Trial { build, started: now, due: now + cost })
+        earlier_answers = answered.count(other => other == build)
+        roster.start(idle, Trial { build, started: now, due: now + cost, earlier_answers })
       }
     }
 
@@ -268,7 +300,13 @@ pub fn trials(scenario: Scenario, workers: Size) -> List<Trial> {
     next = endings.filter_map(end => end).sorted_by(end => end.0)
     (time, worker, trial) = next.first() else return ended
     now = time
-    outcome = if trial.due <= now { some(scenario.outcome(trial.build, 0)) } else { none }
+    outcome = if trial.due <= now {
+      some(scenario.outcome(trial.build, trial.earlier_answers))
+    } else {
+      none
+    }
+
+    if outcome is not none { answered.push(trial.build) }
     roster.finish(worker, outcome, now)
     ended.push(trial)
   }
