@@ -157,6 +157,12 @@ pub fn Evidence.is_suspect(self, build: Int) -> Bool {
   @last_pass < build <= @first_failure
 }
 
+pub fn Evidence.is_overturned(self, build: Int, outcome: Outcome) -> Bool {
+  claim result == (@has(build, outcome) and not @counts_as(build, outcome))
+
+  outcome == @policy.trust.doubted and @flaky.has(build)
+}
+
 // Returns the end of the range that rests on a result which isn't trusted.
 pub fn Evidence.doubted(self) -> Int? {
   match @policy.trust {

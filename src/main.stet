@@ -1,5 +1,6 @@
 import cli
 import io
+import ./evidence { Policy, Trust }
 import ./hunt { Hunt }
 import ./input
 import ./instant
@@ -8,6 +9,7 @@ import ./scenario { ParseError }
 import ./threads
 
 type Workers = Int where 1 <= it <= 256  // The runtime can start no more threads than this.
+type Confirmations = Int where 2 <= it <= 100
 
 // Finds the first bad build in a simulated series, by testing several at once.
 //
@@ -20,27 +22,33 @@ type Workers = Int where 1 <= it <= 256  // The runtime can start no more thread
 // 4 if results contradict each other.
 data Options {
   file: cli.FileOrDash?,
-  workers: Workers = 4,   // test this many builds at once
+  workers: Workers = 4,  // test this many builds at once
   speed: threads.Speed?,  // run the simulated tests N times as fast
-  instant: Bool,          // use a virtual clock in place of threads, for exact and repeatable times
-  timeline: Bool,         // list every trial after the report
-} where not instant or speed is none, "--speed has no meaning with --instant"
+  instant: Bool,  // use a virtual clock in place of threads, for exact and repeatable times
+  timeline: Bool,  // list every trial after the report
+  confirm: Confirmations?,  // repeat the build that the answer rests on, until it agrees N times
+  trust: Trust?,  // the result that's never wrong, for --confirm; pass by default
+}
+  where not instant or speed is none, "--speed has no meaning with --instant",
+    trust is none or confirm is not none, "--trust has no meaning without --confirm"
 
 Options is cli.Cli {
   file as "FILE",
   workers as "-j --workers",
   speed as "-s --speed",
   instant as "-i --instant",
-  timeline as "-t --timeline"
+  timeline as "-t --timeline",
+  trust as "--trust RESULT"
 }
 
 fn run(options: Options) -> u8 {
   path = if options.file is some(file) { file.path() } else { none }
   simulated = input.read_scenario(path)
+  policy = Policy { times: options.confirm else 1, trust: options.trust else :pass }
   hunt = if options.instant {
-    instant.run(simulated, options.workers)
+    instant.run(simulated, options.workers, policy)
   } else {
-    threads.run(simulated, options.workers, options.speed else 1)
+    threads.run(simulated, options.workers, options.speed else 1, policy)
   }
 
   var text = report.summary(hunt)

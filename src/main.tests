@@ -1,7 +1,7 @@
 // These tests run the real main on a simulated machine.
 import sim
 import server/scenarios { CommandResult, run_command, start_command, write_file }
-import ./audit { Sketch, Workers }
+import ./audit { Confirming, Sketch, Workers }
 import ./printout
 import ./samples { Style }
 
@@ -37,14 +37,23 @@ test "any series gets a true report and exit code, on either clock" (
   after: List<Sketch>,
   workers: Workers,
   is_instant: Bool,
+  confirming: Confirming,
 ) with scenarios {
   with_tool(() => {
     sim.set_max_delay(0ms)
     sample = audit.sample_of(before, after)
     clock = if is_instant { "--instant" } else { "--speed 1" }
-    result = run_command("{clock} --timeline -j {workers}", input: sample.text)
+    asked = each(none, some(confirming))
+    confirm = asked.map(it => " --confirm {it.times} --trust {it.trust.name}") else ""
+    result = run_command("{clock} --timeline -j {workers}{confirm}", input: sample.text)
     expect result.stderr == ""
-    printout.expect_true(sample.builds, workers, result.stdout, result.exit_code)
+    printout.expect_true(
+      sample.builds,
+      workers,
+      audit.policy_of(asked),
+      result.stdout,
+      result.exit_code,
+    )
   })
 }
 
@@ -147,6 +156,12 @@ test "bad input is refused" with scenarios {
     expect run_command("nightly -j 257").exit_code == 2
     expect run_command("nightly --speed 0").exit_code == 2
     expect run_command("nightly --speed 2 --instant").exit_code == 2
+    expect run_command("nightly --confirm 1").exit_code == 2
+    expect run_command("nightly --confirm 101").exit_code == 2
+    expect run_command("nightly --trust pass").exit_code == 2
+    expect run_command("nightly --confirm 2 --trust unusable").exit_code == 2
+    expect run_command("--instant --confirm 2", input: "1 pass 1m\n2 fail,unusable 1m\n")
+      == refusal("line 2: expected only pass and fail in a list, such as fail,fail,pass")
   })
 }
 
@@ -182,5 +197,149 @@ test "a lost report is an error" with scenarios {
     process = start_command("nightly")
     process.close_output()
     expect process.wait_for_exit(1h) == 3
+  })
+}
+
+// Runs the command on the virtual clock, and then on threads.
+fn expect_report(options: Str, series: Str, exit_code: Int, report: Str) {
+  sim.set_max_delay(0ms)
+  result = run_command("{each("--instant", "--speed 1")} {options}", input: series)
+  expect result.stdout == report and result.stderr == "" and result.exit_code == exit_code
+}
+
+test "a failure that a later pass contradicts is repeated, and overturned" with scenarios {
+  with_tool(() => {
+    series = "1 pass 1m\n2 fail,pass 1m\n3 pass 1m\n4 fail 1m\n"
+    expect_report("--confirm 3", series, exit_code: 0, report: """
+      Culprit: build 4 failed, and build 3 passed.
+      Flaky: 2 both passed and failed.
+      Confirmed: build 4 failed 3 times.
+      Waited: 4m0s, with 4 workers.
+      Wasted: 3m0s of 7m0s of effort (43%).
+
+                 trials  effort
+      useful          4    4m0s
+      redundant       3    3m0s
+      canceled        0      0s
+      unusable        0      0s
+
+      """)
+  })
+}
+
+test "an overturned failure brings back the builds whose trials were canceled" with scenarios {
+  with_tool(() => {
+    series = "1 pass 5m\n2 fail,fail,pass 1m\n3 pass 4m\n4 fail 2m\n"
+    expect_report("--confirm 3 --trust pass", series, exit_code: 0, report: """
+      Culprit: build 4 failed, and build 3 passed.
+      Flaky: 2 both passed and failed.
+      Confirmed: build 4 failed 3 times.
+      Waited: 9m0s, with 4 workers.
+      Wasted: 7m0s of 18m0s of effort (39%).
+
+                 trials  effort
+      useful          5   11m0s
+      redundant       2    2m0s
+      canceled        3    5m0s
+      unusable        0      0s
+
+      """)
+  })
+}
+
+test "with failures trusted, passes are overturned until one holds" with scenarios {
+  with_tool(() => {
+    series = "10 pass 1m\n20-21 pass,fail 1m\n30 fail 1m\n"
+    expect_report("--confirm 2 --trust fail", series, exit_code: 0, report: """
+      Culprit: build 20 failed, and build 10 passed.
+      Flaky: 20, 21 both passed and failed.
+      Confirmed: build 10 passed 2 times.
+      Waited: 4m0s, with 4 workers.
+      Wasted: 2m0s of 7m0s of effort (29%).
+
+                 trials  effort
+      useful          5    5m0s
+      redundant       2    2m0s
+      canceled        0      0s
+      unusable        0      0s
+
+      """)
+  })
+}
+
+test "the report says so if no failure held up" with scenarios {
+  with_tool(() => {
+    series = "1-2 pass 1m\n3 fail,pass 1m\n"
+    expect_report("--confirm 2", series, exit_code: 1, report: """
+      No culprit: no failure held up, and the last build, 3, passed.
+      Flaky: 3 both passed and failed.
+      Waited: 2m0s, with 4 workers.
+      Wasted: 2m0s of 4m0s of effort (50%).
+
+                 trials  effort
+      useful          2    2m0s
+      redundant       2    2m0s
+      canceled        0      0s
+      unusable        0      0s
+
+      """)
+  })
+}
+
+test "a contradiction that's confirmed is still reported" with scenarios {
+  with_tool(() => {
+    series = "1 pass 1m\n2 fail 1m\n3 pass 1m\n4 fail 1m\n"
+    expect_report("--confirm 2", series, exit_code: 4, report: """
+      Culprit: build 2 failed, and build 1 passed.
+      Contradiction: build 2 failed, but 3 passed. The earliest failure was trusted.
+      Confirmed: build 2 failed 2 times.
+      Waited: 2m0s, with 4 workers.
+      Wasted: 1m0s of 5m0s of effort (20%).
+
+                 trials  effort
+      useful          4    4m0s
+      redundant       1    1m0s
+      canceled        0      0s
+      unusable        0      0s
+
+      """)
+  })
+}
+
+test "a repeat is canceled when an earlier build fails, and a range's end is confirmed"
+    with scenarios {
+  with_tool(() => {
+    series = "1 pass 1m\n2 unusable 30s\n3 fail 3m\n4 fail 2m\n"
+    expect_report("--confirm 2", series, exit_code: 1, report: """
+      No culprit: the first bad build is one of 2 to 3. All but the last are unusable.
+      Confirmed: build 3 failed 2 times.
+      Waited: 6m0s, with 4 workers.
+      Wasted: 1m30s of 10m30s of effort (14%).
+
+                 trials  effort
+      useful          4    9m0s
+      redundant       0      0s
+      canceled        1    1m0s
+      unusable        1     30s
+
+      """)
+  })
+}
+
+test "without --confirm, only a list's first word is seen" with scenarios {
+  with_tool(() => {
+    series = "1 pass 1m\n2 fail,pass 1m\n3 fail 1m\n"
+    expect_report("", series, exit_code: 0, report: """
+      Culprit: build 2 failed, and build 1 passed.
+      Waited: 1m0s, with 4 workers.
+      Wasted: 1m0s of 3m0s of effort (33%).
+
+                 trials  effort
+      useful          2    2m0s
+      redundant       1    1m0s
+      canceled        0      0s
+      unusable        0      0s
+
+      """)
   })
 }

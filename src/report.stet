@@ -1,14 +1,14 @@
 // Puts a finished hunt into words.
 import time
 import unicode
-import ./evidence { Evidence }
+import ./evidence { Evidence, Policy }
 import ./hunt { Hunt, Record, has_tried_all }
 import ./series { Series }
 
 // What a trial was good for. All but the first are waste.
 type Use =
   | useful
-  | redundant  // It answered, but another answer that was due no later said more.
+  | redundant  // Its answer was overturned, or another that was due no later said more.
   | canceled
   | unusable
 
@@ -30,15 +30,35 @@ pub fn summary(hunt: Hunt) -> Text {
   evidence = hunt.roster.evidence
   var text = "{verdict_line(hunt.series.value, evidence)}\n"
 
-  contradictions = evidence.contradictions().sorted()
+  contradictions = evidence.contradictions()
   if not contradictions.is_empty() {
     failed = hunt.series.number(evidence.first_failure)
-    passed = contradictions.map(build => "{hunt.series.number(build)}").join(", ")
+    passed = numbers_text(hunt.series.value, contradictions)
     text.add("Contradiction: build {failed} failed, but {passed} passed. ")
     text.add("The earliest failure was trusted.\n")
   }
 
+  text.add(flaky_line(hunt.series.value, evidence))
+  text.add(confirmed_line(hunt.series.value, evidence))
   text + effort_lines(hunt)
+}
+
+fn flaky_line(series: Series, evidence: Evidence) -> Text {
+  if evidence.flaky.is_empty() { return "" }
+  "Flaky: {numbers_text(series, evidence.flaky.keys())} both passed and failed.\n"
+}
+
+fn confirmed_line(series: Series, evidence: Evidence) -> Text {
+  proved require evidence.unconfirmed() is none
+
+  Policy { times, trust } = evidence.policy
+  if times == 1 { return "" }
+  build = evidence.doubted() else return ""
+  "Confirmed: build {series.number(build)} {trust.doubted.name} {times} times.\n"
+}
+
+fn numbers_text(series: Series, builds: [Int]) -> Text {
+  builds.sorted().map(build => "{series.number(build)}").join(", ")
 }
 
 // The report begins with the culprit's and its predecessor's own numbers, or else blames no build.
@@ -55,6 +75,7 @@ fn verdict_line(series: Series, evidence: Evidence) -> Text {
 
   first = series.number(0)
   last = series.number(series.size - 1)
+  no_failure = if evidence.flaky.is_empty() { "no trial failed" } else { "no failure held up" }
   match evidence.verdict() {
     :culprit(build) => {
       "Culprit: build {series.number(build)} failed, and build {series.number(build - 1)} passed."
@@ -67,11 +88,11 @@ fn verdict_line(series: Series, evidence: Evidence) -> Text {
       "No culprit: the first bad build is {series.number(failed)} or earlier. None before it passed."
     }
     :between(some(passed), none) if passed == series.size - 1 => {
-      "No culprit: no trial failed, and the last build, {last}, passed."
+      "No culprit: {no_failure}, and the last build, {last}, passed."
     }
     :between(some(passed), none) => {
       suspects = "{series.number(passed + 1)} to {last}"
-      "No culprit: no trial failed. If a build is bad, it's one of {suspects}, which are unusable."
+      "No culprit: {no_failure}. If a build is bad, it's one of {suspects}, which are unusable."
     }
     :between(none, none) => "No culprit: every build from {first} to {last} is unusable."
   }
@@ -80,7 +101,12 @@ fn verdict_line(series: Series, evidence: Evidence) -> Text {
 data Tally { trials: Int = 0, effort: Duration = 0s }
 
 fn effort_lines(hunt: Hunt) -> Text {
-  answers = hunt.history.filter(record => record.outcome is some(:passed | :failed))
+  answers = hunt.history.filter(record => {
+    record.outcome is some(seen)
+      and seen is not :unusable
+      and not hunt.roster.evidence.is_overturned(record.trial.build, seen)
+  })
+
   var tallies = List.filled(Use.all.size, Tally {}), total = 0s
   for record in hunt.history {
     effort = record.ended - record.trial.started
@@ -111,18 +137,24 @@ fn effort_lines(hunt: Hunt) -> Text {
 
 fn use_of(record: Record, answers: [Record], evidence: Evidence) -> Use {
   proved require every other in answers {
-    other.outcome is some(seen) and evidence.has(other.trial.build, seen)
+    other.outcome is some(seen) and evidence.counts_as(other.trial.build, seen)
   }
 
   // No answer that the verdict or a contradiction rests on is counted as waste.
   spec tested = record.trial.build
   claim if record.outcome == :failed and tested == evidence.first_failure { result is :useful }
-  claim if record.outcome == :passed and tested >= evidence.last_pass { result is :useful }
+  claim if record.outcome == :passed
+      and tested >= evidence.last_pass
+      and evidence.passes.has(tested) {
+    result is :useful
+  }
 
   outcome = record.outcome else return :canceled
   if outcome is :unusable { return :unusable }
 
   build = record.trial.build
+  if evidence.is_overturned(build, outcome) { return :redundant }
+
   is_outdone = answers.any(other => {
     says_more = if outcome is :passed {
       build < other.trial.build < evidence.first_failure  // A contradicted pass clears nothing.

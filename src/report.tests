@@ -25,6 +25,15 @@ test "a contradiction names the builds that disagree" {
   ]
 }
 
+test "a range with no end says whether any failure was overturned" {
+  hunt = instant.run(scenario.parse("1 fail,pass 1s\n2 unusable 1s"), 4, Policy { times: 100 })
+  expect summary(hunt).lines()[..3] == [
+    "No culprit: no failure held up. If a build is bad, it's one of 2 to 2, which are unusable.",
+    "Flaky: 1 both passed and failed.",
+    "Waited: 2s, with 4 workers.",
+  ]
+}
+
 test "each kind of waste is counted" {
   hunt = hunt_in("1 unusable 1s\n2-3 pass 4s\n4 fail 6s\n5 fail 1m", 5)
   expect summary(hunt) == """
