@@ -157,8 +157,8 @@ pub fn Evidence.is_suspect(self, build: Int) -> Bool {
   @last_pass < build <= @first_failure
 }
 
-pub fn Evidence.is_overturned(self, build: Int, outcome: Outcome) -> Bool {
-  claim result == (@has(build, outcome) and not @counts_as(build, outcome))
+pub fn Evidence.is_overturned(self, build: Int, outcome: Outcome?) -> Bool {
+  claim result == (outcome is some(seen) and @has(build, seen) and not @counts_as(build, seen))
 
   outcome == @policy.trust.doubted and @flaky.has(build)
 }

@@ -101,16 +101,11 @@ fn verdict_line(series: Series, evidence: Evidence) -> Text {
 data Tally { trials: Int = 0, effort: Duration = 0s }
 
 fn effort_lines(hunt: Hunt) -> Text {
-  answers = hunt.history.filter(record => {
-    record.outcome is some(seen)
-      and seen is not :unusable
-      and not hunt.roster.evidence.is_overturned(record.trial.build, seen)
-  })
-
+  progress = progress_of(hunt.history, hunt.roster.evidence)
   var tallies = List.filled(Use.all.size, Tally {}), total = 0s
   for record in hunt.history {
     effort = record.ended - record.trial.started
-    edit tally = tallies[Int(use_of(record, answers, hunt.roster.evidence))]
+    edit tally = tallies[Int(use_of(record, progress, hunt.roster.evidence))]
     tally.trials += 1
     tally.effort += effort
     total += effort
@@ -135,10 +130,40 @@ fn effort_lines(hunt: Hunt) -> Text {
     """
 }
 
-fn use_of(record: Record, answers: [Record], evidence: Evidence) -> Use {
-  proved require every other in answers {
-    other.outcome is some(seen) and evidence.counts_as(other.trial.build, seen)
+// The range, going by the answers that were due by some time.
+data Progress { due: Duration, last_pass: Int, first_failure: Int }
+
+spec fn Progress.is_around(self, evidence: Evidence) -> Bool {
+  @last_pass <= evidence.last_pass and evidence.first_failure <= @first_failure
+}
+
+// Returns the range after each answer that stands, in the order that they were due.
+fn progress_of(history: [Record], evidence: Evidence) -> List<Progress> {
+  proved require every record in history {
+    if record.outcome is some(seen) { evidence.has(record.trial.build, seen) }
   }
+
+  claim every known in result { known.is_around(evidence) }
+
+  answers = history.filter(record => record.outcome is some(:passed | :failed))
+  var progress = List<Progress>(), last_pass = -1, first_failure = evidence.size
+  for record in answers.sorted_by(answer => answer.trial.due) {
+    build = record.trial.build
+    if evidence.is_overturned(build, record.outcome) { continue }
+    if record.outcome == :failed {
+      first_failure = min(first_failure, build)
+    } else if build < evidence.first_failure {  // A contradicted pass clears nothing.
+      last_pass = max(last_pass, build)
+    }
+
+    progress.push(Progress { due: record.trial.due, last_pass, first_failure })
+  }
+
+  progress
+}
+
+fn use_of(record: Record, progress: [Progress], evidence: Evidence) -> Use {
+  proved require every known in progress { known.is_around(evidence) }
 
   // No answer that the verdict or a contradiction rests on is counted as waste.
   spec tested = record.trial.build
@@ -155,15 +180,12 @@ fn use_of(record: Record, answers: [Record], evidence: Evidence) -> Use {
   build = record.trial.build
   if evidence.is_overturned(build, outcome) { return :redundant }
 
-  is_outdone = answers.any(other => {
-    says_more = if outcome is :passed {
-      build < other.trial.build < evidence.first_failure  // A contradicted pass clears nothing.
-    } else {
-      other.trial.build < build
-    }
-
-    other.outcome == outcome and says_more and other.trial.due <= record.trial.due
-  })
+  known = progress[progress.partition_point(other => other.due <= record.trial.due) - 1]
+  is_outdone = if outcome is :passed {
+    build < known.last_pass
+  } else {
+    known.first_failure < build
+  }
 
   if is_outdone { :redundant } else { :useful }
 }
