@@ -159,7 +159,7 @@ pub fn expect_rules_kept(builds: [Build], hunt: Hunt, policy: Policy, slack: Dur
   }
 
   expect hunt.roster.evidence.verdict() == expected
-  expect hunt.roster.evidence.contradictions() == late_passes(history, policy.trust)
+  expect hunt.roster.evidence.contradictions() == late_passes(history, policy.trust).sorted()
   expect hunt.roster.evidence.flaky == Set.of(flaky(history))
 }
 

@@ -23,7 +23,7 @@ pub data Policy { times: Times = 1, trust: Trust = :pass }
 pub type Evidence {
   pub readonly size: Size,
   pub readonly policy: Policy,
-  pub readonly passes: List<Int> = [],    // The builds that count as passed.
+  pub readonly passes: List<Int> = [],    // The builds that count as passed, in ascending order.
   pub readonly failures: List<Int> = [],  // The builds that count as failed.
   pub readonly flaky: Set<Int> = Set(),   // The builds that gave both results.
   pub readonly unusable: List<Int> = [],  // In ascending order.
@@ -39,9 +39,7 @@ pub type Evidence {
     0 <= build < @size and not (@last_pass < build < @first_failure)
   }
   claim @unusable.all(build => 0 <= build < @size)
-  claim every later in 0..@unusable.size {
-    every at in 0..later { @unusable[at] <= @unusable[later] }
-  }
+  claim are_ascending(@passes) and are_ascending(@unusable)
   claim every build in @passes { not @failures.has(build) }
   claim every build in @flaky {
     @counts_as(build, @policy.trust.trusted) and @answers_of(build) > 1
@@ -96,53 +94,56 @@ pub fn Evidence.record(edit self, build: Int, outcome: Outcome) {
   proved require @is_unsettled(build)
   claim @follows(old self, build, outcome)
 
-  if outcome is not :unusable {
-    earlier_answers = @answers_of(build)
-    @answers[build] = earlier_answers + 1
-    if earlier_answers > 0 and outcome == @policy.trust.doubted { return }
-    if earlier_answers > 0 {
-      // Its earlier answers are overturned.
-      @flaky.add(build)
-      if outcome is :failed {
-        @passes.retain(other => other != build)
-      } else {
-        @failures.retain(other => other != build)
-        @first_failure = @failures.min() else @size
-      }
+  if outcome is :unusable {
+    insert_in_order(edit @unusable, build)
+    return
+  }
 
-      @last_pass = last_before(@passes, @first_failure)
+  earlier_answers = @answers_of(build)
+  @answers[build] = earlier_answers + 1
+  if earlier_answers > 0 {
+    if outcome == @policy.trust.doubted { return }
+
+    // Its earlier answers are overturned.
+    @flaky.add(build)
+    if outcome is :failed {
+      @passes.retain(other => other != build)
+    } else {
+      @failures.retain(other => other != build)
+      @first_failure = @failures.min() else @size
     }
   }
 
-  match outcome {
-    :passed => {
-      @passes.push(build)
-      if @last_pass < build < @first_failure { @last_pass = build }
-    }
-    :failed => {
-      @failures.push(build)
-      if build < @first_failure {
-        @first_failure = build
-
-        // A failure that contradicts `last_pass` moves it back.
-        @last_pass = last_before(@passes, build)
-      }
-    }
-    :unusable => @unusable.insert(@unusable.partition_point(other => other < build), build)
+  if outcome is :failed {
+    @failures.push(build)
+    @first_failure = min(@first_failure, build)
+  } else {
+    insert_in_order(edit @passes, build)
   }
+
+  @last_pass = last_before(@passes, @first_failure)
+}
+
+pub spec fn are_ascending(builds: [Int]) -> Bool {
+  every later in 0..builds.size {
+    every at in 0..later { builds[at] <= builds[later] }
+  }
+}
+
+fn insert_in_order(edit builds: List<Int>, build: Int) {
+  proved require are_ascending(builds)
+  claim are_ascending(builds) and is_permutation(builds, old builds + [build])
+
+  builds.insert(builds.partition_point(other => other < build), build)
 }
 
 // Returns the greatest of `builds` that's below `limit`, or -1 if there's none.
 fn last_before(builds: [Int], limit: Size) -> Int {
+  proved require are_ascending(builds) and builds.all(build => build >= 0)
   claim -1 <= result < limit and (result == -1 or builds.has(result))
   claim every build in builds { build <= result or build >= limit }
 
-  var last = -1
-  for build in builds {
-    if last < build < limit { last = build }
-  }
-
-  last
+  builds.get(builds.partition_point(build => build < limit) - 1) else -1
 }
 
 // Says whether the results leave it possible that this is the first bad build.
@@ -186,7 +187,9 @@ pub fn Evidence.unconfirmed(self) -> Int? {
 
 // Says whether a later build's pass contradicts the doubted one.
 pub fn Evidence.is_doubt_contradicted(self) -> Bool {
-  @policy.trust is :pass and @passes.any(build => build > @first_failure)
+  claim result == (@policy.trust is :pass and not @contradictions().is_empty())
+
+  @policy.trust is :pass and @passes.last() is some(latest) and latest > @first_failure
 }
 
 // Returns the builds that passed although `first_failure` came no later.

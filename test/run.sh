@@ -37,6 +37,17 @@ for workers in 1 2 3 4 4 4 4 8 8 16 16 64 256; do
   expect_text out 'Culprit: build 3141 failed, and build 3140 passed.'
 done
 
+# They race again, with repeats that overturn answers and bring canceled builds back.
+awk 'BEGIN {
+  for (n = 1; n <= 5000; n++)
+    print n, (n >= 3141 ? "fail" : n % 3 ? "fail,fail,pass" : "pass"), (1 + n * 37 % 900) "us"
+}' > series
+for workers in 1 2 4 4 4 8 16 64 256; do
+  expect_exit 0 timeout 60 "$PROGRAM" --workers "$workers" --confirm 3 series
+  expect_text out 'Culprit: build 3141 failed, and build 3140 passed.'
+  expect_text out 'Confirmed: build 3141 failed 3 times.'
+done
+
 printf '1 pass 50ms\n2 fail 50ms\n3-4 pass 50ms\n' > series
 expect_exit 4 "$PROGRAM" series
 expect_text out 'Contradiction: build 2 failed, but 3, 4 passed.'
@@ -60,6 +71,14 @@ cmp out expected
 printf '0 pass 1s\n1-10000 unusable 1s\n10001 fail 1s\n' > series
 expect_exit 1 "$PROGRAM" --instant series
 expect_text out 'the first bad build is one of 1 to 10001.'
+
+# The most answers that a series can need: every build is doubted in turn, and overturned.
+printf '1-100000 fail,pass 1s\n' > series
+expect_exit 1 timeout 30 "$PROGRAM" --instant --confirm 2 series
+expect_text out 'no failure held up, and the last build, 100000, passed.'
+printf '0 pass 1s\n1-100000 pass,pass,fail 1s\n' > series
+expect_exit 0 timeout 30 "$PROGRAM" --instant --confirm 100 --trust fail series
+expect_text out 'Confirmed: build 0 passed 100 times.'
 
 expect_exit 2 "$PROGRAM" missing
 expect_text err 'no such file or folder'
