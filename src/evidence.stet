@@ -80,6 +80,7 @@ pub fn Evidence.new(size: Size, policy: Policy = Policy {}) -> Evidence {
 pub spec fn Evidence.follows(self, before: Evidence, build: Int, outcome: Outcome) -> Bool {
   @size == before.size
     and @policy == before.policy
+    and (before.flaky.is_empty() or not @flaky.is_empty())
     and is_permutation(@unusable, before.unusable + if outcome is :unusable { [build] } else { [] })
     and every other: Int {
       added = if other == build and outcome is not :unusable { 1 } else { 0 }
@@ -166,6 +167,18 @@ pub fn Evidence.is_overturned(self, build: Int, outcome: Outcome?) -> Bool {
 
 // Returns the end of the range that rests on a result which isn't trusted.
 pub fn Evidence.doubted(self) -> Int? {
+  // It's the earliest failure, or else the last pass before any failure.
+  claim every build: Int {
+    (result == build)
+      == if @policy.trust is :pass {
+        @failures.has(build) and @failures.all(failed => failed >= build)
+      } else {
+        @passes.has(build)
+          and @failures.all(failed => failed > build)
+          and @passes.all(passed => passed <= build or @failures.any(failed => failed < passed))
+      }
+  }
+
   match @policy.trust {
     :pass => if @first_failure < @size { @first_failure } else { none }
     :fail => if @last_pass >= 0 { @last_pass } else { none }
@@ -232,4 +245,22 @@ pub proof fn the_true_culprit_never_escapes(evidence: Evidence, first_bad: Int) 
   claim evidence.is_suspect(first_bad)
   claim if evidence.verdict() is :culprit(build) { build == first_bad }
   claim evidence.contradictions().is_empty()
+}
+
+// The same point isn't cleared if only the trusted results are sure to be right, so long as the
+// doubted build is confirmed, and no build gave that many wrong answers and no right one.
+pub proof fn the_true_culprit_survives_flaky_results(evidence: Evidence, first_bad: Int) {
+  require 0 <= first_bad <= evidence.size and evidence.unconfirmed() is none
+  require every build in evidence.passes {
+    build < first_bad
+      or (evidence.policy.trust is :fail and evidence.answers_of(build) < evidence.policy.times)
+  }
+
+  require every build in evidence.failures {
+    build >= first_bad
+      or (evidence.policy.trust is :pass and evidence.answers_of(build) < evidence.policy.times)
+  }
+
+  claim evidence.is_suspect(first_bad)
+  claim if evidence.verdict() is :culprit(build) { build == first_bad }
 }

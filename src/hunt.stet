@@ -22,8 +22,7 @@ pub type Hunt {
   // The verdict rests on just the results that the timeline lists.
   claim every build: Int {
     every outcome: Outcome {
-      @roster.evidence.has(build, outcome)
-        == @history.any(record => record.trial.build == build and record.outcome == outcome)
+      @roster.evidence.has(build, outcome) == has_given(@history, build, outcome)
     }
   }
   claim every build: Int {
@@ -37,6 +36,10 @@ pub type Hunt {
   claim not @roster.evidence.flaky.is_empty() or every record in @history {
     record.outcome is not none or @roster.has_cleared(record.trial.build)
   }
+
+pub spec fn has_given(history: [Record], build: Int, outcome: Outcome) -> Bool {
+  history.any(record => record.trial.build == build and record.outcome == outcome)
+}
 
 // How many of these trials of a build passed or failed.
 pub spec fn answers_in(history: [Record], build: Int) -> Int {
@@ -104,6 +107,10 @@ pub fn Hunt.finish(edit self, worker: Int, answer: Outcome?, now: Duration) {
   }
 
   @roster.finish(worker, outcome, now)
+  prove not @roster.evidence.flaky.is_empty() or every job in @roster.jobs {
+    if job is :canceled(stopped) { @roster.has_cleared(stopped.build) }
+  }
+
   if outcome == :unusable {
     @planner.note_unusable(@series.value, @roster.evidence, trial.build)
   }
@@ -115,7 +122,8 @@ pub fn Hunt.finish(edit self, worker: Int, answer: Outcome?, now: Duration) {
 // Gives the idle workers new trials. If another worker is about to report, its `finish` does that
 // instead, since trials that are placed together and with more answers divide the doubt better.
 fn deal(series: Series, edit planner: Planner, edit roster: Roster) {
-  claim roster.evidence == old roster.evidence and roster.now == old roster.now
+  proved require roster.jobs.has(:idle)
+  claim identical(roster.evidence, old roster.evidence) and roster.now == old roster.now
   claim every job in roster.jobs {
     (old roster.jobs).has(job)
       or (job is :running(trial) and roster.evidence.is_inside(trial.build))
@@ -128,6 +136,10 @@ fn deal(series: Series, edit planner: Planner, edit roster: Roster) {
   now = roster.now
   var idle = List<Int>(), running = List<Int>(), repeat = roster.evidence.unconfirmed()
   for worker, job in roster.jobs {
+    invariant idle.size == worker or roster.jobs.any(held => held is :running(_))
+    invariant idle.size < worker or repeat == roster.evidence.unconfirmed()
+    invariant idle.size <= worker
+
     match job {
       :idle => idle.push(worker)
       :running(trial) if trial.due > now => {
@@ -143,7 +155,13 @@ fn deal(series: Series, edit planner: Planner, edit roster: Roster) {
   // allow(slow-guard): it looks at each running trial once, which planning does anyway.
   var builds = planner.choose(series, roster.evidence, running, idle.size - reserved)
   if repeat is some(build) and builds.size < idle.size { builds.push(build) }
+  prove not builds.is_empty()
+    or roster.evidence.unconfirmed() is none
+    or roster.jobs.any(job => job is :running(_))
   for at, build in builds {
+    invariant at > 0 or roster.jobs == old roster.jobs
+    invariant at == 0 or roster.jobs.any(job => job is :running(_))
+
     earlier_answers = roster.evidence.answers_of(build)
     cost = series.cost(build) else panic("the planner only chooses builds that can be tested")
 
@@ -172,4 +190,30 @@ fn can_narrow(series: Series, evidence: Evidence) -> Bool {
   }
 
   series.can_test_any(first, evidence.first_failure - 1)
+}
+
+// By the timeline alone, the final doubted build gave its result just as often as was asked and
+// never the other, and the flaky builds are exactly those that gave both.
+pub proof fn the_timeline_bears_out_the_confirmation(hunt: Hunt) {
+  require hunt.is_over()
+
+  spec evidence = hunt.roster.evidence
+  spec trust = evidence.policy.trust
+  claim if evidence.doubted() is some(build) {
+    answers_in(hunt.history, build) == evidence.policy.times
+      and not has_given(hunt.history, build, trust.trusted)
+  }
+
+  claim every build: Int {
+    evidence.flaky.has(build)
+      == (has_given(hunt.history, build, :passed) and has_given(hunt.history, build, :failed))
+  }
+
+  // A build counts as the trusted result if it ever gave that, and otherwise as what it gave.
+  claim every build: Int {
+    is_settled = has_given(hunt.history, build, trust.trusted)
+    evidence.counts_as(build, trust.trusted) == is_settled
+      and evidence.counts_as(build, trust.doubted)
+        == (has_given(hunt.history, build, trust.doubted) and not is_settled)
+  }
 }

@@ -1,5 +1,5 @@
 // Runs a hunt on a virtual clock, so it takes no time and always goes the same way.
-import ./evidence { Policy }
+import ./evidence { Evidence, Policy }
 import ./hunt { Hunt, Record, answers_in }
 import ./roster { Trial }
 import ./scenario { Scenario }
@@ -32,6 +32,7 @@ pub fn run(scenario: Scenario, workers: Size, policy: Policy = Policy {}) -> Hun
     invariant is_faithful(hunt.history, scenario)
     invariant hunt.series.stretches == scenario.series.stretches
     invariant hunt.roster.evidence.policy == policy
+    invariant is_drawn_from(hunt.roster.evidence, scenario)
 
     now = end.time
     hunt.finish(end.worker, scenario.outcome(end.trial.build, end.trial.earlier_answers), now)
@@ -45,6 +46,23 @@ pub spec fn is_faithful(history: [Record], scenario: Scenario) -> Bool {
     build = record.trial.build
     record.outcome is none
       or record.outcome == scenario.given_outcome(build, answers_in(history[..at], build))
+  }
+}
+
+// A build's results are just the first ones on its line, with one for each time that it answered.
+pub spec fn is_drawn_from(evidence: Evidence, scenario: Scenario) -> Bool {
+  every build: Int {
+    (every answers in 0..evidence.answers_of(build) {
+      scenario.given_outcome(build, answers) is some(:passed) and evidence.has(build, :passed)
+        or scenario.given_outcome(build, answers) is some(:failed) and evidence.has(build, :failed)
+    })
+      and (not evidence.has(build, :passed) or any answers in 0..evidence.answers_of(build) {
+        scenario.given_outcome(build, answers) == :passed
+      })
+      and (not evidence.has(build, :failed) or any answers in 0..evidence.answers_of(build) {
+        scenario.given_outcome(build, answers) == :failed
+      })
+      and (not evidence.has(build, :unusable) or scenario.given_outcome(build, 0) == :unusable)
   }
 }
 

@@ -75,7 +75,7 @@ pub fn Roster.start(edit self, worker: Int, trial: Trial) {
     or @evidence.unconfirmed() == trial.build
   require trial.earlier_answers == @evidence.answers_of(trial.build)
   require @jobs.all(job => job.build() != trial.build)
-  claim @evidence == old @evidence and @jobs.size == old @jobs.size
+  claim identical(@evidence, old @evidence) and @jobs.size == old @jobs.size
   claim every other, job in @jobs {
     job == if other == worker { :running(trial) } else { (old @jobs)[other] }
   }
@@ -97,7 +97,7 @@ pub fn Roster.finish(edit self, worker: Int, outcome: Outcome?, now: Duration) {
   claim if (old @jobs)[worker].build() is some(build) and outcome is some(seen) {
     @evidence.follows(old @evidence, build, seen)
   } else {
-    @evidence == old @evidence
+    identical(@evidence, old @evidence)
   }
 
   // Another trial is canceled exactly when it's outside the range, and no answer is still due.
