@@ -249,7 +249,7 @@ pub proof fn the_true_culprit_never_escapes(evidence: Evidence, first_bad: Int) 
 
 // The same point isn't cleared if only the trusted results are sure to be right, so long as the
 // doubted build is confirmed, and no build gave that many wrong answers and no right one.
-pub proof fn the_true_culprit_survives_flaky_results(evidence: Evidence, first_bad: Int) {
+pub proof fn the_true_culprit_outlasts_wrong_answers(evidence: Evidence, first_bad: Int) {
   require 0 <= first_bad <= evidence.size and evidence.unconfirmed() is none
   require every build in evidence.passes {
     build < first_bad

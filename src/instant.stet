@@ -1,5 +1,5 @@
 // Runs a hunt on a virtual clock, so it takes no time and always goes the same way.
-import ./evidence { Evidence, Policy }
+import ./evidence { Evidence, Outcome, Policy }
 import ./hunt { Hunt, Record, answers_in }
 import ./roster { Trial }
 import ./scenario { Scenario }
@@ -22,6 +22,11 @@ pub fn run(scenario: Scenario, workers: Size, policy: Policy = Policy {}) -> Hun
     scenario.series.given_cost(build) is none or scenario.given_outcome(build, 0) == :unusable
   }
 
+  // If the lines have a point where the builds really turn bad, it's never ruled out.
+  claim every first_bad in 0..=scenario.series.size {
+    if breaks_at(scenario, first_bad, policy) { result.roster.evidence.is_suspect(first_bad) }
+  }
+
   // No trial that was canceled turns out to have been needed, unless an answer was overturned.
   claim not result.roster.evidence.flaky.is_empty() or every record in result.history {
     record.outcome is not none or not result.roster.evidence.is_suspect(record.trial.build)
@@ -38,7 +43,24 @@ pub fn run(scenario: Scenario, workers: Size, policy: Policy = Policy {}) -> Hun
     hunt.finish(end.worker, scenario.outcome(end.trial.build, end.trial.earlier_answers), now)
   }
 
+  prove every first_bad in 0..=scenario.series.size {
+    if breaks_at(scenario, first_bad, policy) { hunt.roster.evidence.is_suspect(first_bad) }
+  } by {
+    the_true_culprit_survives_flaky_results(hunt.roster.evidence, scenario, first_bad)
+  }
+
   hunt
+}
+
+// The doubted end of the range gave so many answers that one was right, and the other is trusted.
+proof fn the_true_culprit_survives_flaky_results(
+  evidence: Evidence,
+  scenario: Scenario,
+  first_bad: Int,
+) {
+  require evidence.size == scenario.series.size and 0 <= first_bad <= evidence.size
+  require is_drawn_from(evidence, scenario) and evidence.unconfirmed() is none
+  claim if breaks_at(scenario, first_bad, evidence.policy) { evidence.is_suspect(first_bad) }
 }
 
 pub spec fn is_faithful(history: [Record], scenario: Scenario) -> Bool {
@@ -46,6 +68,19 @@ pub spec fn is_faithful(history: [Record], scenario: Scenario) -> Bool {
     build = record.trial.build
     record.outcome is none
       or record.outcome == scenario.given_outcome(build, answers_in(history[..at], build))
+  }
+}
+
+// Supposing that the builds are bad from `first_bad` on, a trusted result is never wrong, and no
+// build begins with as many wrong answers as would confirm it.
+pub spec fn breaks_at(scenario: Scenario, first_bad: Int, policy: Policy) -> Bool {
+  every build in 0..scenario.series.size {
+    wrong: Outcome = if build < first_bad { :failed } else { :passed }
+    if wrong == policy.trust.trusted {
+      every answers in 0..policy.times { scenario.given_outcome(build, answers) != wrong }
+    } else {
+      any answers in 0..policy.times { scenario.given_outcome(build, answers) != wrong }
+    }
   }
 }
 

@@ -27,6 +27,9 @@ pub fn summary(hunt: Hunt) -> Text {
     result.starts_with("{verdict_line(hunt.series.value, hunt.roster.evidence)}\nContradiction: ")
   }
 
+  // There's a line for the flaky builds, if there are any.
+  claim if succeeds and not hunt.roster.evidence.flaky.is_empty() { result.contains("Flaky: ") }
+
   evidence = hunt.roster.evidence
   var text = "{verdict_line(hunt.series.value, evidence)}\n"
 
