@@ -41,6 +41,42 @@ The cost is how long the test takes. The weight, 1 by default, is how strongly e
 is suspected. The hunter sees the costs, the weights and which builds to `skip`. It only learns that
 a build passes, fails or is `unusable` by testing it.
 
+A flaky build's result is a list of `pass` and `fail`, as in `7-9 fail,pass 5m`. Each build's answers
+follow the list in order, and its last word repeats. The hunter can't see the list.
+
+## When the test is flaky
+One false result sends a hunt astray. In examples/flaky.txt, builds 1598 to 1601 fail the first time
+that they're tested, so a plain hunt blames 1598. `--confirm N`, from 2 to 100, finds the real culprit:
+
+    tmp/hunter --instant --confirm 3 examples/flaky.txt
+
+```text
+Culprit: build 1700 failed, and build 1699 passed.
+Flaky: 1599 both passed and failed.
+Confirmed: build 1700 failed 3 times.
+Waited: 38m0s, with 4 workers.
+Wasted: 1h18m0s of 1h52m0s of effort (70%).
+
+           trials   effort
+useful          7    34m0s
+redundant      17  1h18m0s
+canceled        0       0s
+unusable        0       0s
+```
+
+| `--trust` | Is for | A build that gave both counts as | The *doubted build* is |
+|-|-|-|-|
+| `pass`, the default | a test that sometimes fails wrongly | passed | the earliest failure |
+| `fail` | a bug that only sometimes shows | failed | the last pass before any failure |
+
+The doubted build is tested again until it has given its result N times in all, or is *overturned* by
+giving the other. The range then reopens, and the hunt goes on. A repeat takes a worker that has
+nothing else to try, but goes ahead of other work if a later build's pass contradicts it. An
+overturned answer is redundant, and makes no other redundant.
+
+The verdict, contradictions and exit code go by what each build counts as. No other build is tested
+again, so under `--trust fail`, a wrong pass after the earliest failure stays a contradiction.
+
 ## How it chooses
 Free workers get builds at even shares of the suspects' weight, around the running trials. Each
 choice is then moved to where it should give the most information per second, which favors cheap
@@ -56,33 +92,47 @@ trials themselves. `bench/load.py tmp/hunter` times a typical load, or compares 
 - A breakage inside a run of unusable builds is the slow case, since they all have to be tried.
   Planning for 5,000 of those takes 0.02 s, and for 100,000 it takes 0.9 s, or 5 s with 256 workers.
   Beyond that the time grows with the square of their number, so a million take a minute.
+- With `--confirm`, the slow case is a series whose every build has to be overturned. A million of
+  those take 2 s under `--trust pass`. Under `--trust fail` the contradictions pile up, and the time
+  grows with the square: 50,000 take 0.4 s, and 500,000 take 22 s.
 
 ## What's proved, and what isn't
 `stet prove --list-claims` lists the claims themselves.
 
-**Proved of a hunt,** for any results in any order:
+**Proved of a hunt,** for any results in any order. Here a build "passed" or "failed" if it counts
+as that, which is the trusted result if it ever gave that, and otherwise the one that it gave.
 - A named culprit failed, its predecessor passed, and no earlier build failed.
 - Otherwise the range runs from the last pass before the earliest failure up to that failure. If the
   builds really pass up to some point and fail from there, that point is never ruled out.
 - The verdict rests on just the results of the trials that weren't canceled, unusable ones included.
 - Once all the answers that are due are in, a running trial is marked as canceled exactly when it's
-  outside that range. None is marked before then, and no canceled trial comes back into the range.
+  outside that range and not on the doubted build. None is marked before then, and unless an answer
+  is overturned, no canceled trial's build becomes a suspect again.
+- When a hunt ends, the doubted build has given its result just N times, and never the other. No
+  build is tested again once it has given the trusted result or N answers.
+- The flaky builds are exactly those that gave both results.
 - The contradictions are exactly the passes that an earlier build's failure conflicts with.
 - The report begins with the numbers of the culprit and its predecessor, or else with "No culprit".
-  It has a line for any contradiction, and the choice among exit codes 0, 1 and 4 is the table's.
-- The earliest failure, the last pass before it and any contradictions are each classed as useful.
+  It has a line for any contradiction and one for any flaky builds, and the choice among exit codes
+  0, 1 and 4 is the table's.
+- The earliest failure, the last pass before it and any contradictions are each classed as useful,
+  apart from their overturned answers.
 
-**Proved on the virtual clock alone:** each trial gets the outcome on its own build's line.
+**Proved on the virtual clock alone:**
+- Each trial gets the next outcome on its own build's line, and a canceled one uses up none.
+- If the builds are really good up to some point and bad from there, a trusted result is never wrong,
+  and no build gives N wrong answers in a row, that point is never ruled out.
 
 **Proved of the series:**
-- Once lines are parsed, the tuned storage gives back each build's own number, outcome and cost. It
+- Once lines are parsed, the tuned storage gives back each build's own number, outcomes and cost. It
   finds the lowest cost in any span, and so whether the span has only builds to `skip`.
 - The vector reader splits its text at just the newlines. A line that it reads gets the number and
   the outcome that the line begins with.
 
 **Checked as it runs,** so a mistake by the planner stops the hunter instead of misleading you:
-- Whenever a trial starts, its build is inside the range, and no other worker holds it, even for a
-  canceled trial. Given that check, it's proved that no build is held twice at once.
+- Whenever a trial starts, its build is an unconfirmed doubted one, or is inside the range and has
+  never passed or failed. No other worker holds it, even for a canceled trial. Given that check, it's
+  proved that no build is held twice at once.
 - When a hunt ends, every build that could have narrowed the range has been tried and found unusable,
   or is one to `skip`. It's proved that this check is exact, and that no report is made without it.
 
@@ -92,14 +142,17 @@ trials themselves. `bench/load.py tmp/hunter` times a typical load, or compares 
   shrinks is refused. So are the sums of the weights.
 - That the tuned reader and planner, each as a whole, give exactly the answers of the plain ones in
   src/plain_series.tests and src/plain_planner.tests, and that a hunt ends and passes both checks.
+- When a repeat starts, and that without `--confirm` no build is started twice.
+- That if every build is steady and none passes after one that fails, confirming adds at most N − 1
+  trials of the final doubted build to the wait on the virtual clock.
 - That threads obey their jobs, report their own builds' outcomes and stop promptly.
-- The rest of the report, including a range's and a contradiction's numbers and the sums of effort,
-  which other trials are redundant, and that the command prints the report and exits with the code
-  that was chosen.
+- The rest of the report, including the numbers of a range, a contradiction and the flaky builds, the
+  line that confirms, the sums of effort, and which other trials are redundant.
+- That the command passes on its options, prints the report and exits with the code that was chosen.
 
-Generated hunts, with gaps and ranges, are audited on the virtual clock, on threads in many orders, and
-with workers that report late. Another test runs the whole command on them, and works out its report
-and exit code from its timeline.
+Generated hunts, with gaps, ranges and flaky builds, are audited with and without `--confirm`: on the
+virtual clock, on threads in many orders, and with workers that report late. Another test runs the
+whole command on them, and works out its report and exit code from its timeline.
 
 Short waits are only tested too, and the planner is a heuristic. On the series tried, it takes the
 fewest rounds that can be promised when costs and weights are equal. With costs that differ by up to
