@@ -1,7 +1,10 @@
 # Notes
 
 ## Open questions
-None.
+- Should `--good` and `--bad` stand in for tests? For now they don't, since rules 1 and 2 rest on
+  results. So a breakage at the very edge of the window costs a trial of the build that I named.
+- Should I be told in so many words when a trial shows my `--good` or `--bad` to be wrong? For now
+  I'm not, since the report's form is unchanged. It just gives a culprit or a range outside my window.
 
 ## Rules that must always hold
 With `--confirm`, a build that gave both results *counts as* the trusted one, and "passed" and
@@ -21,11 +24,18 @@ With `--confirm`, a build that gave both results *counts as* the trusted one, an
 9. I'm told of every build that gave both results.
 10. If every build is steady and none passes after one that fails, confirming adds at most N - 1
     trials of the final doubted build to my wait on the virtual clock.
+11. No trial starts outside my window while a build inside it could still narrow the range. A build
+    that's being tested still could.
 
 ## Other rules
 - Build numbers may have gaps. A build's predecessor is the one before it in the series.
 - A build of weight 0 is suspected last, but can still be named.
 - The ends of the series aren't taken on trust. They're tested like any other build when needed.
+- Nor are `--good` and `--bad`. They aren't results, so they never make a contradiction.
+- In the window, builds are chosen as if the good build had passed and the bad one had failed.
+- If the range still reaches past the window once nothing in it is left to try, the window's *edge*
+  on that side is tested, and no other new build until it has answered. The edge is the build that I
+  named, or the nearest beyond it if that's one to skip. After that, the hunt takes the whole range.
 - When results contradict each other, the earliest failure is trusted, and the hunt goes on below it.
 - A hunt never gives up by itself, however many builds are unusable or flaky. Ctrl-C ends it with no
   report.
@@ -37,6 +47,8 @@ With `--confirm`, a build that gave both results *counts as* the trusted one, an
   tested again after it has answered, and a build whose trial was canceled may be tried afresh.
 - A repeat waits for a worker with nothing else to try, unless a later build's pass contradicts the
   doubted failure. It then gets the next free worker. So under `--trust fail` it never goes ahead.
+- To keep rule 10, a spare worker doesn't start a repeat that could outlast the trial of an edge with
+  more builds to try beyond it, since those may need every worker.
 - A build's answers add up over the whole hunt, even if it's not the doubted one for a while.
 - Idle workers get no new trials while another is due to report or is being stopped.
 - Build numbers and weights are below 2^56, and there are at most 256 workers. A hunt whose effort
