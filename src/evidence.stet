@@ -16,6 +16,15 @@ pub table Trust | trusted: Outcome | doubted: Outcome {
 
 pub type Times = Int where it >= 1
 
+// The builds after `low` and before `high`. By default, that's all of them.
+pub data Bounds { low: Int = -1, high: Int = Int.max_value() }
+
+pub fn Bounds.has(self, build: Int) -> Bool { @low < build < @high }
+
+pub fn Bounds.overlap(self, other: Bounds) -> Bounds {
+  Bounds { low: max(@low, other.low), high: min(@high, other.high) }
+}
+
 // The doubted build has to give its result this many `times`. The default repeats nothing.
 pub data Policy { times: Times = 1, trust: Trust = :pass }
 
@@ -146,6 +155,9 @@ fn last_before(builds: [Int], limit: Size) -> Int {
 
   builds.get(builds.partition_point(build => build < limit) - 1) else -1
 }
+
+// Returns the builds whose answers would narrow the range.
+pub fn Evidence.range(self) -> Bounds { Bounds { low: @last_pass, high: @first_failure } }
 
 // Says whether the results leave it possible that this is the first bad build.
 pub fn Evidence.is_suspect(self, build: Int) -> Bool {

@@ -153,7 +153,8 @@ fn deal(series: Series, edit planner: Planner, edit roster: Roster) {
   reserved = if repeat is not none and roster.evidence.is_doubt_contradicted() { 1 } else { 0 }
 
   // allow(slow-guard): it looks at each running trial once, which planning does anyway.
-  var builds = planner.choose(series, roster.evidence, running, idle.size - reserved)
+  var builds =
+    planner.choose(series, roster.evidence, roster.evidence.range(), running, idle.size - reserved)
   if repeat is some(build) and builds.size < idle.size { builds.push(build) }
   prove not builds.is_empty()
     or roster.evidence.unconfirmed() is none

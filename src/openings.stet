@@ -3,7 +3,7 @@
 // Unusable builds come in runs, as when nothing compiled for a week. So a build near one is likely
 // to be unusable too, and a build between two is likelier still.
 import sorted { SortedSet }
-import ./evidence { Evidence }
+import ./evidence { Bounds, Evidence }
 import ./series { Series }
 
 // An unusable build's *reach* is the distance at which it's taken to spoil half of the builds. At
@@ -49,13 +49,14 @@ pub fn Inner.find_most_promising(
   self,
   series: Series,
   evidence: Evidence,
+  range: Bounds,
   limit: Int,
   edit kept: List<Opening>,
 ) {
   require limit >= 2
 
   kept.clear()
-  (start, end) = (evidence.last_pass + 1, evidence.first_failure - 1)
+  (start, end) = (range.low + 1, range.high - 1)
   from = evidence.unusable.partition_point(build => build < start)
   to = evidence.unusable.partition_point(build => build <= end)
   if from == to {
@@ -67,7 +68,7 @@ pub fn Inner.find_most_promising(
   if series.can_test_any(start, lowest - 1) { kept.push(outer(start, lowest - 1, false, true)) }
   if series.can_test_any(highest + 1, end) { kept.push(outer(highest + 1, end, true, false)) }
 
-  reach = F64(evidence.first_failure - evidence.last_pass) * F64(to - from - 1) * reach_share
+  reach = F64(range.high - range.low) * F64(to - from - 1) * reach_share
   for (shortfall, first) in @by_width.iter() {
     if kept.size == limit { return }
     if not (lowest < first < highest) { continue }

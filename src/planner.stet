@@ -4,7 +4,7 @@
 // doubt, around the trials that are running. Then it lifts each new cut in turn, and puts it down
 // on the testable build where it's worth most, given all the others.
 import ./doubt { Mark }
-import ./evidence { Evidence }
+import ./evidence { Bounds, Evidence }
 import ./openings { Inner, Opening }
 import ./search { Search, Site }
 import ./series { Series }
@@ -20,7 +20,7 @@ data Share { parts: Int, gain: F64 }
 pub type Planner {
   inner: Inner = Inner(),
   openings: List<Opening> = [],
-  cuts: List<Mark> = [],  // In order. The first and last are the ends of the range of suspects.
+  cuts: List<Mark> = [],  // In order. The first and last are the bounds of the search.
   shares: List<Share> = [],
 }
 
@@ -31,23 +31,26 @@ pub fn Planner.note_unusable(edit self, series: Series, evidence: Evidence, buil
   @inner.split_at(series, evidence, build)
 }
 
-// Returns up to `count` builds that could narrow the range and that nobody is testing. It returns
-// fewer only if there are no more.
+// Returns up to `count` builds within `bounds` that could narrow the range and that nobody is
+// testing. It returns fewer only if there are no more. It plans as if `bounds` were the whole
+// range.
 pub fn Planner.choose(
   edit self,
   series: Series,
   evidence: Evidence,
+  bounds: Bounds,
   running: [Int],
   count: Int,
 ) -> List<Int> {
-  require running.all(build => evidence.last_pass < build < evidence.first_failure)
+  require evidence.last_pass <= bounds.low < bounds.high <= evidence.first_failure
+  require running.all(build => bounds.has(build))
 
   @cuts.clear()
-  @cuts.push(Mark(series, evidence.last_pass))
-  @cuts.push(Mark(series, evidence.first_failure))
+  @cuts.push(Mark(series, bounds.low))
+  @cuts.push(Mark(series, bounds.high))
   for build in running { @add_cut(series, build) }
   limit = running.size + count + spare_openings
-  @inner.find_most_promising(series, evidence, limit, edit @openings)
+  @inner.find_most_promising(series, evidence, bounds, limit, edit @openings)
 
   // Each build that's chosen takes the place of one that was penciled in.
   var builds = @even_shares(series, count), chosen = 0

@@ -7,6 +7,7 @@ fn choices(
   count: Int,
   running: [Int] = [],
   results: [(Int, Outcome)] = [],
+  within: Bounds = Bounds {},
 ) -> List<Int> {
   series = scenario.parse(text).series
   var evidence = Evidence(series.size), planner = Planner()
@@ -15,13 +16,20 @@ fn choices(
     if outcome is :unusable { planner.note_unusable(series.value, evidence, build) }
   }
 
-  planner.choose(series.value, evidence, running, count).sorted()
+  planner.choose(series.value, evidence, within.overlap(evidence.range()), running, count).sorted()
 }
 
 test "workers divide the suspects evenly" {
   expect choices("0-98 pass 1s", 1) == [49]
   expect choices("0-98 pass 1s", 4) == [19, 39, 59, 79]
   expect choices("0-98 pass 1s", 2, results: [(9, :passed), (39, :failed)]) == [19, 29]
+}
+
+test "bounds are planned in as if their ends had passed and failed" {
+  text = "0-9 pass 1s 1000\n10-19 pass 3s 5\n20-69 pass 2s\n70-98 pass 1s 1000"
+  (count, spoiled) = (each(1, 4, 99), [(3, Outcome.unusable), (30, :unusable), (44, :unusable)])
+  expect choices(text, count, results: spoiled, within: Bounds { low: 9, high: 60 })
+    == choices(text, count, results: spoiled + [(9, Outcome.passed), (60, :failed)])
 }
 
 test "new trials go around the running ones" {
