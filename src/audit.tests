@@ -1,6 +1,6 @@
 // Generates small series, and checks a finished hunt against the rules in NOTES.md. The check works
 // from the hunt's history and a plain list of builds, and shares no logic with the hunter.
-import ./evidence { Outcome, Policy, Trust, Verdict }
+import ./evidence { Bounds, Outcome, Policy, Trust, Verdict }
 import ./hunt { Hunt, Record }
 
 // An `ordinary` build passes before the breakage and fails from there on. A `flaky` one does the
@@ -13,9 +13,19 @@ type Times = Int where 2 <= it <= 4
 
 pub data Confirming { times: Times, trust: Trust }
 
-pub fn policy_of(confirming: Confirming?) -> Policy {
-  asked = confirming else return Policy {}
-  Policy { times: asked.times, trust: asked.trust }
+pub fn policy_of(confirming: Confirming?, window: Bounds = Bounds {}) -> Policy {
+  asked = confirming else return Policy { window }
+  Policy { times: asked.times, trust: asked.trust, window }
+}
+
+// Picks the builds that the user says are good and bad, rightly or not.
+pub data Known { good: u16?, bad: u16? }
+
+pub fn Known.window(self, builds: Int) -> Bounds {
+  low = @good.map(pick => Int(pick) % builds) else -1
+  if low == builds - 1 { return Bounds { low } }
+  pick = @bad else return Bounds { low }
+  Bounds { low, high: low + 1 + Int(pick) % (builds - low - 1) }
 }
 
 // Builds that are alike, whose numbers start `gap` after the last. They take a line each, or else
@@ -214,7 +224,15 @@ fn expect_fair_start(builds: [Build], history: [Record], record: Record, policy:
   held = history
     .filter(other => other.trial.started <= now < other.ended)
     .map(other => other.trial.build)
-  left = untried(builds, known, policy.trust)
+  var left = untried(builds, known, policy.trust)
+
+  // Nothing starts outside the window, even a repeat, while a build inside could narrow the range.
+  inside = left.filter(other => policy.window.low < other < policy.window.high)
+  if not inside.is_empty() {
+    expect policy.window.low < build < policy.window.high
+    left = inside
+  }
+
   repeat = doubted(known, policy.trust)
   if repeat is some(again) and answers_of(again, known).size < policy.times {
     is_urgent = policy.trust is :pass and not late_passes(known, policy.trust).is_empty()

@@ -26,7 +26,9 @@ pub fn Bounds.overlap(self, other: Bounds) -> Bounds {
 }
 
 // The doubted build has to give its result this many `times`. The default repeats nothing.
-pub data Policy { times: Times = 1, trust: Trust = :pass }
+// The hunt starts on the `window`, which runs from a build that's said to be good to one that's
+// said to be bad. Those two aren't results, so no verdict rests on them.
+pub data Policy { times: Times = 1, trust: Trust = :pass, window: Bounds = Bounds {} }
 
 // The suspects are the builds after `last_pass`, up to and including `first_failure`.
 pub type Evidence {
@@ -158,6 +160,9 @@ fn last_before(builds: [Int], limit: Size) -> Int {
 
 // Returns the builds whose answers would narrow the range.
 pub fn Evidence.range(self) -> Bounds { Bounds { low: @last_pass, high: @first_failure } }
+
+// Returns those of them that are in the window.
+pub fn Evidence.in_window(self) -> Bounds { @range().overlap(@policy.window) }
 
 // Says whether the results leave it possible that this is the first bad build.
 pub fn Evidence.is_suspect(self, build: Int) -> Bool {

@@ -1,6 +1,6 @@
 // The hunt as a state machine with no clock or threads of its own. Its workers look up their jobs,
 // and report each trial's end to `finish`, which cancels and deals out the others.
-import ./evidence { Evidence, Outcome, Policy }
+import ./evidence { Bounds, Evidence, Outcome, Policy }
 import ./planner { Planner }
 import ./roster { Job, Roster, Trial }
 import ./series { Series }
@@ -8,12 +8,17 @@ import ./series { Series }
 // A trial that has ended. It has no outcome if it was canceled.
 pub data Record { worker: Int, trial: Trial, ended: Duration, outcome: Outcome? }
 
+// The builds in `first..end` are all unusable or to skip, so they needn't be looked at again.
+data Spent { first: Int = 0, end: Int = 0 }
+
 pub type Hunt {
   pub readonly series: Frozen<Series>,
   pub readonly roster: Roster,
   pub readonly history: List<Record> = [],  // In the order that the trials ended.
   planner: Planner,
+  spent: Spent,
 }
+  claim are_unusable(@series.value, @roster.evidence, @spent.first, @spent.end)
   claim @roster.evidence.size == @series.size
   // The hunt doesn't end while a build could still narrow the range. `deal` checks that.
   claim if @roster.jobs.all(job => job is :idle) { has_tried_all(@series.value, @roster.evidence) }
@@ -64,9 +69,9 @@ pub fn Hunt.new(take series: Frozen<Series>, workers: Size, policy: Policy = Pol
   claim result.roster.evidence.policy == policy
   claim result.roster.jobs.all(job => job is not :canceled(_))
 
-  var roster = Roster(series.size, workers, policy), planner = Planner()
-  deal(series.value, edit planner, edit roster)
-  Hunt { series, roster, planner }
+  var roster = Roster(series.size, workers, policy), planner = Planner(), spent = Spent {}
+  deal(series.value, edit planner, edit roster, edit spent)
+  Hunt { series, roster, planner, spent }
 }
 
 pub fn Hunt.job(self, worker: Int) -> Job { @roster.jobs[worker] }
@@ -116,13 +121,15 @@ pub fn Hunt.finish(edit self, worker: Int, answer: Outcome?, now: Duration) {
   }
 
   @history.push(Record { worker, trial, ended: now, outcome })
-  deal(@series.value, edit @planner, edit @roster)
+  deal(@series.value, edit @planner, edit @roster, edit @spent)
 }
 
 // Gives the idle workers new trials. If another worker is about to report, its `finish` does that
 // instead, since trials that are placed together and with more answers divide the doubt better.
-fn deal(series: Series, edit planner: Planner, edit roster: Roster) {
+fn deal(series: Series, edit planner: Planner, edit roster: Roster, edit spent: Spent) {
   proved require roster.jobs.has(:idle)
+  proved require are_unusable(series, roster.evidence, spent.first, spent.end)
+  claim are_unusable(series, roster.evidence, spent.first, spent.end)
   claim identical(roster.evidence, old roster.evidence) and roster.now == old roster.now
   claim every job in roster.jobs {
     (old roster.jobs).has(job)
@@ -152,9 +159,11 @@ fn deal(series: Series, edit planner: Planner, edit roster: Roster) {
   // A repeat gets a worker that's left over, and one is left for it if a pass contradicts it.
   reserved = if repeat is not none and roster.evidence.is_doubt_contradicted() { 1 } else { 0 }
 
+  is_confined = can_narrow(series, roster.evidence, roster.evidence.in_window(), edit spent)
+  bounds = if is_confined { roster.evidence.in_window() } else { roster.evidence.range() }
+
   // allow(slow-guard): it looks at each running trial once, which planning does anyway.
-  var builds =
-    planner.choose(series, roster.evidence, roster.evidence.range(), running, idle.size - reserved)
+  var builds = planner.choose(series, roster.evidence, bounds, running, idle.size - reserved)
   if repeat is some(build) and builds.size < idle.size { builds.push(build) }
   prove not builds.is_empty()
     or roster.evidence.unconfirmed() is none
@@ -163,6 +172,10 @@ fn deal(series: Series, edit planner: Planner, edit roster: Roster) {
     invariant at > 0 or roster.jobs == old roster.jobs
     invariant at == 0 or roster.jobs.any(job => job is :running(_))
 
+    if is_confined and not roster.evidence.policy.window.has(build) {
+      panic("no build outside the window is chosen while one inside could narrow the range")
+    }
+
     earlier_answers = roster.evidence.answers_of(build)
     cost = series.cost(build) else panic("the planner only chooses builds that can be tested")
 
@@ -170,27 +183,32 @@ fn deal(series: Series, edit planner: Planner, edit roster: Roster) {
     roster.start(idle[at], Trial { build, started: now, due: now + cost, earlier_answers })
   }
 
-  if roster.jobs.all(job => job is :idle) and can_narrow(series, roster.evidence) {
+  if roster.jobs.all(job => job is :idle)
+      and can_narrow(series, roster.evidence, roster.evidence.range(), edit spent) {
     panic("the planner only stops when no build could narrow the range")
   }
 }
 
-// Looks between each unusable build and the next, without the planner's help.
-fn can_narrow(series: Series, evidence: Evidence) -> Bool {
-  claim result == not has_tried_all(series, evidence)
+// Says whether a build within `bounds` could still give an answer. It looks between each unusable
+// build and the next, without the planner's help, and goes on from where it last got to.
+fn can_narrow(series: Series, evidence: Evidence, bounds: Bounds, edit spent: Spent) -> Bool {
+  proved require are_unusable(series, evidence, spent.first, spent.end)
+  claim are_unusable(series, evidence, spent.first, spent.end)
+  claim result == not are_unusable(series, evidence, bounds.low + 1, bounds.high)
 
-  var first = evidence.last_pass + 1
-  for at, build in evidence.unusable {
-    invariant evidence.last_pass < first
-      and are_unusable(series, evidence, evidence.last_pass + 1, first)
-    invariant evidence.unusable[..at].all(earlier => earlier < first)
+  first = bounds.low + 1
+  if spent.first != first { spent = Spent { first, end: first } }
+  for at in evidence.unusable.partition_point(build => build < spent.end)..evidence.unusable.size {
+    invariant spent.first == first and are_unusable(series, evidence, first, spent.end)
+    invariant evidence.unusable[..at].all(earlier => earlier < spent.end)
 
-    if build >= evidence.first_failure { break }
-    if series.can_test_any(first, build - 1) { return true }
-    first = max(first, build + 1)
+    build = evidence.unusable[at]
+    if build >= bounds.high { break }
+    if series.can_test_any(spent.end, build - 1) { return true }
+    spent.end = max(spent.end, build + 1)
   }
 
-  series.can_test_any(first, evidence.first_failure - 1)
+  series.can_test_any(spent.end, bounds.high - 1)
 }
 
 // By the timeline alone, the final doubted build gave its result just as often as was asked and

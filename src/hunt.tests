@@ -1,18 +1,18 @@
 import random
-import ./audit { Confirming, Sketch, Workers }
+import ./audit { Confirming, Known, Sketch, Workers }
 import ./instant
 import ./scenario { Scenario }
 
 test "the range can be narrowed until its last untried build has an answer" {
   series = scenario.parse("0-2 pass 1s\n3-4 skip\n5-9 fail 1s").series
-  var evidence = Evidence(series.size)
+  var evidence = Evidence(series.size), spent = Spent {}
   for build in [0, 2, 6, 9] { evidence.record(build, :unusable) }
   evidence.record(1, :passed)
   evidence.record(7, :failed)
-  expect can_narrow(series.value, evidence)
+  expect can_narrow(series.value, evidence, evidence.range(), edit spent)
 
   evidence.record(5, each(Outcome.all))
-  expect not can_narrow(series.value, evidence)
+  expect not can_narrow(series.value, evidence, evidence.range(), edit spent)
 }
 
 test "a worker that's slow to stop doesn't get another build tested over again" {
@@ -69,10 +69,12 @@ test "the rules hold however late the workers report" (
   after: List<Sketch>,
   workers: Workers,
   confirming: Confirming,
+  known: Known,
   seed: u32,
 ) {
   sample = audit.sample_of(before, after)
-  policy = each(Policy {}, audit.policy_of(confirming))
+  window = each(Bounds {}, known.window(sample.builds.size))
+  policy = audit.policy_of(each(none, some(confirming)), window)
   hunt = hunt_with_late_workers(scenario.parse(sample.text), workers, policy, seed)
 
   // A trial's end may wait for every other worker's report in turn, and then for its own.

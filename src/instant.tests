@@ -1,5 +1,6 @@
 import random
-import ./audit { Confirming, Sketch, Workers }
+import ./audit { Confirming, Known, Sketch, Workers }
+import ./evidence { Bounds }
 import ./plain_planner
 import ./plain_series
 import ./samples { Style }
@@ -23,6 +24,33 @@ test "any hunt that confirms its answer keeps the rules" (
 ) {
   (sample, policy) = (audit.sample_of(before, after), audit.policy_of(confirming))
   audit.expect_rules_kept(sample.builds, hunt_in(sample.text, workers, policy), policy, slack: 0s)
+}
+
+test "any hunt that starts on a window keeps the rules" (
+  before: List<Sketch>,
+  after: List<Sketch>,
+  workers: Workers,
+  confirming: Confirming,
+  known: Known,
+) {
+  sample = audit.sample_of(before, after)
+  policy = audit.policy_of(each(none, some(confirming)), known.window(sample.builds.size))
+  audit.expect_rules_kept(sample.builds, hunt_in(sample.text, workers, policy), policy, slack: 0s)
+}
+
+fn between(good: Int, bad: Int) -> Policy { Policy { window: Bounds { low: good, high: bad } } }
+
+test "a window of a hundred builds takes as few rounds as those builds alone" {
+  culprit = each(19_901..20_000)
+  text = "0-{culprit - 1} pass 5m\n{culprit}-20000 fail 5m"
+  hunt = hunt_in(text, 4, between(19_899, 20_000))
+  expect hunt.roster.evidence.verdict() == :culprit(culprit) and hunt.waited() <= 15m
+}
+
+test "the true culprit is found although it's outside the window" {
+  culprit = each(1, 300, 500, 501, 510, 511, 999)
+  hunt = hunt_in("0-{culprit - 1} pass 1s\n{culprit}-999 fail 1s", each(1, 4), between(500, 510))
+  expect hunt.roster.evidence.verdict() == :culprit(culprit)
 }
 
 test "a trial goes on if the answers of one moment together leave it inside the range" {
@@ -142,6 +170,19 @@ test "any hunt that confirms its answer has the plain planner's trials" (
 ) {
   text = samples.series_text(Style { ..style, has_lists: true }, 1 + Int(lines), seed)
   expect_plain_trials(text, workers, audit.policy_of(confirming))
+}
+
+test "any hunt that starts on a window has the plain planner's trials" (
+  style: Style,
+  lines: u8,
+  seed: u32,
+  workers: Workers,
+  confirming: Confirming?,
+  known: Known,
+) {
+  text = samples.series_text(style, 1 + Int(lines), seed)
+  window = known.window(scenarios.parse(text).series.size)
+  expect_plain_trials(text, workers, audit.policy_of(confirming, window))
 }
 
 test "a hunt of the usual size has the plain planner's trials" {

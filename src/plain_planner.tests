@@ -1,6 +1,6 @@
 // The plain planner, which works everything out afresh for each choice. Tests check that the fast
 // one makes the very same choices, so change how builds are chosen here first.
-import ./evidence { Evidence, Policy }
+import ./evidence { Bounds, Evidence, Policy }
 import ./plain_series { Scenario, Series }
 import ./roster { Job, Roster, Trial }
 
@@ -83,15 +83,15 @@ type Opening {
 
 // Returns at most `limit` openings, each with a build that can be tested. If there are more, it
 // keeps those at the ends of the range, and then the widest.
-fn most_promising(series: Series, evidence: Evidence, limit: Int) -> List<Opening> {
+fn most_promising(series: Series, evidence: Evidence, range: Bounds, limit: Int) -> List<Opening> {
   require limit >= 1
 
-  var kept = List<Opening>(), previous = evidence.last_pass
-  from = evidence.unusable.partition_point(build => build <= evidence.last_pass)
-  to = evidence.unusable.partition_point(build => build < evidence.first_failure)
-  inner_width = F64(evidence.first_failure - evidence.last_pass) * F64(to - from - 1)
+  var kept = List<Opening>(), previous = range.low
+  from = evidence.unusable.partition_point(build => build <= range.low)
+  to = evidence.unusable.partition_point(build => build < range.high)
+  inner_width = F64(range.high - range.low) * F64(to - from - 1)
   for at in from..=to {
-    next = if at < to { evidence.unusable[at] } else { evidence.first_failure }
+    next = if at < to { evidence.unusable[at] } else { range.high }
     (first, last) = (previous + 1, next - 1)
     previous = next
     if first > last { continue }
@@ -145,13 +145,21 @@ type Plan {
 }
 
 // Returns up to `count` builds that could narrow the range and that nobody is testing. It returns
-// fewer only if there are no more.
+// fewer only if there are no more, or if the window isn't done with.
 pub fn choose(series: Series, evidence: Evidence, running: [Int], count: Int) -> List<Int> {
   require running.all(build => evidence.last_pass < build < evidence.first_failure)
 
-  ends = [evidence.last_pass, evidence.first_failure]
-  cuts = (running + ends).sorted().map(build => Mark(series, build))
-  promising = most_promising(series, evidence, running.size + count + spare_openings)
+  var range = Bounds {
+    low: max(evidence.last_pass, evidence.policy.window.low),
+    high: min(evidence.first_failure, evidence.policy.window.high),
+  }
+
+  if most_promising(series, evidence, range, 1).is_empty() {
+    range = Bounds { low: evidence.last_pass, high: evidence.first_failure }
+  }
+
+  cuts = (running + [range.low, range.high]).sorted().map(build => Mark(series, build))
+  promising = most_promising(series, evidence, range, running.size + count + spare_openings)
   var plan = Plan { series, openings: promising, cuts }
 
   penciled = plan.even_shares(count)
@@ -256,7 +264,7 @@ fn next_builds(
   held: [Int],
   count: Int,
 ) -> List<Int> {
-  Policy { times, trust } = evidence.policy
+  Policy { times, trust, .. } = evidence.policy
   doubted = if trust is :pass { evidence.first_failure } else { evidence.last_pass }
   running = held.filter(build => build != doubted)
   fresh = choose(series, evidence, running, count)

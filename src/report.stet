@@ -54,7 +54,7 @@ fn flaky_line(series: Series, evidence: Evidence) -> Text {
 fn confirmed_line(series: Series, evidence: Evidence) -> Text {
   proved require evidence.unconfirmed() is none
 
-  Policy { times, trust } = evidence.policy
+  Policy { times, trust, .. } = evidence.policy
   if times == 1 { return "" }
   build = evidence.doubted() else return ""
   "Confirmed: build {series.number(build)} {trust.doubted.name} {times} times.\n"

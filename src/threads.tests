@@ -1,5 +1,6 @@
 import sim
-import ./audit { Confirming, Sketch, Workers }
+import ./audit { Confirming, Known, Sketch, Workers }
+import ./evidence { Bounds }
 import ./scenario as scenarios
 
 type Sketches = List<Sketch> where it.size <= 6
@@ -9,9 +10,11 @@ test "the rules hold however the threads interleave" (
   after: Sketches,
   workers: Workers,
   confirming: Confirming,
+  known: Known,
 ) {
-  policy = each(Policy {}, audit.policy_of(confirming))
   sample = audit.sample_of(before, after)
+  window = each(Bounds {}, known.window(sample.builds.size))
+  policy = audit.policy_of(each(none, some(confirming)), window)
   scenario = scenarios.parse(sample.text)
   sim.set_max_delay(5ms)
   hunt = simulate(only: [], () => run(scenario, workers, 1, policy))
