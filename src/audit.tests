@@ -147,6 +147,18 @@ fn untried(builds: [Build], history: [Record], trust: Trust) -> List<Int> {
   left
 }
 
+// Returns those of the `untried` builds that are the nearest on their side of the window, not
+// counting builds to skip.
+fn edges(builds: [Build], untried_builds: [Int], history: [Record], policy: Policy) -> List<Int> {
+  (passed, failed) = bounds(history, policy.trust)
+  Bounds { low: good, high: bad } = policy.window
+  usable =
+    List.filled_by(builds.size, build => build).filter(at => not builds[at].outcomes.is_empty())
+  below = usable.filter(build => build <= good < (failed else builds.size)).last()
+  above = usable.filter(build => build >= bad > (passed else -1)).first()
+  untried_builds.filter(build => build == below or build == above)
+}
+
 // Returns the history up to a record, and on through the other answers of that moment. Those are
 // the trials that had run their time by then, whichever worker happened to report first.
 fn through_moment(history: [Record], at: Int) -> [Record] {
@@ -231,6 +243,9 @@ fn expect_fair_start(builds: [Build], history: [Record], record: Record, policy:
   if not inside.is_empty() {
     expect policy.window.low < build < policy.window.high
     left = inside
+  } else {
+    nearest = edges(builds, left, known, policy)
+    if not nearest.is_empty() { left = nearest }
   }
 
   repeat = doubted(known, policy.trust)

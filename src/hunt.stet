@@ -4,6 +4,7 @@ import ./evidence { Bounds, Evidence, Outcome, Policy }
 import ./planner { Planner }
 import ./roster { Job, Roster, Trial }
 import ./series { Series }
+import ./window
 
 // A trial that has ended. It has no outcome if it was canceled.
 pub data Record { worker: Int, trial: Trial, ended: Duration, outcome: Outcome? }
@@ -160,10 +161,17 @@ fn deal(series: Series, edit planner: Planner, edit roster: Roster, edit spent: 
   reserved = if repeat is not none and roster.evidence.is_doubt_contradicted() { 1 } else { 0 }
 
   is_confined = can_narrow(series, roster.evidence, roster.evidence.in_window(), edit spent)
-  bounds = if is_confined { roster.evidence.in_window() } else { roster.evidence.range() }
+  edges = window.open_edges(series, roster.evidence)
+  count = idle.size - reserved
+  var builds: List<Int> = if is_confined or edges.is_empty() {
+    bounds = if is_confined { roster.evidence.in_window() } else { roster.evidence.range() }
 
-  // allow(slow-guard): it looks at each running trial once, which planning does anyway.
-  var builds = planner.choose(series, roster.evidence, bounds, running, idle.size - reserved)
+    // allow(slow-guard): it looks at each running trial once, which planning does anyway.
+    planner.choose(series, roster.evidence, bounds, running, count)
+  } else {
+    copy edges.filter(edge => not running.has(edge)).first_items(count)
+  }
+
   if repeat is some(build) and builds.size < idle.size { builds.push(build) }
   prove not builds.is_empty()
     or roster.evidence.unconfirmed() is none

@@ -47,6 +47,31 @@ test "a window of a hundred builds takes as few rounds as those builds alone" {
   expect hunt.roster.evidence.verdict() == :culprit(culprit) and hunt.waited() <= 15m
 }
 
+fn builds_tried(hunt: Hunt) -> List<Int> { hunt.history.map(record => record.trial.build) }
+
+test "a culprit at the edge of the window costs one more trial" {
+  // It broke before too.
+  series = "0-99 pass 1s\n100-199 fail 1s\n200-500 pass 1s\n501-999 fail 1s"
+  for (good, bad, tried) in [
+    (500, 503, [501, 502, 500]),
+    (498, 501, [499, 500, 501]),
+    (500, 501, [500, 501]),
+  ] {
+    hunt = hunt_in(series, 4, between(good, bad))
+    expect hunt.roster.evidence.verdict() == :culprit(501) and builds_tried(hunt) == tried
+  }
+}
+
+test "an edge that's to be skipped gives way to the nearest build that isn't" {
+  hunt = hunt_in("0-99 pass 1s\n100-899 skip\n900-999 fail 1s", 4, between(400, 600))
+  expect hunt.roster.evidence.verdict() == :between(99, 900) and builds_tried(hunt) == [99, 900]
+}
+
+test "the hunt goes on past an edge that's unusable" {
+  hunt = hunt_in("0-497 pass 1s\n498-500 unusable 1s\n501-999 fail 1s", 4, between(500, 503))
+  expect hunt.roster.evidence.verdict() == :between(497, 501)
+}
+
 test "the true culprit is found although it's outside the window" {
   culprit = each(1, 300, 500, 501, 510, 511, 999)
   hunt = hunt_in("0-{culprit - 1} pass 1s\n{culprit}-999 fail 1s", each(1, 4), between(500, 510))
@@ -193,6 +218,7 @@ test "the true culprit is named, unless a build is wrong too many times in a row
   seed: u32,
   workers: Workers,
   confirming: Confirming,
+  known: Known,
 ) {
   var rng = random.new(seed), text = ""
   size = rng.between(2, 60)
@@ -204,7 +230,8 @@ test "the true culprit is named, unless a build is wrong too many times in a row
     text.add("{build} {wrong.repeat(mistakes)}{right} {rng.between(1, 3)}s\n")
   }
 
-  evidence = hunt_in(text, workers, audit.policy_of(confirming)).roster.evidence
+  window = each(Bounds {}, known.window(size))
+  evidence = hunt_in(text, workers, audit.policy_of(confirming, window)).roster.evidence
   expect evidence.verdict() == :culprit(first_bad)
 
   // A wrong pass after the earliest failure is never the doubted build, so it isn't overturned.

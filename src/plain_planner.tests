@@ -145,7 +145,7 @@ type Plan {
 }
 
 // Returns up to `count` builds that could narrow the range and that nobody is testing. It returns
-// fewer only if there are no more, or if the window isn't done with.
+// fewer only if there are no more, in the window or at its edges if those aren't done with.
 pub fn choose(series: Series, evidence: Evidence, running: [Int], count: Int) -> List<Int> {
   require running.all(build => evidence.last_pass < build < evidence.first_failure)
 
@@ -155,6 +155,11 @@ pub fn choose(series: Series, evidence: Evidence, running: [Int], count: Int) ->
   }
 
   if most_promising(series, evidence, range, 1).is_empty() {
+    edges = edges_of(series, evidence)
+    if not edges.is_empty() {
+      return edges.filter(edge => not running.has(edge)).first_items(count)
+    }
+
     range = Bounds { low: evidence.last_pass, high: evidence.first_failure }
   }
 
@@ -173,6 +178,25 @@ pub fn choose(series: Series, evidence: Evidence, running: [Int], count: Int) ->
   }
 
   chosen
+}
+
+// Returns the nearest build on each side of the window that isn't one to skip, if it's still
+// needed.
+fn edges_of(series: Series, evidence: Evidence) -> List<Int> {
+  var edges = List<Int>()
+  for (start, step) in [(evidence.policy.window.low, -1), (evidence.policy.window.high, 1)] {
+    var build = start
+    while evidence.last_pass < build < evidence.first_failure {
+      if series.cost(build) is not none {
+        if not evidence.unusable.has(build) { edges.push(build) }
+        break
+      }
+
+      build += step
+    }
+  }
+
+  edges
 }
 
 fn Plan.cuts_before(self, build: Int) -> Int { @cuts.partition_point(cut => cut.build < build) }
