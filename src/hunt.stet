@@ -172,7 +172,12 @@ fn deal(series: Series, edit planner: Planner, edit roster: Roster, edit spent: 
     copy edges.filter(edge => not running.has(edge)).first_items(count)
   }
 
-  if repeat is some(build) and builds.size < idle.size { builds.push(build) }
+  if repeat is some(build) and builds.size < idle.size {
+    if reserved == 1 or not could_hold_up(series, roster, build, builds, edges) {
+      builds.push(build)
+    }
+  }
+
   prove not builds.is_empty()
     or roster.evidence.unconfirmed() is none
     or roster.jobs.any(job => job is :running(_))
@@ -185,7 +190,7 @@ fn deal(series: Series, edit planner: Planner, edit roster: Roster, edit spent: 
     }
 
     earlier_answers = roster.evidence.answers_of(build)
-    cost = series.cost(build) else panic("the planner only chooses builds that can be tested")
+    cost = cost_of(series, build)
 
     // allow(slow-guard): it checks that no other worker has the build, and workers are few.
     roster.start(idle[at], Trial { build, started: now, due: now + cost, earlier_answers })
@@ -195,6 +200,34 @@ fn deal(series: Series, edit planner: Planner, edit roster: Roster, edit spent: 
       and can_narrow(series, roster.evidence, roster.evidence.range(), edit spent) {
     panic("the planner only stops when no build could narrow the range")
   }
+}
+
+fn cost_of(series: Series, build: Int) -> Duration {
+  series.cost(build) else panic("only builds that can be tested are chosen")
+}
+
+// A worker may be spare only because the hunt is kept to its window and `edges`. If an edge proves
+// unusable, the builds beyond it need every worker. Says whether a repeat could still be running
+// then.
+fn could_hold_up(
+  series: Series,
+  roster: Roster,
+  repeat: Int,
+  starting: [Int],
+  edges: [Int],
+) -> Bool {
+  claim if starting.is_empty() and roster.jobs.all(job => job is not :running(_)) { not result }
+
+  edge = edges.first_where(build => window.has_more_beyond(series, roster.evidence, build))
+    else return false
+  var times_left = starting.map(build => cost_of(series, build))
+  for job in roster.jobs {
+    if job is :running(trial) { times_left.push(trial.due - roster.now) }
+  }
+
+  busy_for = times_left.max() else return false
+  has_begun = starting.has(edge) or roster.jobs.any(job => job.build() == edge)
+  cost_of(series, repeat) > busy_for + if has_begun { 0s } else { cost_of(series, edge) }
 }
 
 // Says whether a build within `bounds` could still give an answer. It looks between each unusable

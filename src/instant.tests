@@ -1,6 +1,6 @@
 import random
 import ./audit { Confirming, Known, Sketch, Workers }
-import ./evidence { Bounds }
+import ./evidence { Bounds, Trust }
 import ./plain_planner
 import ./plain_series
 import ./samples { Style }
@@ -244,11 +244,52 @@ test "confirming a steady series only adds trials of the final doubted build to 
   seed: u32,
   workers: Workers,
   confirming: Confirming,
+  known: Known,
 ) {
   steady = Style { ..style, is_flaky: false, has_lists: false }
   text = samples.series_text(steady, 1 + Int(lines), seed)
-  plain = hunt_in(text, workers)
-  confirmed = hunt_in(text, workers, audit.policy_of(confirming))
+  window = each(Bounds {}, known.window(scenarios.parse(text).series.size))
+  expect_short_confirmation(text, workers, confirming, window)
+}
+
+test "confirming adds no more than that when a small window's edges may be unusable" (
+  before: List<Sketch>,
+  after: List<Sketch>,
+  workers: Workers,
+  confirming: Confirming,
+  known: Known,
+) {
+  sample = audit.sample_of(before.map(steadied), after.map(steadied))
+  window = known.window(sample.builds.size)
+  expect_short_confirmation(sample.text, workers, confirming, window)
+}
+
+fn steadied(sketch: Sketch) -> Sketch {
+  kind = if sketch.kind is :flaky { :unusable } else { sketch.kind }
+  Sketch { ..sketch, kind, later_passes: [] }
+}
+
+test "a slow repeat doesn't keep a worker from the builds beyond an unusable edge" {
+  (trust, text, window) = each(
+    (Trust.pass, "0 pass 1s\n1 fail 1s\n2-99 unusable 1s\n100 fail 1h", Bounds { low: 99 }),
+    (Trust.fail, "0 pass 1h\n1-98 unusable 1s\n99 pass 1s\n100 fail 1s", Bounds { high: 1 }),
+  )
+
+  expect_short_confirmation(text, 2, Confirming { times: 2, trust }, window)
+}
+
+test "a spare worker repeats at once, if the repeat can't be in the way" {
+  (text, waited) = each(
+    ("0-1 pass 2s\n2 fail 1s\n3 unusable 5s", 3s),        // It's over before the edge answers.
+    ("0 skip\n1 pass 1s\n2 fail 2s\n3 unusable 5s", 4s),  // Nothing lies beyond the edge.
+  )
+
+  expect hunt_in(text, 2, Policy { times: 2, window: Bounds { low: 1 } }).waited() == waited
+}
+
+fn expect_short_confirmation(text: Str, workers: Size, confirming: Confirming, window: Bounds) {
+  plain = hunt_in(text, workers, Policy { window })
+  confirmed = hunt_in(text, workers, audit.policy_of(confirming, window))
   expect confirmed.roster.evidence.verdict() == plain.roster.evidence.verdict()
 
   cost = if audit.doubted(confirmed.history, confirming.trust) is some(build) {

@@ -285,9 +285,11 @@ fn next_builds(
   series: Series,
   evidence: Evidence,
   answered: [Int],
-  held: [Int],
+  trials_held: [Trial],
+  now: Duration,
   count: Int,
 ) -> List<Int> {
+  held = trials_held.map(trial => trial.build)
   Policy { times, trust, .. } = evidence.policy
   doubted = if trust is :pass { evidence.first_failure } else { evidence.last_pass }
   running = held.filter(build => build != doubted)
@@ -300,7 +302,28 @@ fn next_builds(
     return choose(series, evidence, running, count - 1) + [doubted]
   }
 
-  if fresh.size < count { fresh + [doubted] } else { fresh }
+  if fresh.size == count { return fresh }
+
+  // The repeat has to be over by the time that the hunt could go on past an edge.
+  dues = trials_held.map(trial => trial.due) + fresh.map(build => now + cost_of(series, build))
+  for edge in edges_of(series, evidence) {
+    (first, last) = if edge < doubted {
+      (evidence.last_pass + 1, edge - 1)
+    } else {
+      (edge + 1, evidence.first_failure - 1)
+    }
+
+    if first > last or series.lowest_cost(first, last) is none { continue }
+    var answer_due = dues.max() else now
+    if not (held + fresh).has(edge) { answer_due += cost_of(series, edge) }
+    if now + cost_of(series, doubted) > answer_due { return fresh }
+  }
+
+  fresh + [doubted]
+}
+
+fn cost_of(series: Series, build: Int) -> Duration {
+  series.cost(build) else panic("a skipped build was chosen")
 }
 
 // Runs a hunt on a virtual clock, and returns its trials in the order that they ended.
@@ -310,16 +333,17 @@ pub fn trials(scenario: Scenario, workers: Size, policy: Policy) -> List<Trial> 
   loop {
     held = roster.jobs.filter_map(job => ending(job, now))
     if held.all(((time, _)) => time > now) {
-      running = held.map(((_, trial)) => trial.build)
+      running = held.map(((_, trial)) => trial)
       for build in next_builds(
         scenario.series,
         roster.evidence,
         answered,
         running,
+        now,
         workers - held.size,
       ) {
         idle = roster.jobs.find(:idle) else panic("too many builds were chosen")
-        cost = scenario.series.cost(build) else panic("a skipped build was chosen")
+        cost = cost_of(scenario.series, build)
         earlier_answers = answered.count(other => other == build)
         roster.start(idle, Trial { build, started: now, due: now + cost, earlier_answers })
       }

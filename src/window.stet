@@ -18,6 +18,15 @@ pub fn open_edges(series: Series, evidence: Evidence) -> List<Int> {
   edges
 }
 
+// Says whether the range has a build that isn't one to skip, further out than this edge.
+pub fn has_more_beyond(series: Series, evidence: Evidence, edge: Int) -> Bool {
+  if edge <= evidence.policy.window.low {
+    series.can_test_any(evidence.last_pass + 1, edge - 1)
+  } else {
+    series.can_test_any(edge + 1, evidence.first_failure - 1)
+  }
+}
+
 // Returns the first build that isn't one to skip, going up or down from `start` as far as `end`.
 fn nearest_to_test(series: Series, start: Int, end: Int) -> Int? {
   var near = start, far = end
