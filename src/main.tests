@@ -1,7 +1,7 @@
 // These tests run the real main on a simulated machine.
 import sim
 import server/scenarios { CommandResult, run_command, start_command, write_file }
-import ./audit { Confirming, Sketch, Workers }
+import ./audit { Confirming, Known, Sketch, Workers }
 import ./printout
 import ./samples { Style }
 
@@ -38,6 +38,7 @@ test "any series gets a true report and exit code, on either clock" (
   workers: Workers,
   is_instant: Bool,
   confirming: Confirming,
+  known: Known,
 ) with scenarios {
   with_tool(() => {
     sim.set_max_delay(0ms)
@@ -45,12 +46,15 @@ test "any series gets a true report and exit code, on either clock" (
     clock = if is_instant { "--instant" } else { "--speed 1" }
     asked = each(none, some(confirming))
     confirm = asked.map(it => " --confirm {it.times} --trust {it.trust.name}") else ""
-    result = run_command("{clock} --timeline -j {workers}{confirm}", input: sample.text)
+    window = each(Bounds {}, known.window(sample.builds.size))
+    good = sample.builds.get(window.low).map(build => " --good {build.number}") else ""
+    bad = sample.builds.get(window.high).map(build => " --bad {build.number}") else ""
+    result = run_command("{clock} --timeline -j {workers}{confirm}{good}{bad}", input: sample.text)
     expect result.stderr == ""
     printout.expect_true(
       sample.builds,
       workers,
-      audit.policy_of(asked),
+      audit.policy_of(asked, window),
       result.stdout,
       result.exit_code,
     )
@@ -341,5 +345,136 @@ test "without --confirm, only a list's first word is seen" with scenarios {
       unusable        0      0s
 
       """)
+  })
+}
+
+test "the hunt starts between a good and a bad build" with scenarios {
+  with_tool(() => {
+    series = "1-1003 pass 5m\n1004-5000 fail 5m\n"
+    expect_report("--good 1001 --bad 1006", series, exit_code: 0, report: """
+      Culprit: build 1004 failed, and build 1003 passed.
+      Waited: 5m0s, with 4 workers.
+      Wasted: 10m0s of 20m0s of effort (50%).
+
+                 trials  effort
+      useful          2   10m0s
+      redundant       2   10m0s
+      canceled        0      0s
+      unusable        0      0s
+
+      """)
+  })
+}
+
+test "idle workers stay out of heavier builds outside the window" with scenarios {
+  with_tool(() => {
+    series = "1-100 pass 1s 1000\n110 pass 9m\n120 pass 2m 0\n130 fail 3m\n140 fail 1m\n150 fail 8m\n200-300 fail 1s 1000\n"
+    expect_report("--good 100 --bad 200 --workers 8", series, exit_code: 0, report: """
+      Culprit: build 130 failed, and build 120 passed.
+      Waited: 3m0s, with 8 workers.
+      Wasted: 3m0s of 9m0s of effort (33%).
+
+                 trials  effort
+      useful          3    6m0s
+      redundant       0      0s
+      canceled        2    3m0s
+      unusable        0      0s
+
+      """)
+  })
+}
+
+test "with only a bad build, the window starts with the series" with scenarios {
+  with_tool(() => {
+    series = "10-11 pass 2m\n12-900 fail 3m\n"
+    expect_report("--bad 14", series, exit_code: 0, report: """
+      Culprit: build 12 failed, and build 11 passed.
+      Waited: 3m0s, with 4 workers.
+      Wasted: 5m0s of 10m0s of effort (50%).
+
+                 trials  effort
+      useful          2    5m0s
+      redundant       2    5m0s
+      canceled        0      0s
+      unusable        0      0s
+
+      """)
+  })
+}
+
+test "with only a good build, the window runs to the end" with scenarios {
+  with_tool(() => {
+    series = "1-500 pass 4m\n"
+    expect_report("--good 497", series, exit_code: 1, report: """
+      No culprit: no trial failed, and the last build, 500, passed.
+      Waited: 4m0s, with 4 workers.
+      Wasted: 8m0s of 12m0s of effort (67%).
+
+                 trials  effort
+      useful          1    4m0s
+      redundant       2    8m0s
+      canceled        0      0s
+      unusable        0      0s
+
+      """)
+  })
+}
+
+test "a window may hold builds that are unusable or to skip" with scenarios {
+  with_tool(() => {
+    series = "1-41 pass 1m\n42 unusable 2m\n43 skip\n44-90 fail 3m\n"
+    expect_report("--good 40 --bad 45", series, exit_code: 1, report: """
+      No culprit: the first bad build is one of 42 to 44. All but the last are unusable.
+      Waited: 3m0s, with 4 workers.
+      Wasted: 2m0s of 6m0s of effort (33%).
+
+                 trials  effort
+      useful          2    4m0s
+      redundant       0      0s
+      canceled        0      0s
+      unusable        1    2m0s
+
+      """)
+  })
+}
+
+test "a window's answer is confirmed" with scenarios {
+  with_tool(() => {
+    series = "1-21 pass 1m\n22 fail,pass 1m\n23 pass 1m\n24-60 fail 1m\n"
+    expect_report("--good 20 --bad 25 --confirm 3", series, exit_code: 0, report: """
+      Culprit: build 24 failed, and build 23 passed.
+      Flaky: 22 both passed and failed.
+      Confirmed: build 24 failed 3 times.
+      Waited: 4m0s, with 4 workers.
+      Wasted: 3m0s of 7m0s of effort (43%).
+
+                 trials  effort
+      useful          4    4m0s
+      redundant       3    3m0s
+      canceled        0      0s
+      unusable        0      0s
+
+      """)
+  })
+}
+
+test "a good or bad build has to be in the series, and in that order" with scenarios {
+  with_tool(() => {
+    series = "1-10 pass 1m\n20-30 fail 1m\n"
+    (option, number) = (each("--good", "--bad"), each(15, 0, 31, -1, Int.max_value()))
+    expect run_command("--instant {option} {number}", input: series)
+      == refusal("{option}: the series has no build {number}")
+
+    expect run_command("--instant --good {each(8, 20)} --bad 8", input: series)
+      == refusal("--good must come before --bad (see --help)")
+  })
+}
+
+test "a good or bad build isn't taken on trust" with scenarios {
+  with_tool(() => {
+    options = each("--good 1", "--good 5", "--good 6", "--good 9", "--bad 1", "--bad 3", "--bad 6")
+    result = run_command("{each("--instant", "--speed 1")} {options} nightly")
+    expect result.stdout.starts_with("Culprit: build 6 failed, and build 5 passed.\nWaited: ")
+    expect result.exit_code == 0
   })
 }

@@ -188,6 +188,13 @@ pub fn Series.number(self, build: Int) -> Int {
   jump.number + (build - jump.build)
 }
 
+// Returns the build that the user knows by this number, if there is one.
+pub fn Series.find(self, number: Int) -> Int? {
+  jump = try @jumps.get(@jumps.partition_point(other => other.number <= number) - 1)
+  build = jump.build + (number - jump.number)
+  if build < @size and @number(build) == number { build } else { none }
+}
+
 // Returns how long a build's trial takes, or none if the build is known to be unusable.
 pub simd fn Series.cost(self, build: Int) -> Cost? {
   claim result == @given_cost(build)

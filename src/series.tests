@@ -22,6 +22,10 @@ test "every query agrees with a plain list of builds" (head: Sketch, tail: List<
   expect series.size == builds.size
   for last, build in builds {
     expect series.number(last) == build.number and series.cost(last) == build.cost
+    for number in build.number - 5..=build.number + 5 {
+      expect series.find(number) == builds.find_where(other => other.number == number)
+    }
+
     expect series.weight_through(last) == builds[..last + 1].sum(each_build => each_build.weight)
 
     var lowest: Cost? = none
@@ -37,6 +41,7 @@ test "a huge stretch takes no memory, and its weight doesn't overflow" {
   var draft = Draft(0)
   draft.add(Stretch { first_number: 0, last_number, cost: 1s, weight: 1 << 56 })
   series = Series(draft)
-  expect series.number(last_number) == last_number
+  expect series.number(last_number) == last_number and series.find(last_number) == last_number
+  expect series.find(Int.min_value()) is none and series.find(Int.max_value()) is none
   expect series.weight_through(last_number) == i128(1 << 56) * (1 << 56)
 }

@@ -48,6 +48,13 @@ for workers in 1 2 4 4 4 8 16 64 256; do
   expect_text out 'Confirmed: build 3141 failed 3 times.'
 done
 
+# And from a window that holds the culprit, has it at an edge, or misses it.
+for window in '3000 3200' '3140 3200' '3000 3141' '100 200' '4000 4100'; do
+  set -- $window
+  expect_exit 0 timeout 60 "$PROGRAM" --workers 8 --confirm 3 --good "$1" --bad "$2" series
+  expect_text out 'Culprit: build 3141 failed, and build 3140 passed.'
+done
+
 printf '1 pass 50ms\n2 fail 50ms\n3-4 pass 50ms\n' > series
 expect_exit 4 "$PROGRAM" series
 expect_text out 'Contradiction: build 2 failed, but 3, 4 passed.'
@@ -71,6 +78,8 @@ cmp out expected
 printf '0 pass 1s\n1-10000 unusable 1s\n10001 fail 1s\n' > series
 expect_exit 1 "$PROGRAM" --instant series
 expect_text out 'the first bad build is one of 1 to 10001.'
+expect_exit 1 "$PROGRAM" --instant --good 2500 --bad 7500 series
+expect_text out 'the first bad build is one of 1 to 10001.'
 
 # The most answers that a series can need: every build is doubted in turn, and overturned.
 printf '1-100000 fail,pass 1s\n' > series
@@ -85,3 +94,5 @@ expect_text err 'no such file or folder'
 
 expect_exit 0 "$PROGRAM" --help
 expect_text out usage
+expect_text out '--good B'
+expect_text out '--bad B'
