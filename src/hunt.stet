@@ -10,7 +10,7 @@ import ./window
 pub data Record { worker: Int, trial: Trial, ended: Duration, outcome: Outcome? }
 
 // The builds in `first..end` are all unusable or to skip, so they needn't be looked at again.
-data Spent { first: Int = 0, end: Int = 0 }
+data Spent { first: Int = 0, end: Int = 0 } where first <= end
 
 pub type Hunt {
   pub readonly series: Frozen<Series>,
@@ -63,12 +63,23 @@ pub spec fn are_unusable(series: Series, evidence: Evidence, first: Int, end: In
   }
 }
 
+// The job is in the window, or else no build in the window could narrow the range.
+pub spec fn respects_window(job: Job, series: Series, evidence: Evidence) -> Bool {
+  :running(trial) = job else return true
+  Bounds { low: good, high: bad } = evidence.policy.window
+  (first, end) = (max(good, evidence.last_pass) + 1, min(bad, evidence.first_failure))
+  good < trial.build < bad or are_unusable(series, evidence, first, end)
+}
+
 // Begins a hunt, with its first trials started at time 0.
 pub fn Hunt.new(take series: Frozen<Series>, workers: Size, policy: Policy = Policy {}) -> Hunt {
   require workers >= 1
   claim result.series.stretches == old series.stretches and result.history == []
   claim result.roster.evidence.policy == policy
   claim result.roster.jobs.all(job => job is not :canceled(_))
+  claim every job in result.roster.jobs {
+    respects_window(job, result.series.value, result.roster.evidence)
+  }
 
   var roster = Roster(series.size, workers, policy), planner = Planner(), spent = Spent {}
   deal(series.value, edit planner, edit roster, edit spent)
@@ -96,6 +107,11 @@ pub fn Hunt.finish(edit self, worker: Int, answer: Outcome?, now: Duration) {
     and @history == old @history + [Record { worker, trial: held, ended: now, outcome: counted }]
   claim @series.stretches == old @series.stretches and @roster.now == now
   claim @roster.evidence.policy == old @roster.evidence.policy
+
+  // No trial starts outside the window while a build inside it could narrow the range.
+  claim every job in @roster.jobs {
+    (old @roster.jobs).has(job) or respects_window(job, @series.value, @roster.evidence)
+  }
 
   // A trial is only canceled before it's due, and only an overturned answer undoes a clearing.
   claim every job in @roster.jobs {
@@ -135,6 +151,10 @@ fn deal(series: Series, edit planner: Planner, edit roster: Roster, edit spent: 
   claim every job in roster.jobs {
     (old roster.jobs).has(job)
       or (job is :running(trial) and roster.evidence.is_inside(trial.build))
+  }
+
+  claim every job in roster.jobs {
+    (old roster.jobs).has(job) or respects_window(job, series, roster.evidence)
   }
 
   claim if roster.jobs.all(job => job is :idle) {

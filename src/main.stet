@@ -53,6 +53,12 @@ Options is cli.Cli {
 data NoSuchBuild { option: LogLine, number: Int }
 
 fn window_of(series: Series, good: Int?, bad: Int?) -> Bounds {
+  // The window's ends are the builds with just the numbers that were given.
+  claim if succeeds {
+    series.builds().get(result.low)?.number == good
+      and series.builds().get(result.high)?.number == bad
+  }
+
   var window = Bounds {}
   if good is some(number) {
     window.low = series.find(number) else fail NoSuchBuild { option: "--good", number }

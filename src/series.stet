@@ -190,6 +190,8 @@ pub fn Series.number(self, build: Int) -> Int {
 
 // Returns the build that the user knows by this number, if there is one.
 pub fn Series.find(self, number: Int) -> Int? {
+  claim if result is some(build) { 0 <= build < @size and @builds()[build].number == number }
+
   jump = try @jumps.get(@jumps.partition_point(other => other.number <= number) - 1)
   build = jump.build + (number - jump.number)
   if build < @size and @number(build) == number { build } else { none }
