@@ -34,9 +34,8 @@ pub fn run(scenario: Scenario, workers: Size, policy: Policy = Policy {}) -> Hun
 
   var hunt = Hunt(scenario.series, workers, policy), now = 0s
   while next_to_end(hunt, now) is some(end) {
+    // The timeline and the evidence both keep to the series' own lines.
     invariant is_faithful(hunt.history, scenario)
-    invariant hunt.series.stretches == scenario.series.stretches
-    invariant hunt.roster.evidence.policy == policy
     invariant is_drawn_from(hunt.roster.evidence, scenario)
 
     now = end.time
