@@ -44,6 +44,30 @@ a build passes, fails or is `unusable` by testing it.
 A flaky build's result is a list of `pass` and `fail`, as in `7-9 fail,pass 5m`. Each build's answers
 follow the list in order, and its last word repeats. The hunter can't see the list.
 
+## When you know a good or a bad build
+`--good B` and `--bad B` start the hunt on your *window*: the builds after the good one and before
+the bad one. With only one of them, the window runs to that end of the series. Each has to be a build
+of the series, and the good one has to come first. They work on both clocks, and with `--confirm`.
+
+    tmp/hunter --instant --good 3000 --bad 3200 examples/nightly.txt
+
+```text
+Culprit: build 3141 failed, and build 3140 passed.
+Waited: 21m0s, with 4 workers.
+Wasted: 38m0s of 1h18m0s of effort (49%).
+
+           trials  effort
+useful          6   40m0s
+redundant       4   24m0s
+canceled        4   14m0s
+unusable        0      0s
+```
+No trial starts outside the window while a build in it could still narrow the range, even if workers
+are idle. But the report rests on results alone. So if the range still reaches past the window after
+that, the build that you named on that side is tested too, or the nearest beyond it if yours is one
+to `skip`. If you were right, that one trial settles it. If you were wrong, or the build is unusable,
+the hunt goes on outside the window. A wrong `--good` or `--bad` costs time, and isn't a contradiction.
+
 ## When the test is flaky
 One false result sends a hunt astray. In examples/flaky.txt, builds 1598 to 1601 fail the first time
 that they're tested, so a plain hunt blames 1598. `--confirm N`, from 2 to 100, finds the real culprit:
@@ -72,7 +96,8 @@ unusable        0       0s
 The doubted build is tested again until it has given its result N times in all, or is *overturned* by
 giving the other. The range then reopens, and the hunt goes on. A repeat takes a worker that has
 nothing else to try, but goes ahead of other work if a later build's pass contradicts it. An
-overturned answer is redundant, and makes no other redundant.
+overturned answer is redundant, and makes no other redundant. In a window, a slow repeat also waits
+if it could keep a worker from the builds outside.
 
 The verdict, contradictions and exit code go by what each build counts as. No other build is tested
 again, so under `--trust fail`, a wrong pass after the earliest failure stays a contradiction.
@@ -126,6 +151,7 @@ as that, which is the trusted result if it ever gave that, and otherwise the one
 **Proved of the series:**
 - Once lines are parsed, the tuned storage gives back each build's own number, outcomes and cost. It
   finds the lowest cost in any span, and so whether the span has only builds to `skip`.
+- If `--good` and `--bad` are accepted, the window's ends are the builds with just those numbers.
 - The vector reader splits its text at just the newlines. A line that it reads gets the number and
   the outcome that the line begins with.
 
@@ -133,6 +159,8 @@ as that, which is the trusted result if it ever gave that, and otherwise the one
 - Whenever a trial starts, its build is an unconfirmed doubted one, or is inside the range and has
   never passed or failed. No other worker holds it, even for a canceled trial. Given that check, it's
   proved that no build is held twice at once.
+- Whenever a trial starts outside the window, every build that's in both the window and the range has
+  been found unusable, or is one to `skip`. It's proved that no trial starts without that check.
 - When a hunt ends, every build that could have narrowed the range has been tried and found unusable,
   or is one to `skip`. It's proved that this check is exact, and that no report is made without it.
 
@@ -142,6 +170,8 @@ as that, which is the trusted result if it ever gave that, and otherwise the one
   shrinks is refused. So are the sums of the weights.
 - That the tuned reader and planner, each as a whole, give exactly the answers of the plain ones in
   src/plain_series.tests and src/plain_planner.tests, and that a hunt ends and passes both checks.
+- That `--good` and `--bad` accept every build of the series, and have to be in order. So is the
+  choice of builds in the window and at its edges.
 - When a repeat starts, and that without `--confirm` no build is started twice.
 - That if every build is steady and none passes after one that fails, confirming adds at most N − 1
   trials of the final doubted build to the wait on the virtual clock.
@@ -150,9 +180,10 @@ as that, which is the trusted result if it ever gave that, and otherwise the one
   line that confirms, the sums of effort, and which other trials are redundant.
 - That the command passes on its options, prints the report and exits with the code that was chosen.
 
-Generated hunts, with gaps, ranges and flaky builds, are audited with and without `--confirm`: on the
-virtual clock, on threads in many orders, and with workers that report late. Another test runs the
-whole command on them, and works out its report and exit code from its timeline.
+Generated hunts, with gaps, ranges and flaky builds, are audited with and without `--confirm` and a
+window, right or wrong: on the virtual clock, on threads in many orders, and with workers that report
+late. Another test runs the whole command on them, and works out its report and exit code from its
+timeline.
 
 Short waits are only tested too, and the planner is a heuristic. On the series tried, it takes the
 fewest rounds that can be promised when costs and weights are equal. With costs that differ by up to
