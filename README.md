@@ -124,24 +124,23 @@ trials themselves. `bench/load.py tmp/hunter` times a typical load, or compares 
 ## What's proved, and what isn't
 `stet prove --list-claims` lists the claims themselves.
 
-**Proved of a hunt,** for any results in any order. Here a build "passed" or "failed" if it counts
-as that, which is the trusted result if it ever gave that, and otherwise the one that it gave.
+**Proved of a hunt,** for any results in any order. Here a build that gave both results counts as
+having given only the trusted one. N is the number given to `--confirm`, or 1 without it.
 - A named culprit failed, its predecessor passed, and no earlier build failed.
 - Otherwise the range runs from the last pass before the earliest failure up to that failure. If the
   builds really pass up to some point and fail from there, that point is never ruled out.
 - The verdict rests on just the results of the trials that weren't canceled, unusable ones included.
-- Once all the answers that are due are in, a running trial is marked as canceled exactly when it's
-  outside that range and not on the doubted build. None is marked before then, and unless an answer
-  is overturned, no canceled trial's build becomes a suspect again.
-- When a hunt ends, the doubted build has given its result just N times, and never the other. No
-  build is tested again once it has given the trusted result or N answers.
+- No trial is canceled while an answer is due. Once those answers are in, a trial is canceled exactly
+  when it's outside the range and not on the doubted build. That its thread then stops is only tested.
+- Unless an answer is overturned, no canceled trial's build comes back into the range.
+- When a hunt ends, the doubted build has given its result just N times, and never the other.
 - The flaky builds are exactly those that gave both results.
 - The contradictions are exactly the passes that an earlier build's failure conflicts with.
 - The report begins with the numbers of the culprit and its predecessor, or else with "No culprit".
-  It has a line for any contradiction and one for any flaky builds, and the choice among exit codes
-  0, 1 and 4 is the table's.
-- The earliest failure, the last pass before it and any contradictions are each classed as useful,
-  apart from their overturned answers.
+  It has a line for any contradiction and one for any flaky builds.
+- The choice among exit codes 0, 1 and 4 follows the table of exit codes.
+- The trials of the earliest failure, the last pass before it and any contradictions are classed as
+  useful, unless their answers were overturned.
 
 **Proved on the virtual clock alone:**
 - Each trial gets the next outcome on its own build's line, and a canceled one uses up none.
@@ -149,29 +148,33 @@ as that, which is the trusted result if it ever gave that, and otherwise the one
   and no build gives N wrong answers in a row, that point is never ruled out.
 
 **Proved of the series:**
-- Once lines are parsed, the tuned storage gives back each build's own number, outcomes and cost. It
-  finds the lowest cost in any span, and so whether the span has only builds to `skip`.
+- Once a line has been read, its builds keep their own numbers, outcomes and cost. The hunter is right
+  about the lowest cost in any span of builds, and about whether they're all ones to `skip`.
 - If `--good` and `--bad` are accepted, the window's ends are the builds with just those numbers.
-- The vector reader splits its text at just the newlines. A line that it reads gets the number and
-  the outcome that the line begins with.
+- The *fast reader*, which takes the simple lines described under Speed, splits its text at just the
+  newlines. A line that it reads gets the number and the outcome that the line begins with.
 
 **Checked as it runs,** so a mistake by the planner stops the hunter instead of misleading you:
-- Whenever a trial starts, its build is an unconfirmed doubted one, or is inside the range and has
-  never passed or failed. No other worker holds it, even for a canceled trial. Given that check, it's
-  proved that no build is held twice at once.
+- Whenever a trial starts, its build is either inside the range and has never passed or failed, or is
+  the doubted build and isn't yet confirmed. So no build is tested again once it has given the trusted
+  result or N answers.
+- No build is tested twice at once. Whenever a trial starts, no other worker has its build, even for
+  a canceled trial that has yet to stop.
 - Whenever a trial starts outside the window, every build that's in both the window and the range has
   been found unusable, or is one to `skip`. It's proved that no trial starts without that check.
 - When a hunt ends, every build that could have narrowed the range has been tried and found unusable,
   or is one to `skip`. It's proved that this check is exact, and that no report is made without it.
 
 **Only tested:**
-- The rest of reading: the vector reader's costs and weights, the words of other lines, that each
-  line is passed on once and in order, that a bad line is refused promptly, and that a file which
-  shrinks is refused. So are the sums of the weights.
-- That the tuned reader and planner, each as a whole, give exactly the answers of the plain ones in
-  src/plain_series.tests and src/plain_planner.tests, and that a hunt ends and passes both checks.
-- That `--good` and `--bad` accept every build of the series, and have to be in order. So is the
-  choice of builds in the window and at its edges.
+- The rest of reading: the fast reader's costs and weights, all of every other line, that each line
+  is read once and in order, and the sums of the weights.
+- That a file which shrinks is refused, and so is a bad line that has more text after it, without
+  waiting for the input to end.
+- That the reader and the planner, which are tuned for speed, give exactly the answers of the plain
+  ones in src/plain_series.tests and src/plain_planner.tests.
+- That a hunt ends, and that none of the checks above ever stops it.
+- That `--good` and `--bad` accept every build of the series, and have to be in order.
+- Which builds are chosen in the window and at its edges.
 - When a repeat starts, and that without `--confirm` no build is started twice.
 - That if every build is steady and none passes after one that fails, confirming adds at most N − 1
   trials of the final doubted build to the wait on the virtual clock.
