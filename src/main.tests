@@ -478,3 +478,85 @@ test "a good or bad build isn't taken on trust" with scenarios {
     expect result.exit_code == 0
   })
 }
+
+test "an old breakage isn't blamed when the good build is unusable" with scenarios {
+  with_tool(() => {
+    series = "1-100 pass 5m\n101-280 fail 5m\n281-299 pass 5m\n300 unusable 5m\n301-400 fail 5m\n"
+    expect_report("--good 300 --bad 304", series, exit_code: 1, report: """
+      No culprit: the first bad build is one of 300 to 301. All but the last are unusable.
+      Waited: 15m0s, with 4 workers.
+      Wasted: 30m0s of 40m0s of effort (75%).
+
+                 trials  effort
+      useful          2   10m0s
+      redundant       5   25m0s
+      canceled        0      0s
+      unusable        1    5m0s
+
+      """)
+  })
+}
+
+test "a later mend doesn't hide the breakage when the bad build is unusable" with scenarios {
+  with_tool(() => {
+    series = "1-199 pass 5m\n200 unusable 5m\n201-220 fail 5m\n221-1000 pass 5m\n"
+    expect_report("--good 196 --bad 200", series, exit_code: 1, report: """
+      No culprit: the first bad build is one of 200 to 201. All but the last are unusable.
+      Waited: 15m0s, with 4 workers.
+      Wasted: 30m0s of 40m0s of effort (75%).
+
+                 trials  effort
+      useful          2   10m0s
+      redundant       5   25m0s
+      canceled        0      0s
+      unusable        1    5m0s
+
+      """)
+  })
+}
+
+test "one worker walks out from an unusable edge, past a build to skip" with scenarios {
+  with_tool(() => {
+    series = "1-20 pass 1m\n21-90 fail 1m\n91-96 pass 1m\n97 unusable 1m\n98 skip\n99-100 unusable 2m\n101-200 fail 3m\n"
+    expect_report("--good 100 --bad 102 --workers 1", series, exit_code: 1, report: """
+      No culprit: the first bad build is one of 97 to 101. All but the last are unusable.
+      Waited: 9m0s, with 1 worker.
+      Wasted: 5m0s of 9m0s of effort (56%).
+
+                 trials  effort
+      useful          2    4m0s
+      redundant       0      0s
+      canceled        0      0s
+      unusable        3    5m0s
+
+      """)
+  })
+}
+
+test "the whole range is hunted once a build beyond the edge disagrees" with scenarios {
+  with_tool(() => {
+    series = "1-2 pass 1m\n3-6 fail 1m\n7 unusable 1m\n8-20 fail 1m\n"
+    expect_report("--good 7 --bad 9", series, exit_code: 0, report: """
+      Culprit: build 3 failed, and build 2 passed.
+      Waited: 4m0s, with 4 workers.
+      Wasted: 5m0s of 8m0s of effort (63%).
+
+                 trials  effort
+      useful          3    3m0s
+      redundant       4    4m0s
+      canceled        0      0s
+      unusable        1    1m0s
+
+      """)
+  })
+}
+
+test "a good build that's unusable gives the same answer as one to skip" with scenarios {
+  with_tool(() => {
+    edge = each("unusable 5m", "skip")
+    series = "1-100 pass 5m\n101-280 fail 5m\n281-299 pass 5m\n300 {edge}\n301-400 fail 5m\n"
+    result = run_command("--instant --good 300 --bad 400", input: series)
+    expect result.stdout.starts_with("No culprit: the first bad build is one of 300 to 301. ")
+    expect result.exit_code == 1
+  })
+}
