@@ -147,16 +147,23 @@ fn untried(builds: [Build], history: [Record], trust: Trust) -> List<Int> {
   left
 }
 
-// Returns those of the `untried` builds that are the nearest on their side of the window, not
-// counting builds to skip.
-fn edges(builds: [Build], untried_builds: [Int], history: [Record], policy: Policy) -> List<Int> {
+// Returns the builds on each side of the window that aren't to skip, nearest first. It leaves out a
+// side that the range doesn't reach, and one whose good or bad build a result disagrees with.
+fn sides(builds: [Build], history: [Record], policy: Policy) -> List<List<Int>> {
   (passed, failed) = bounds(history, policy.trust)
   Bounds { low: good, high: bad } = policy.window
-  usable =
+  testable =
     List.filled_by(builds.size, build => build).filter(at => not builds[at].outcomes.is_empty())
-  below = usable.filter(build => build <= good < (failed else builds.size)).last()
-  above = usable.filter(build => build >= bad > (passed else -1)).first()
-  untried_builds.filter(build => build == below or build == above)
+  var found = List<List<Int>>()
+  if (passed else -1) < good < (failed else builds.size) {
+    found.push(testable.filter(build => build <= good).reversed())
+  }
+
+  if (passed else -1) < bad < (failed else builds.size) {
+    found.push(testable.filter(build => build >= bad))
+  }
+
+  found
 }
 
 // Returns the history up to a record, and on through the other answers of that moment. Those are
@@ -244,8 +251,15 @@ fn expect_fair_start(builds: [Build], history: [Record], record: Record, policy:
     expect policy.window.low < build < policy.window.high
     left = inside
   } else {
-    nearest = edges(builds, left, known, policy)
-    if not nearest.is_empty() { left = nearest }
+    // Beyond the window, builds start nearest first, and only once the edge has proved unusable.
+    unusable = with_outcome(known, :unusable)
+    for side in sides(builds, known, policy) {
+      edge = side.first() else continue
+      if not unusable.has(edge) { left.retain(other => other == edge or not side.has(other)) }
+      if left.has(build) and side.find(build) is some(place) {
+        expect side[..place].all(nearer => held.has(nearer) or not left.has(nearer))
+      }
+    }
   }
 
   repeat = doubted(known, policy.trust)

@@ -72,6 +72,47 @@ test "the hunt goes on past an edge that's unusable" {
   expect hunt.roster.evidence.verdict() == :between(497, 501)
 }
 
+// The builds near the window agree with it, and enough of them are usable to give each worker one.
+// Further out, other breakages come and go.
+test "a window that's right finds its own breakage, whatever lies further out" (
+  seed: u32,
+  workers: Workers,
+  confirming: Confirming?,
+) {
+  var rng = random.new(seed), words = List<Text>()
+  for _ in 0..rng.below(40) {
+    words.push(if rng.below(2) == 0 { "pass" } else { "fail" })
+  }
+
+  for _ in 0..workers { words.append(["pass"] + spoiled_run(edit rng)) }
+  good = words.size - 1
+  for _ in 0..rng.below(3) { words.append(["pass"] + spoiled_run(edit rng)) }
+  last_pass = words.find_last_where(word => word == "pass") else panic("there's a worker")
+  spoiled = spoiled_run(edit rng)
+  first_failure = words.size + spoiled.size
+  words.append(spoiled + ["fail"])
+  bad = first_failure - rng.below(spoiled.size + 1)
+  for _ in 1..workers { words.append(spoiled_run(edit rng) + ["fail"]) }
+  for _ in 0..rng.below(40) {
+    words.push(if rng.below(2) == 0 { "pass" } else { "fail" })
+  }
+
+  var text = ""
+  for build, word in words {
+    cost = if word == "skip" { "" } else { " {rng.between(1, 5)}s" }
+    text.add("{build} {word}{cost} {rng.below(100)}\n")
+  }
+
+  policy = audit.policy_of(confirming, Bounds { low: good, high: bad })
+  evidence = hunt_in(text, workers, policy).roster.evidence
+  expect evidence.range() == Bounds { low: last_pass, high: first_failure }
+  expect evidence.contradictions() == []
+}
+
+fn spoiled_run(edit rng: random.Rng) -> List<Text> {
+  List.filled_by(rng.below(6), _ => if rng.below(4) == 0 { "skip" } else { "unusable" })
+}
+
 test "the true culprit is found although it's outside the window" {
   culprit = each(1, 300, 500, 501, 510, 511, 999)
   hunt = hunt_in("0-{culprit - 1} pass 1s\n{culprit}-999 fail 1s", each(1, 4), between(500, 510))
