@@ -1,10 +1,7 @@
 # Notes
 
 ## Open questions
-- Should `--good` and `--bad` stand in for tests? For now they don't, since rules 1 and 2 rest on
-  results. So a breakage at the very edge of the window costs a trial of the build that I named.
-- Should I be told in so many words when a trial shows my `--good` or `--bad` to be wrong? For now
-  I'm not, since the report's form is unchanged. It just gives a culprit or a range outside my window.
+None.
 
 ## Rules that must always hold
 With `--confirm`, a build that gave both results *counts as* the trusted one, and "passed" and
@@ -26,16 +23,22 @@ With `--confirm`, a build that gave both results *counts as* the trusted one, an
     trials of the final doubted build to my wait on the virtual clock.
 11. No trial starts outside my window while a build inside it could still narrow the range. A build
     that's being tested still could.
+12. Until a result disagrees with my `--good` or `--bad`, the builds beyond it are started nearest
+    first.
 
 ## Other rules
 - Build numbers may have gaps. A build's predecessor is the one before it in the series.
 - A build of weight 0 is suspected last, but can still be named.
 - The ends of the series aren't taken on trust. They're tested like any other build when needed.
-- Nor are `--good` and `--bad`. They aren't results, so they never make a contradiction.
+- Nor are `--good` and `--bad`. They aren't results, so they never make a contradiction, and the
+  report doesn't remark on a wrong one.
 - In the window, builds are chosen as if the good build had passed and the bad one had failed.
 - If the range still reaches past the window once nothing in it is left to try, the window's *edge*
-  on that side is tested, and no other new build until it has answered. The edge is the build that I
-  named, or the nearest beyond it if that's one to skip. After that, the hunt takes the whole range.
+  on that side is tested, and nothing beyond it until it has answered. The edge is the build that I
+  named, or the nearest beyond it if that's one to skip.
+- Beyond two unusable edges, the build that's nearer to the window goes first, or in a tie the earlier.
+- A result *disagrees* if it's a failure at or before my good build, or a pass at or after my bad one
+  with no failure before it. One that's overturned no longer does.
 - When results contradict each other, the earliest failure is trusted, and the hunt goes on below it.
 - A hunt never gives up by itself, however many builds are unusable or flaky. Ctrl-C ends it with no
   report.

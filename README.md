@@ -65,8 +65,15 @@ unusable        0      0s
 No trial starts outside the window while a build in it could still narrow the range, even if workers
 are idle. But the report rests on results alone. So if the range still reaches past the window after
 that, the build that you named on that side is tested too, or the nearest beyond it if yours is one
-to `skip`. If you were right, that one trial settles it. If you were wrong, or the build is unusable,
-the hunt goes on outside the window. A wrong `--good` or `--bad` costs time, and isn't a contradiction.
+to `skip`. If you were right, that one trial settles it. If the build is unusable, every free worker
+gets the nearest untried builds beyond it. The hunt only takes the whole range once a result
+disagrees with you. So another breakage is left alone, unless it's so near that one of those workers
+lands on it.
+
+A wrong `--good` or `--bad` costs time, and isn't a contradiction. That's usually one trial more than
+the window and a plain hunt take. But if the build that you name is in an unusable run, the rest of
+the run on that side is tried build by build, before any result can disagree. With 2,000 such builds
+of 5m and four workers, that's 42 hours, where a hunt without the option may take under one.
 
 ## When the test is flaky
 One false result sends a hunt astray. In examples/flaky.txt, builds 1598 to 1601 fail the first time
@@ -174,7 +181,7 @@ having given only the trusted one. N is the number given to `--confirm`, or 1 wi
   ones in src/plain_series.tests and src/plain_planner.tests.
 - That a hunt ends, and that none of the checks above ever stops it.
 - That `--good` and `--bad` accept every build of the series, and have to be in order.
-- Which builds are chosen in the window and at its edges.
+- Which builds are chosen in the window, and that those beyond it start nearest first.
 - When a repeat starts, and that without `--confirm` no build is started twice.
 - That if every build is steady and none passes after one that fails, confirming adds at most N − 1
   trials of the final doubted build to the wait on the virtual clock.

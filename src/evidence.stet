@@ -80,6 +80,12 @@ pub spec fn Evidence.is_unsettled(self, build: Int) -> Bool {
 
 pub fn Evidence.answers_of(self, build: Int) -> Size { @answers.get(build) else 0 }
 
+pub fn Evidence.is_unusable(self, build: Int) -> Bool {
+  claim result == @unusable.has(build)
+
+  @unusable.get(@unusable.partition_point(other => other < build)) == build
+}
+
 pub fn Evidence.new(size: Size, policy: Policy = Policy {}) -> Evidence {
   claim result.size == size and result.passes == [] and result.failures == []
   claim result.unusable == [] and result.policy == policy

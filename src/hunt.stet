@@ -4,7 +4,7 @@ import ./evidence { Bounds, Evidence, Outcome, Policy }
 import ./planner { Planner }
 import ./roster { Job, Roster, Trial }
 import ./series { Series }
-import ./window
+import ./window { Outside }
 
 // A trial that has ended. It has no outcome if it was canceled.
 pub data Record { worker: Int, trial: Trial, ended: Duration, outcome: Outcome? }
@@ -17,6 +17,7 @@ pub type Hunt {
   pub readonly roster: Roster,
   pub readonly history: List<Record> = [],  // In the order that the trials ended.
   planner: Planner,
+  outside: Outside,
   spent: Spent,
 }
   claim are_unusable(@series.value, @roster.evidence, @spent.first, @spent.end)
@@ -82,8 +83,9 @@ pub fn Hunt.new(take series: Frozen<Series>, workers: Size, policy: Policy = Pol
   }
 
   var roster = Roster(series.size, workers, policy), planner = Planner(), spent = Spent {}
-  deal(series.value, edit planner, edit roster, edit spent)
-  Hunt { series, roster, planner, spent }
+  var outside = Outside(policy.window)
+  deal(series.value, edit planner, edit outside, edit roster, edit spent)
+  Hunt { series, roster, planner, outside, spent }
 }
 
 pub fn Hunt.job(self, worker: Int) -> Job { @roster.jobs[worker] }
@@ -138,12 +140,18 @@ pub fn Hunt.finish(edit self, worker: Int, answer: Outcome?, now: Duration) {
   }
 
   @history.push(Record { worker, trial, ended: now, outcome })
-  deal(@series.value, edit @planner, edit @roster, edit @spent)
+  deal(@series.value, edit @planner, edit @outside, edit @roster, edit @spent)
 }
 
 // Gives the idle workers new trials. If another worker is about to report, its `finish` does that
 // instead, since trials that are placed together and with more answers divide the doubt better.
-fn deal(series: Series, edit planner: Planner, edit roster: Roster, edit spent: Spent) {
+fn deal(
+  series: Series,
+  edit planner: Planner,
+  edit outside: Outside,
+  edit roster: Roster,
+  edit spent: Spent,
+) {
   proved require roster.jobs.has(:idle)
   proved require are_unusable(series, roster.evidence, spent.first, spent.end)
   claim are_unusable(series, roster.evidence, spent.first, spent.end)
@@ -181,19 +189,18 @@ fn deal(series: Series, edit planner: Planner, edit roster: Roster, edit spent: 
   reserved = if repeat is not none and roster.evidence.is_doubt_contradicted() { 1 } else { 0 }
 
   is_confined = can_narrow(series, roster.evidence, roster.evidence.in_window(), edit spent)
-  edges = window.open_edges(series, roster.evidence)
   count = idle.size - reserved
-  var builds: List<Int> = if is_confined or edges.is_empty() {
+  var builds: List<Int> = if is_confined or not outside.is_needed(roster.evidence.range()) {
     bounds = if is_confined { roster.evidence.in_window() } else { roster.evidence.range() }
 
     // allow(slow-guard): it looks at each running trial once, which planning does anyway.
     planner.choose(series, roster.evidence, bounds, running, count)
   } else {
-    copy edges.filter(edge => not running.has(edge)).first_items(count)
+    outside.choose(series, roster.evidence, running, count)
   }
 
   if repeat is some(build) and builds.size < idle.size {
-    if reserved == 1 or not could_hold_up(series, roster, build, builds, edges) {
+    if reserved == 1 or not could_hold_up(series, outside, roster, build, builds) {
       builds.push(build)
     }
   }
@@ -226,28 +233,28 @@ fn cost_of(series: Series, build: Int) -> Duration {
   series.cost(build) else panic("only builds that can be tested are chosen")
 }
 
-// A worker may be spare only because the hunt is kept to its window and `edges`. If an edge proves
+// A worker may be spare only because the hunt is kept to its window and edges. If an edge proves
 // unusable, the builds beyond it need every worker. Says whether a repeat could still be running
 // then.
 fn could_hold_up(
   series: Series,
+  outside: Outside,
   roster: Roster,
   repeat: Int,
   starting: [Int],
-  edges: [Int],
 ) -> Bool {
   claim if starting.is_empty() and roster.jobs.all(job => job is not :running(_)) { not result }
 
-  edge = edges.first_where(build => window.has_more_beyond(series, roster.evidence, build))
-    else return false
-  var times_left = starting.map(build => cost_of(series, build))
+  edge = outside.edge_with_more_beyond(series, roster.evidence) else return false
+  var times_left = starting.map(build => (build, cost_of(series, build)))
   for job in roster.jobs {
-    if job is :running(trial) { times_left.push(trial.due - roster.now) }
+    if job is :running(trial) { times_left.push((trial.build, trial.due - roster.now)) }
   }
 
-  busy_for = times_left.max() else return false
-  has_begun = starting.has(edge) or roster.jobs.any(job => job.build() == edge)
-  cost_of(series, repeat) > busy_for + if has_begun { 0s } else { cost_of(series, edge) }
+  // An edge that hasn't begun has to wait for the trials in the window.
+  busy_for = times_left.map(((_, left)) => left).max() else return false
+  edge_left = times_left.first_where(((build, _)) => build == edge).map(((_, left)) => left)
+  cost_of(series, repeat) > (edge_left else (busy_for + cost_of(series, edge)))
 }
 
 // Says whether a build within `bounds` could still give an answer. It looks between each unusable

@@ -72,6 +72,20 @@ test "the hunt goes on past an edge that's unusable" {
   expect hunt.roster.evidence.verdict() == :between(497, 501)
 }
 
+test "every free worker goes beyond an unusable edge, and both sides share them" {
+  (high_cost, started) = each(("1s", [48, 49, 52, 53]), ("9s", [47, 48, 49]))
+  text = "0-49 pass 1s\n50 unusable 1s\n51 unusable {high_cost}\n52-99 fail 1s"
+  second_round = hunt_in(text, 4, between(50, 51)).history.filter(it => it.trial.started == 1s)
+  expect second_round.map(record => record.trial.build).sorted() == started
+}
+
+test "a build beyond the edge is tried afresh if an overturned answer brings it back" {
+  text = "0-47 pass 1s\n48 fail,pass 1s\n49 pass 9s\n50 unusable 1s\n51-99 fail 1s"
+  hunt = hunt_in(text, 2, Policy { times: 2, window: Bounds { low: 50, high: 51 } })
+  expect hunt.roster.evidence.verdict() == :between(49, 51)
+  expect hunt.history.filter(it => it.trial.build == 49).map(it => it.outcome) == [none, :passed]
+}
+
 // The builds near the window agree with it, and enough of them are usable to give each worker one.
 // Further out, other breakages come and go.
 test "a window that's right finds its own breakage, whatever lies further out" (
@@ -317,6 +331,13 @@ test "a slow repeat doesn't keep a worker from the builds beyond an unusable edg
   )
 
   expect_short_confirmation(text, 2, Confirming { times: 2, trust }, window)
+}
+
+test "nor does it when a trial beyond the other edge will take longer still" {
+  text = "0 pass 1s\n1 fail 1s\n2-98 unusable 1s\n99 unusable 70m\n"
+    + "100 unusable 1s\n101 unusable 10h\n102 fail 1h"
+  window = Bounds { low: 99, high: 100 }
+  expect_short_confirmation(text, 3, Confirming { times: 2, trust: :pass }, window)
 }
 
 test "a spare worker repeats at once, if the repeat can't be in the way" {

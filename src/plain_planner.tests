@@ -145,7 +145,7 @@ type Plan {
 }
 
 // Returns up to `count` builds that could narrow the range and that nobody is testing. It returns
-// fewer only if there are no more, in the window or at its edges if those aren't done with.
+// fewer only if there are no more, in the window or beyond its edges if those aren't done with.
 pub fn choose(series: Series, evidence: Evidence, running: [Int], count: Int) -> List<Int> {
   require running.all(build => evidence.last_pass < build < evidence.first_failure)
 
@@ -155,12 +155,11 @@ pub fn choose(series: Series, evidence: Evidence, running: [Int], count: Int) ->
   }
 
   if most_promising(series, evidence, range, 1).is_empty() {
-    edges = edges_of(series, evidence)
-    if not edges.is_empty() {
-      return edges.filter(edge => not running.has(edge)).first_items(count)
-    }
-
     range = Bounds { low: evidence.last_pass, high: evidence.first_failure }
+    Bounds { low: good, high: bad } = evidence.policy.window
+    if range.high > good and range.low < bad {  // No result disagrees with either.
+      return outward(series, evidence).filter(build => not running.has(build)).first_items(count)
+    }
   }
 
   cuts = (running + [range.low, range.high]).sorted().map(build => Mark(series, build))
@@ -197,6 +196,27 @@ fn edges_of(series: Series, evidence: Evidence) -> List<Int> {
   }
 
   edges
+}
+
+// Returns the edges that are still needed, and then the untried builds beyond the others, nearest
+// first. It stops at more than could be running or started.
+fn outward(series: Series, evidence: Evidence) -> List<Int> {
+  edges = edges_of(series, evidence)
+  var beyond = List<(Int, Int)>()
+  for (start, step) in [(evidence.policy.window.low, -1), (evidence.policy.window.high, 1)] {
+    if edges.any(edge => if step < 0 { edge <= start } else { edge >= start }) { continue }
+    var build = start, found = 0
+    while evidence.last_pass < build < evidence.first_failure and found < 256 {
+      if series.cost(build) is not none and not evidence.unusable.has(build) {
+        beyond.push(((build - start) * step, build))
+        found += 1
+      }
+
+      build += step
+    }
+  }
+
+  edges + beyond.sorted().map(((_, build)) => build)
 }
 
 fn Plan.cuts_before(self, build: Int) -> Int { @cuts.partition_point(cut => cut.build < build) }
@@ -314,8 +334,12 @@ fn next_builds(
     }
 
     if first > last or series.lowest_cost(first, last) is none { continue }
-    var answer_due = dues.max() else now
-    if not (held + fresh).has(edge) { answer_due += cost_of(series, edge) }
+    answer_due = if (held + fresh).find(edge) is some(at) {
+      dues[at]
+    } else {
+      (dues.max() else now) + cost_of(series, edge)
+    }
+
     if now + cost_of(series, doubted) > answer_due { return fresh }
   }
 

@@ -1,43 +1,108 @@
 // Where the hunt goes when its window is used up. The user's good and bad builds aren't results, so
 // a range that reaches past the window still needs an answer on that side. If the user is right,
-// the nearest build gives it, so that *edge* is tested before any that's further out.
-import ./evidence { Evidence }
+// the nearest usable build gives it, and one that's further out may belong to another breakage. So
+// the nearest that isn't one to skip, the *edge*, is tested first, and the rest go in order.
+import ./evidence { Bounds, Evidence }
 import ./series { Series }
 
-// Returns the edges that could still narrow the range, whether or not they're being tested.
-pub fn open_edges(series: Series, evidence: Evidence) -> List<Int> {
-  (range, window) = (evidence.range(), evidence.policy.window)
-  var edges = List<Int>()
-  for (start, end) in [(window.low, range.low + 1), (window.high, range.high - 1)] {
-    if not range.has(start) { continue }
-    edge = nearest_to_test(series, start, end) else continue
-    at = evidence.unusable.partition_point(build => build < edge)
-    if evidence.unusable.get(at) != edge { edges.push(edge) }
-  }
-
-  edges
+// The builds from one that the user named outward, by a `step` of 1 or -1.
+type Side {
+  start: Int,
+  step: Int,
+  // The builds before `next` are to skip, unusable or in `reached`, which has the nearest first.
+  // So a long unusable run is only looked through once.
+  next: Int,
+  reached: List<Int> = [],
 }
 
-// Says whether the range has a build that isn't one to skip, further out than this edge.
-pub fn has_more_beyond(series: Series, evidence: Evidence, edge: Int) -> Bool {
-  if edge <= evidence.policy.window.low {
-    series.can_test_any(evidence.last_pass + 1, edge - 1)
-  } else {
-    series.can_test_any(edge + 1, evidence.first_failure - 1)
-  }
+pub type Outside { sides: List<Side> }
+
+pub fn Outside.new(window: Bounds) -> Outside {
+  below = Side { start: window.low, step: -1, next: window.low }
+  above = Side { start: window.high, step: 1, next: window.high }
+  Outside { sides: [below, above] }
 }
 
-// Returns the first build that isn't one to skip, going up or down from `start` as far as `end`.
-fn nearest_to_test(series: Series, start: Int, end: Int) -> Int? {
-  var near = start, far = end
-  while near != far {
+// Says whether the range holds the good or the bad build. Once a result disagrees with either, the
+// range lies wholly beyond it, and holds neither.
+pub fn Outside.is_needed(self, range: Bounds) -> Bool { @sides.any(side => range.has(side.start)) }
+
+// Returns up to `count` builds that nobody is testing. The edges come first, and then the nearest
+// builds beyond an edge that has proved unusable.
+pub fn Outside.choose(
+  edit self,
+  series: Series,
+  evidence: Evidence,
+  running: [Int],
+  count: Int,
+) -> List<Int> {
+  var by_distance = List<(Int, Int)>()
+  for edit side in @sides {
+    if not evidence.range().has(side.start) { continue }
+    if side.open_edge(series, evidence) is some(edge) {
+      if not running.has(edge) { by_distance.push((0, edge)) }
+    } else {
+      for build in side.nearest_free(series, evidence, running, count) {
+        by_distance.push(((build - side.start).abs(), build))
+      }
+    }
+  }
+
+  by_distance.sorted().first_items(count).map(((_, build)) => build)
+}
+
+// Returns an edge that has yet to answer, if the range has builds to try beyond it.
+pub fn Outside.edge_with_more_beyond(self, series: Series, evidence: Evidence) -> Int? {
+  for side in @sides {
+    edge = side.open_edge(series, evidence) else continue
+    if side.nearest_to_test(series, evidence.range(), edge + side.step) is not none { return edge }
+  }
+
+  none
+}
+
+// Returns the edge if it could still narrow the range, whether or not it's being tested.
+fn Side.open_edge(self, series: Series, evidence: Evidence) -> Int? {
+  edge = try @nearest_to_test(series, evidence.range(), @start)
+  if evidence.is_unusable(edge) { none } else { edge }
+}
+
+// Returns the nearest builds that could narrow the range and that nobody is testing. There are at
+// least `count`, unless there are no more.
+fn Side.nearest_free(
+  edit self,
+  series: Series,
+  evidence: Evidence,
+  running: [Int],
+  count: Int,
+) -> List<Int> {
+  range = evidence.range()
+  @reached.retain(build => not evidence.is_unusable(build))
+  var free = @reached.filter(build => range.has(build) and not running.has(build))
+  while free.size < count and @nearest_to_test(series, range, @next) is some(build) {
+    @next = build + @step
+    if evidence.is_unusable(build) { continue }
+    @reached.push(build)
+    if not running.has(build) { free.push(build) }
+  }
+
+  free
+}
+
+// Returns the first build that isn't one to skip, going outward from `from` within the range.
+fn Side.nearest_to_test(self, series: Series, range: Bounds, from: Int) -> Int? {
+  if not range.has(from) { return none }
+
+  var near = from, far = if @step < 0 { range.low + 1 } else { range.high - 1 }
+  while series.cost(near) is none {
+    if near == far { return none }
     middle = near + (far - near) / 2
     if series.can_test_any(min(near, middle), max(near, middle)) {
       far = middle
     } else {
-      near = middle + (far - near).sign()
+      near = middle + @step
     }
   }
 
-  if series.cost(near) is none { none } else { near }
+  near
 }

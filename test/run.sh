@@ -81,6 +81,12 @@ expect_text out 'the first bad build is one of 1 to 10001.'
 expect_exit 1 "$PROGRAM" --instant --good 2500 --bad 7500 series
 expect_text out 'the first bad build is one of 1 to 10001.'
 
+# A long walk out from an unusable edge, while the trial of a nearer build goes on and on.
+printf '0 fail 1s\n1-9 pass 1s\n10-99998 unusable 1s\n99999 unusable 99h\n100000 unusable 1s\n' > series
+printf '100001 fail 1s\n' >> series
+expect_exit 1 timeout 30 "$PROGRAM" --instant --good 100000 series
+expect_text out 'the first bad build is one of 10 to 100001.'
+
 # The most answers that a series can need: every build is doubted in turn, and overturned.
 printf '1-100000 fail,pass 1s\n' > series
 expect_exit 1 timeout 30 "$PROGRAM" --instant --confirm 2 series
