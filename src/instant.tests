@@ -293,6 +293,34 @@ test "the true culprit is named, unless a build is wrong too many times in a row
   if confirming.trust is :pass { expect evidence.contradictions() == [] }
 }
 
+test "a test that's wrong the first time on thousands of builds is confirmed in ten hours" {
+  (trust, text, culprit) = each(
+    (Trust.fail, "1-1000 pass 5m\n1001-5000 pass,fail 5m", 1001),
+    (Trust.pass, "1-4000 fail,pass 5m\n4001-5000 fail 5m", 4001),
+  )
+
+  hunt = hunt_in(text, 4, Policy { times: 2, trust })
+  expect hunt.roster.evidence.verdict() == :culprit(culprit - 1) and hunt.waited() <= 10h
+}
+
+test "a bug that shows one time in ten is confirmed in under five days, on average" {
+  var rng = random.new(1), waited = 0s
+  for first_bad in [300, 1500, 2500, 3500, 4700] {
+    var text = "0-{first_bad - 1} pass 5m\n"
+    for build in first_bad..5000 {
+      text.add("{build} ")
+      while rng.below(10) > 0 { text.add("pass,") }
+      text.add("fail 5m\n")
+    }
+
+    hunt = hunt_in(text, 4, Policy { times: 100, trust: :fail })
+    expect hunt.roster.evidence.verdict() == :culprit(first_bad)
+    waited += hunt.waited()
+  }
+
+  expect waited / 5 < 5 * 24h
+}
+
 test "confirming a steady series only adds trials of the final doubted build to the wait" (
   style: Style,
   lines: u8,
