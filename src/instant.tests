@@ -321,6 +321,32 @@ test "a bug that shows one time in ten is confirmed in under five days, on avera
   expect waited / 5 < 5 * 24h
 }
 
+// Bisection needs at most N trials for each halving, however many builds are wrong. A hunt gets
+// some more to find out that they are, and to overturn what its other workers were told.
+test "however often the test is wrong, the wait grows with the logarithm of the series" (
+  seed: u32,
+  workers: Workers,
+  confirming: Confirming,
+  known: Known,
+) {
+  var rng = random.new(seed), text = "", first = 0
+  halvings = rng.between(8, 14)
+  (size, Confirming { times, trust }) = (1 << halvings, confirming)
+  (first_bad, wrong_percent) = (rng.between(1, size - 1), rng.between(50, 100))
+  while first < size {
+    end = min(first + rng.between(1, size / 64), if first < first_bad { first_bad } else { size })
+    (right, wrong) = if first < first_bad { ("pass", "fail,") } else { ("fail", "pass,") }
+    is_wrong = right == trust.name and rng.below(100) < wrong_percent
+    mistakes = if is_wrong { rng.between(1, times - 1) } else { 0 }
+    text.add("{first}-{end - 1} {wrong.repeat(mistakes)}{right} 1s\n")
+    first = end
+  }
+
+  hunt = hunt_in(text, workers, audit.policy_of(confirming, each(Bounds {}, known.window(size))))
+  expect hunt.roster.evidence.verdict() == :culprit(first_bad)
+  expect hunt.waited() <= (5 * halvings + 20) * times * 1s
+}
+
 test "confirming a steady series only adds trials of the final doubted build to the wait" (
   style: Style,
   lines: u8,
