@@ -106,6 +106,12 @@ nothing else to try, but goes ahead of other work if a later build's pass contra
 overturned answer is redundant, and makes no other redundant. In a window, a slow repeat also waits
 if it could keep a worker from the builds outside.
 
+Once 16 builds have been overturned, the test is taken to be often wrong. From then on, the doubted
+build is *shaky* until it has given as many answers as any flaky build did. Meanwhile it's repeated
+and nothing else starts, even if workers are idle. So the wait grows with the logarithm of the series.
+On 5,000 builds of 5m, a bug that shows a tenth of the time takes about two days with `--confirm 100
+--trust fail`. Wrong answers are overturned one at a time, so dozens of workers can be slower than four.
+
 The verdict, contradictions and exit code go by what each build counts as. No other build is tested
 again, so under `--trust fail`, a wrong pass after the earliest failure stays a contradiction.
 
@@ -124,9 +130,6 @@ trials themselves. `bench/load.py tmp/hunter` times a typical load, or compares 
 - A breakage inside a run of unusable builds is the slow case, since they all have to be tried.
   Planning for 5,000 of those takes 0.02 s, and for 100,000 it takes 0.9 s, or 5 s with 256 workers.
   Beyond that the time grows with the square of their number, so a million take a minute.
-- With `--confirm`, the slow case is a series whose every build has to be overturned. A million of
-  those take 2 s under `--trust pass`. Under `--trust fail` the contradictions pile up, and the time
-  grows with the square: 50,000 take 0.4 s, and 500,000 take 22 s.
 
 ## What's proved, and what isn't
 `stet prove --list-claims` lists the claims themselves.
@@ -182,7 +185,7 @@ having given only the trusted one. N is the number given to `--confirm`, or 1 wi
 - That a hunt ends, and that none of the checks above ever stops it.
 - That `--good` and `--bad` accept every build of the series, and have to be in order.
 - Which builds are chosen in the window, and that those beyond it start nearest first.
-- When a repeat starts, and that without `--confirm` no build is started twice.
+- When a repeat starts or holds back other trials, and that without `--confirm` no build is started twice.
 - That if every build is steady and none passes after one that fails, confirming adds at most N − 1
   trials of the final doubted build to the wait on the virtual clock.
 - That threads obey their jobs, report their own builds' outcomes and stop promptly.

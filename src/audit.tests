@@ -61,6 +61,30 @@ pub fn sample_of(before: [Sketch], after: [Sketch]) -> Sample {
   sample
 }
 
+// Returns a series with dozens of builds that begin with answers which `trust` doubts.
+pub fn often_wrong(before: [Sketch], after: [Sketch], trust: Trust) -> Sample {
+  padding = List.filled(6, Sketch {
+    kind: :ordinary,
+    gap: 0,
+    extra_builds: 5,
+    is_range: true,
+    extra_seconds: 1,
+    weight: 100,
+    later_passes: [],
+  })
+
+  if trust is :pass {
+    sample_of((padding + before).map(sketch => wrong_at_first(sketch, true)), after)
+  } else {
+    sample_of(before, (after + padding).map(sketch => wrong_at_first(sketch, false)))
+  }
+}
+
+fn wrong_at_first(sketch: Sketch, is_good: Bool) -> Sketch {
+  kind = if sketch.kind is :ordinary { :flaky } else { sketch.kind }
+  Sketch { ..sketch, kind, later_passes: sketch.later_passes.first_items(1) + [is_good] }
+}
+
 fn Sample.add(edit self, sketch: Sketch, usual: Outcome, opposite: Outcome) {
   later = sketch.later_passes.map(passes => if passes { Outcome.passed } else { :failed })
   outcomes: List<Outcome> = match sketch.kind {
@@ -236,7 +260,8 @@ pub fn expect_fair_trials(builds: [Build], history: [Record], policy: Policy, sl
   }
 }
 
-// Only the doubted build is repeated, and it goes ahead of other work just if it's contradicted.
+// Only the doubted build is repeated. It goes ahead of other work just if it's contradicted, or if
+// the test is often wrong and another build took more answers to overturn. Then it goes alone.
 fn expect_fair_start(builds: [Build], history: [Record], record: Record, policy: Policy) {
   (build, now) = (record.trial.build, record.trial.started)
   known = history.filter(other => other.ended <= now)
@@ -264,6 +289,12 @@ fn expect_fair_start(builds: [Build], history: [Record], record: Record, policy:
 
   repeat = doubted(known, policy.trust)
   if repeat is some(again) and answers_of(again, known).size < policy.times {
+    needed = flaky(known).map(overturned => answers_of(overturned, known).size)
+    if needed.size >= 16 and needed.any(count => count > answers_of(again, known).size) {
+      expect build == again
+      return
+    }
+
     is_urgent = policy.trust is :pass and not late_passes(known, policy.trust).is_empty()
     if is_urgent { expect held.has(again) }
     if build == again {

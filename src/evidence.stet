@@ -30,6 +30,10 @@ pub fn Bounds.overlap(self, other: Bounds) -> Bounds {
 // said to be bad. Those two aren't results, so no verdict rests on them.
 pub data Policy { times: Times = 1, trust: Trust = :pass, window: Bounds = Bounds {} }
 
+// The test is taken to be *often wrong* once this many builds have been overturned. With fewer, the
+// repeats that `is_doubt_shaky` asks for were seen to cost more time than they saved.
+const many_overturned = 16
+
 // The suspects are the builds after `last_pass`, up to and including `first_failure`.
 pub type Evidence {
   pub readonly size: Size,
@@ -41,6 +45,7 @@ pub type Evidence {
   pub readonly first_failure: Int,        // This is `size` if no build has failed.
   pub readonly last_pass: Int = -1,       // The last one before `first_failure`, or else -1.
   answers: Map<Int, Size> = Map(),        // How many times each build has passed or failed.
+  most_to_overturn: Size = 0,             // The most answers that any flaky build gave.
 }
   claim -1 <= @last_pass < @first_failure <= @size
   claim @first_failure == @size or @failures.has(@first_failure)
@@ -124,6 +129,7 @@ pub fn Evidence.record(edit self, build: Int, outcome: Outcome) {
 
     // Its earlier answers are overturned.
     @flaky.add(build)
+    @most_to_overturn = max(@most_to_overturn, earlier_answers + 1)
     if outcome is :failed {
       @passes.retain(other => other != build)
     } else {
@@ -226,6 +232,15 @@ pub fn Evidence.is_doubt_contradicted(self) -> Bool {
   claim result == (@policy.trust is :pass and not @contradictions().is_empty())
 
   @policy.trust is :pass and @passes.last() is some(latest) and latest > @first_failure
+}
+
+// Says whether the test is often wrong, and the doubted build has given fewer answers than it took
+// to overturn another. New trials would then be likely to narrow the wrong range, and their own
+// wrong answers would have to be overturned one by one.
+pub fn Evidence.is_doubt_shaky(self) -> Bool {
+  @flaky.size >= many_overturned
+    and @unconfirmed() is some(build)
+    and @answers_of(build) < @most_to_overturn
 }
 
 // Returns the builds that passed although `first_failure` came no later.

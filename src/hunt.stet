@@ -185,8 +185,15 @@ fn deal(
     }
   }
 
-  // A repeat gets a worker that's left over, and one is left for it if a pass contradicts it.
-  reserved = if repeat is not none and roster.evidence.is_doubt_contradicted() { 1 } else { 0 }
+  // A repeat gets a worker that's left over, and one is left for it if a pass contradicts it. All
+  // are left while the doubted build is shaky.
+  reserved = if roster.evidence.is_doubt_shaky() {
+    idle.size
+  } else if repeat is not none and roster.evidence.is_doubt_contradicted() {
+    1
+  } else {
+    0
+  }
 
   is_confined = can_narrow(series, roster.evidence, roster.evidence.in_window(), edit spent)
   count = idle.size - reserved
@@ -200,7 +207,7 @@ fn deal(
   }
 
   if repeat is some(build) and builds.size < idle.size {
-    if reserved == 1 or not could_hold_up(series, outside, roster, build, builds) {
+    if reserved > 0 or not could_hold_up(series, outside, roster, build, builds) {
       builds.push(build)
     }
   }

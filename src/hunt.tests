@@ -1,6 +1,8 @@
 import random
 import ./audit { Confirming, Known, Sketch, Workers }
 import ./instant
+import ./plain_planner
+import ./plain_series
 import ./scenario { Scenario }
 
 test "the range can be narrowed until its last untried build has an answer" {
@@ -62,6 +64,28 @@ fn hunt_with_late_workers(simulated: Scenario, workers: Size, policy: Policy, se
       now,
     )
   }
+}
+
+type Sketches = List<Sketch> where it.size <= 6
+
+test "the rules hold when the test is often wrong" (
+  before: Sketches,
+  after: Sketches,
+  workers: Workers,
+  confirming: Confirming,
+  known: Known,
+  seed: u32,
+) {
+  sample = audit.often_wrong(before, after, confirming.trust)
+  policy = audit.policy_of(confirming, each(Bounds {}, known.window(sample.builds.size)))
+  simulated = scenario.parse(sample.text)
+  prompt = instant.run(simulated, workers, policy)
+  audit.expect_rules_kept(sample.builds, prompt, policy, slack: 0s)
+  expect prompt.history.map(record => record.trial)
+    == plain_planner.trials(plain_series.parse(sample.text), workers, policy)
+
+  late = hunt_with_late_workers(simulated, workers, policy, seed)
+  audit.expect_rules_kept(sample.builds, late, policy, slack: max_lateness * workers)
 }
 
 test "the rules hold however late the workers report" (

@@ -312,11 +312,18 @@ fn next_builds(
   held = trials_held.map(trial => trial.build)
   Policy { times, trust, .. } = evidence.policy
   doubted = if trust is :pass { evidence.first_failure } else { evidence.last_pass }
+
+  // Once 16 builds are flaky, nothing new starts until the doubted build has answered as often as
+  // any of them.
+  answers = answered.count(build => build == doubted)
+  flaky_answers = evidence.flaky.keys().map(flaky => answered.count(build => build == flaky))
+  if flaky_answers.size >= 16 and flaky_answers.any(needed => 0 < answers < needed) {
+    return if held.has(doubted) { [] } else { [doubted] }
+  }
+
   running = held.filter(build => build != doubted)
   fresh = choose(series, evidence, running, count)
-  if held.has(doubted) or not (0 < answered.count(build => build == doubted) < times) {
-    return fresh
-  }
+  if held.has(doubted) or not (0 < answers < times) { return fresh }
 
   if trust is :pass and evidence.passes.any(build => build > doubted) {
     return choose(series, evidence, running, count - 1) + [doubted]

@@ -87,7 +87,7 @@ printf '100001 fail 1s\n' >> series
 expect_exit 1 timeout 30 "$PROGRAM" --instant --good 100000 series
 expect_text out 'the first bad build is one of 10 to 100001.'
 
-# The most answers that a series can need: every build is doubted in turn, and overturned.
+# Every build that's doubted is overturned.
 printf '1-100000 fail,pass 1s\n' > series
 expect_exit 1 timeout 30 "$PROGRAM" --instant --confirm 2 series
 expect_text out 'no failure held up, and the last build, 100000, passed.'
