@@ -227,6 +227,20 @@ test "a breakage inside an unusable run is narrowed to that run, with little els
   expect hunt.waited() <= 110s  // The run alone takes 100 rounds.
 }
 
+// Trying all 84 heavy builds would take 1h45m.
+test "heavy builds aren't left for hours when their neighbors prove unusable" {
+  (weight, culprit) = (each(1000, 1_000_000), each(4003..4084))
+  var text = "1-10 pass 5m\n11-4000 unusable 5m\n"
+  for build in 4001..=4084 {
+    is_usable = culprit - 2 <= build < culprit + 2
+    word = if not is_usable { "unusable" } else if build < culprit { "pass" } else { "fail" }
+    text.add("{build} {word} 5m {weight}\n")
+  }
+
+  hunt = hunt_in(text + "4085-5000 unusable 5m\n5001-5010 fail 5m", 4)
+  expect hunt.roster.evidence.verdict() == :culprit(culprit - 1) and hunt.waited() < 4h
+}
+
 fn expect_plain_trials(text: Str, workers: Size, policy: Policy = Policy {}) {
   expect hunt_in(text, workers, policy).history.map(record => record.trial)
     == plain_planner.trials(plain_series.parse(text), workers, policy)
