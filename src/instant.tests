@@ -241,6 +241,46 @@ test "heavy builds aren't left for hours when their neighbors prove unusable" {
   expect hunt.roster.evidence.verdict() == :culprit(culprit - 1) and hunt.waited() < 4h
 }
 
+// The heavy builds hold over nine tenths of the weight, and only two of them are usable.
+test "the wait goes by the number of heavy builds, however long the unusable run around them" (
+  seed: u32,
+  workers: Workers,
+) {
+  var rng = random.new(seed)
+  (before, after) =
+    (rng.between(1, 1 << rng.between(8, 14)), rng.between(1, 1 << rng.between(8, 14)))
+  heavy = rng.between(2, 100)
+  weight = (10 * (before + after)).ceil_div(heavy) * 10.pow(rng.below(5))
+  (culprit, last_heavy) = (before + rng.between(2, heavy), before + heavy)
+
+  var text = "0 pass 1s\n1-{before} unusable 1s\n"
+  for build in before + 1..=last_heavy {
+    word = if build == culprit - 1 {
+      "pass"
+    } else if build == culprit {
+      "fail"
+    } else {
+      "unusable"
+    }
+
+    text.add("{build} {word} 1s {weight * rng.between(1, 2)}\n")
+  }
+
+  text.add("{last_heavy + 1}-{last_heavy + after} unusable 1s\n{last_heavy + after + 1} fail 1s")
+  hunt = hunt_in(text, workers)
+  expect hunt.roster.evidence.verdict() == :culprit(culprit)
+  expect hunt.waited() * workers <= (3 * heavy + 150) * 1s
+  expect_plain_trials(text, workers)
+}
+
+test "a long unusable run is stepped over even if it's heavy" {
+  (last, weight) = (each(1100, 1500, 3000), each(1000, 1_000_000))
+  text =
+    "1-1000 pass 5m\n1001-{last} unusable 5m {weight}\n{last + 1}-4000 pass 5m\n4001-5000 fail 5m"
+  hunt = hunt_in(text, 4)
+  expect hunt.roster.evidence.verdict() == :culprit(4000) and hunt.waited() <= 90m
+}
+
 fn expect_plain_trials(text: Str, workers: Size, policy: Policy = Policy {}) {
   expect hunt_in(text, workers, policy).history.map(record => record.trial)
     == plain_planner.trials(plain_series.parse(text), workers, policy)
