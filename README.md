@@ -120,6 +120,19 @@ Free workers get builds at even shares of the suspects' weight, around the runni
 choice is then moved to where it should give the most information per second, which favors cheap
 builds and keeps away from ones near an unusable build. A branch-and-bound search finds that place.
 
+Between two unusable builds, nearness goes by weight if the builds there weigh over twice the range's
+average. So a few heavy builds are searched much as if they were the whole range. In an unusable run
+of 5,000 builds of 5m, four usable ones among 84 of weight 1000 are found within three hours.
+
+The hunter can't know where an unusable run ends, so that rule has a limit. It only helps if the heavy
+builds lie together and hold most of the range's weight, and it may still try them all, and about
+twice as many others. With weights of 10 in that example, the wait can be ten hours.
+
+**Builds of weight 0 are suspected last, which can take days beside an unusable run.** If the run has
+any weight and the builds around it have none, nearly all of it is tried first. With 2,000 unusable
+builds of 5m, that's 42 hours, where a weight of 1 in place of the 0 gives 25 minutes. So only give 0
+to builds that you're sure of.
+
 ## Speed
 A hunt over 20,000 lines takes 1 to 2 ms on the virtual clock, about half of it to start the process,
 and 2.3 MB. Five million lines take under 0.1 s and 32 MB. On threads, nearly all the time goes to the

@@ -2,7 +2,11 @@
 //
 // Unusable builds come in runs, as when nothing compiled for a week. So a build near one is likely
 // to be unusable too, and a build between two is likelier still.
+//
+// But a few heavy builds may hold nearly all the doubt, and are quick to go through. So between two
+// unusable builds, distance goes by weight wherever that makes it longer.
 import sorted { SortedSet }
+import ./doubt { Mark }
 import ./evidence { Bounds, Evidence }
 import ./series { Series }
 
@@ -11,6 +15,10 @@ import ./series { Series }
 // this share of the whole range for each such opening, since each makes one solid run more likely.
 // The share was tuned on random series, and isn't critical.
 const reach_share = 0.125
+
+// A build is *heavy* if it weighs over this many times the range's average. Ordinary differences in
+// weight stay below that, and say nothing about where the usable builds are.
+const heavy_factor = 2.0
 
 // The untried builds in `first..=last`. Each side is an unusable build or an end of the range.
 pub type Opening {
@@ -21,32 +29,56 @@ pub type Opening {
   reach: F64,
 }
 
-// The builds between each unusable build and the next, wherever one of them can be tested. Each is
-// kept as (first - last, first), so the widest come first, and then the earliest.
-pub type Inner { by_width: SortedSet<(Int, Int)> = SortedSet() }
+// The builds between each unusable build in `range` and the next, wherever one of them can be
+// tested. Each is kept as (-length, first, last), so the longest come first, and then the earliest.
+pub type Inner {
+  range: Bounds = Bounds { high: 0 },
+  heavy_doubt: F64 = 0.0,  // What a build has to exceed to be heavy.
+  by_length: SortedSet<(Int, Int, Int)> = SortedSet(),
+}
 
 pub fn Inner.new() -> Inner { Inner {} }
 
 // Splits an opening at a build, which the evidence has just recorded as unusable.
 pub fn Inner.split_at(edit self, series: Series, evidence: Evidence, build: Int) {
+  if not @range.has(build) { return }
+
   at = evidence.unusable.partition_point(other => other < build)
-  (previous, next) = (evidence.unusable.get(at - 1), evidence.unusable.get(at + 1))
-  if previous is some(low) and next is some(high) {
-    _ = @by_width.remove((low + 2 - high, low + 1))
+  previous = evidence.unusable.get(at - 1) else @range.low
+  next = evidence.unusable.get(at + 1) else @range.high
+  if @range.has(previous) and @range.has(next) {
+    _ = @by_length.remove(@entry(series, previous + 1, next - 1))
   }
 
-  if previous is some(low) { @add(series, low + 1, build - 1) }
-  if next is some(high) { @add(series, build + 1, high - 1) }
+  if @range.has(previous) { @add(series, previous + 1, build - 1) }
+  if @range.has(next) { @add(series, build + 1, next - 1) }
+}
+
+// Measures the openings afresh, since what's heavy depends on the range.
+fn Inner.move_to(edit self, series: Series, range: Bounds, unusable: [Int]) {
+  in_all = doubt.between(Mark(series, range.low), Mark(series, range.high - 1))
+  @range = range
+  @heavy_doubt = heavy_factor * in_all / F64(range.high - range.low - 1)
+  @by_length.clear()
+  for at in 1..unusable.size { @add(series, unusable[at - 1] + 1, unusable[at] - 1) }
 }
 
 fn Inner.add(edit self, series: Series, first: Int, last: Int) {
-  if series.can_test_any(first, last) { _ = @by_width.add((first - last, first)) }
+  if series.can_test_any(first, last) { _ = @by_length.add(@entry(series, first, last)) }
+}
+
+// An opening's *length* is its number of builds. If they're heavy on average, it's the number of
+// barely heavy builds that would weigh as much.
+fn Inner.entry(self, series: Series, first: Int, last: Int) -> (Int, Int, Int) {
+  held = doubt.between(Mark.inside(series, first - 1), Mark.inside(series, last))
+  by_weight = (held / @heavy_doubt).to_int() else panic("the range holds the opening's doubt")
+  (-max(last - first + 1, by_weight), first, last)
 }
 
 // Replaces `kept` with at most `limit` openings, each with a build that can be tested. If there are
-// more, it keeps those at the ends of the range, and then the widest.
+// more, it keeps those at the ends of the range, and then the longest.
 pub fn Inner.find_most_promising(
-  self,
+  edit self,
   series: Series,
   evidence: Evidence,
   range: Bounds,
@@ -68,11 +100,11 @@ pub fn Inner.find_most_promising(
   if series.can_test_any(start, lowest - 1) { kept.push(outer(start, lowest - 1, false, true)) }
   if series.can_test_any(highest + 1, end) { kept.push(outer(highest + 1, end, true, false)) }
 
-  reach = F64(range.high - range.low) * F64(to - from - 1) * reach_share
-  for (shortfall, first) in @by_width.iter() {
+  if range != @range { @move_to(series, range, evidence.unusable[from..to]) }
+  full_reach = F64(range.high - range.low) * F64(to - from - 1) * reach_share
+  for (minus_length, first, last) in @by_length.iter() {
     if kept.size == limit { return }
-    if not (lowest < first < highest) { continue }
-    last = first - shortfall
+    reach = full_reach * (F64(last - first + 1) / F64(-minus_length))
     kept.push(Opening { first, last, is_after_unusable: true, is_before_unusable: true, reach })
   }
 }

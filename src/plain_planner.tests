@@ -72,17 +72,22 @@ fn gain(left: F64, right: F64) -> F64 {
 // The share was tuned on random series, and isn't critical.
 const reach_share = 0.125
 
+// Between two unusable builds, distance goes by weight if the builds there weigh over this many
+// times the range's average.
+const heavy_factor = 2.0
+
 // The untried builds in `first..=last`. Each side is an unusable build or an end of the range.
 type Opening {
   first: Int,
   last: Int,
   is_after_unusable: Bool,
   is_before_unusable: Bool,
+  length: Int,
   reach: F64,
 }
 
 // Returns at most `limit` openings, each with a build that can be tested. If there are more, it
-// keeps those at the ends of the range, and then the widest.
+// keeps those at the ends of the range, and then the longest.
 fn most_promising(series: Series, evidence: Evidence, range: Bounds, limit: Int) -> List<Opening> {
   require limit >= 1
 
@@ -96,13 +101,16 @@ fn most_promising(series: Series, evidence: Evidence, range: Bounds, limit: Int)
     previous = next
     if first > last { continue }
 
-    width = if from < at < to { inner_width } else { F64(last - first + 1) }
+    size = last - first + 1
+    length = if from < at < to { length_of(series, range, first, last) } else { size }
+    width = if from < at < to { inner_width } else { F64(size) }
     opening = Opening {
       first,
       last,
       is_after_unusable: at > from,
       is_before_unusable: at < to,
-      reach: width * reach_share,
+      length,
+      reach: width * reach_share * (F64(size) / F64(length)),
     }
 
     if kept.size == limit and kept[limit - 1].rank() >= opening.rank() { continue }
@@ -114,8 +122,15 @@ fn most_promising(series: Series, evidence: Evidence, range: Bounds, limit: Int)
   kept
 }
 
+fn length_of(series: Series, range: Bounds, first: Int, last: Int) -> Int {
+  in_range = between(Mark(series, range.low), Mark(series, range.high - 1))
+  heavy = heavy_factor * in_range / F64(range.high - range.low - 1)
+  by_weight = between(Mark(series, first - 1), Mark(series, last)) / heavy
+  max(last - first + 1, by_weight.to_int() else panic("it's at most the range's size"))
+}
+
 fn Opening.rank(self) -> Int {
-  if @is_after_unusable and @is_before_unusable { @last - @first } else { Int.max_value() }
+  if @is_after_unusable and @is_before_unusable { @length } else { Int.max_value() }
 }
 
 // Returns an upper bound on the chance that a build in `first..=last` is usable. For a single
