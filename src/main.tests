@@ -178,6 +178,14 @@ test "input that's wrong from its first line is refused although it never ends" 
   })
 }
 
+test "a short series' bad line is refused although the input stays open" with scenarios {
+  with_tool(() => {
+    process = start_command("--instant", has_terminal: each(false, true))
+    process.type_text("1 pass 5m\n2 oops 5m\n")
+    expect process.wait_for_exit(1s) == 2
+  })
+}
+
 test "any bad line is refused soon after it's read, while more input may come" (
   style: Style,
   lines: u8,
