@@ -1,5 +1,6 @@
 // These tests run the real main on a simulated machine.
 import sim
+import tasks
 import server/scenarios { CommandResult, run_command, start_command, write_file }
 import ./audit { Confirming, Known, Sketch, Workers }
 import ./printout
@@ -186,21 +187,31 @@ test "a short series' bad line is refused although the input stays open" with sc
   })
 }
 
-test "any bad line is refused soon after it's read, while more input may come" (
+test "any bad line is refused once its newline comes, however the input was cut up" (
   style: Style,
   lines: u8,
   seed: u32,
+  cuts: List<u8>,
 ) with scenarios {
   with_tool(() => {
     good = samples.series_text(style, 1 + Int(lines), seed)
     bad = each("oops", "0 pass 1s", "99999999999999999 fail 1s", "9999999 fail 0s")
-    input = "{good}{bad}\n{"# There's more to come.\n".repeat(10)}"
+    more = each("", "# There's more to come.\n".repeat(10))
+    input = "{good}{bad}\n{more}"
     if_closed = run_command("--instant", input: input)
     expect if_closed.stderr.starts_with("hunter: line {Int(lines) + 2}: ")
 
+    // The cuts count back from the end, so that some fall in the bad line.
+    ends = cuts.map(cut => max(input.size - cut, 0)).sorted() + [input.size]
     process = start_command("--instant")
-    process.type_text(input)
-    expect process.wait_for_exit(1m) == 2 and process.stderr() == if_closed.stderr
+    var sent = 0
+    for end in ends {
+      process.type_text(input[sent..end])
+      sent = end
+      _ = tasks.sleep(10ms)
+    }
+
+    expect process.wait_for_exit(1s) == 2 and process.stderr() == if_closed.stderr
   })
 }
 

@@ -122,6 +122,9 @@ pub fn Parser.new(expected_bytes: Size) -> Parser {
 // Reads lines from the start of `text`, and returns how many bytes it used. The next piece has to
 // begin with the rest. It fails at the first bad line.
 pub fn Parser.read(edit self, text: [u8]) -> Size {
+  // No whole line is left to wait for more text.
+  claim if succeeds { result <= text.size and not text[result..].has('\n') }
+
   var batch = Batch(), used = 0
   while used <= text.size - lookahead {
     if used >= lookbehind {

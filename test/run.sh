@@ -74,6 +74,16 @@ cmp out expected
 cat series | expect_exit 0 "$PROGRAM" --instant
 cmp out expected
 
+# A bad line is refused while its pipe is still open, as standard input or by name.
+mkfifo pipe
+for file in - pipe; do
+  exec 3<> pipe
+  printf '1 pass 5m\n2 oops 5m\n' >&3
+  expect_exit 2 timeout 20 "$PROGRAM" --instant "$file" < pipe
+  expect_text err 'line 2: '
+  exec 3>&-
+done
+
 # The most trials that a series can need: every build in the range has to be tried.
 printf '0 pass 1s\n1-10000 unusable 1s\n10001 fail 1s\n' > series
 expect_exit 1 "$PROGRAM" --instant series
