@@ -174,6 +174,7 @@ having given only the trusted one. N is the number given to `--confirm`, or 1 wi
 - Once a line has been read, its builds keep their own numbers, outcomes and cost. The hunter is right
   about the lowest cost in any span of builds, and about whether they're all ones to `skip`.
 - If `--good` and `--bad` are accepted, the window's ends are the builds with just those numbers.
+- Given a piece of a pipe's text, the parser leaves no whole line of it for later.
 - The *fast reader*, which takes the simple lines described under Speed, splits its text at just the
   newlines. A line that it reads gets the number and the outcome that the line begins with.
 
@@ -191,8 +192,7 @@ having given only the trusted one. N is the number given to `--confirm`, or 1 wi
 **Only tested:**
 - The rest of reading: the fast reader's costs and weights, all of every other line, that each line
   is read once and in order, and the sums of the weights.
-- That a file which shrinks is refused, and so is a bad line that has more text after it, without
-  waiting for the input to end.
+- That a file which shrinks is refused, and so is a bad line as soon as its newline comes.
 - That the reader and the planner, which are tuned for speed, give exactly the answers of the plain
   ones in src/plain_series.tests and src/plain_planner.tests.
 - That a hunt ends, and that none of the checks above ever stops it.

@@ -25,7 +25,7 @@ fn read_file(file: io.File, size: Size) -> Scenario {
   loop {
     wanted = min(size - at, buffer.size)
     if file.read_at(at, edit buffer[..wanted]) < wanted { fail file.error(:busy) }
-    used = parser.read(buffer[..wanted])
+    used = parser.read_most(buffer[..wanted])
     if at + wanted == size { return parser.finish(buffer[used..wanted]) }
     if used == 0 { buffer.grow_by(buffer.size, 0) }  // The line is longer than the buffer.
     at += used
@@ -35,9 +35,13 @@ fn read_file(file: io.File, size: Size) -> Scenario {
 fn read_stream(take reader: io.Reader) -> Scenario {
   var parser = Parser(0)
   loop {
-    // Doubling what's left keeps a very long line from being searched over and over.
-    wanted = 2 * reader.buffered().size + 1
-    if reader.fill(wanted) < wanted { return parser.finish(reader.buffered()) }
-    reader.skip(parser.read(reader.buffered()))
+    // The next byte may end a bad line, so this waits for no more than that.
+    unfinished = reader.buffered().size
+    if reader.fill(unfinished + 1) <= unfinished { return parser.finish(reader.buffered()) }
+
+    // Searching just the new text keeps a very long line from being searched over and over.
+    if reader.buffered()[unfinished..].find('\n') is not none {
+      reader.skip(parser.read(reader.buffered()))
+    }
   }
 }

@@ -125,6 +125,18 @@ pub fn Parser.read(edit self, text: [u8]) -> Size {
   // No whole line is left to wait for more text.
   claim if succeeds { result <= text.size and not text[result..].has('\n') }
 
+  var used = @read_most(text)
+  while text[used..].find('\n') is some(size) {
+    @add_line(text[used..used + size])
+    used += size + 1
+  }
+
+  used
+}
+
+// Like `read`, but leaves the last few lines, which are quicker to read with the text after them.
+// So it's only for when that text won't have to be waited for.
+pub fn Parser.read_most(edit self, text: [u8]) -> Size {
   var batch = Batch(), used = 0
   while used <= text.size - lookahead {
     if used >= lookbehind {

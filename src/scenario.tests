@@ -86,11 +86,12 @@ test "any series is read as the plain reader reads it" (style: Style, lines: u8,
 }
 
 test "the text may be cut anywhere" (style: Style, seed: u32, sizes: List<u8>) {
-  text = samples.series_text(style, 60, seed)
+  (text, is_file) = (samples.series_text(style, 60, seed), each(false, true))
   var parser = Parser(0), used = 0, end = 0
   for size in sizes {
     end = min(end + size, text.size)
-    used += parser.read(text.bytes[used..end])
+    piece = text.bytes[used..end]
+    used += if is_file { parser.read_most(piece) } else { parser.read(piece) }
   }
 
   expect_same(parser.finish(text.bytes[used..]), plain_series.parse(text))
