@@ -579,3 +579,53 @@ test "a good build that's unusable gives the same answer as one to skip" with sc
     expect result.exit_code == 1
   })
 }
+
+const mark = "\u{feff}"
+
+test "a byte-order mark at the start is ignored" with scenarios {
+  with_tool(() => {
+    expect_report("", "{mark}1-2 pass 5m\n3 fail 5m\n", exit_code: 0, report: """
+      Culprit: build 3 failed, and build 2 passed.
+      Waited: 5m0s, with 4 workers.
+      Wasted: 5m0s of 15m0s of effort (33%).
+
+                 trials  effort
+      useful          2   10m0s
+      redundant       1    5m0s
+      canceled        0      0s
+      unusable        0      0s
+
+      """)
+  })
+}
+
+test "so is one before a comment, in a series from Windows" with scenarios {
+  with_tool(() => {
+    expect_report("", "{mark}# nightly\r\n10 pass 2m\r\n20 fail 3m\r\n", exit_code: 0, report: """
+      Culprit: build 20 failed, and build 10 passed.
+      Waited: 3m0s, with 4 workers.
+      Wasted: 0s of 5m0s of effort (0%).
+
+                 trials  effort
+      useful          2    5m0s
+      redundant       0      0s
+      canceled        0      0s
+      unusable        0      0s
+
+      """)
+  })
+}
+
+test "a byte-order mark anywhere else is refused" with scenarios {
+  with_tool(() => {
+    (series, line) = each(
+      ("{mark}1 pass 5m\n{mark}2 fail 5m\n", 2),
+      ("{mark}{mark}1 pass 5m\n", 1),
+      ("\n{mark}1 pass 5m\n", 2),
+      (" {mark}1 pass 5m\n", 1),
+    )
+
+    problem = "expected a build such as 7, or a range such as 7-20, with numbers below 2^56"
+    expect run_command("--instant", input: series) == refusal("line {line}: {problem}")
+  })
+}
