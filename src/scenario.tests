@@ -97,6 +97,18 @@ test "the text may be cut anywhere" (style: Style, seed: u32, sizes: List<u8>) {
   expect_same(parser.finish(text.bytes[used..]), plain_series.parse(text))
 }
 
+test "a byte-order mark before any series makes no difference, wherever the text is cut" (
+  style: Style,
+  seed: u32,
+) {
+  text = each("", "\n", "# nightly\r\n", " ") + samples.series_text(style, 60, seed)
+  marked = "\u{feff}{text}".into_bytes()
+  var parser = Parser(0)
+  first_piece = marked[..each(0, 1, 2, 3, 4, 200, marked.size)]
+  used = if each(false, true) { parser.read_most(first_piece) } else { parser.read(first_piece) }
+  expect_same(parser.finish(marked[used..]), plain_series.parse(text))
+}
+
 test "the size that's expected makes no difference" (style: Style, seed: u32, expected: Size) {
   text = samples.series_text(style, 60, seed)
   var parser = Parser(expected)
