@@ -32,7 +32,7 @@ speed, so any delay in waking a thread is multiplied too.
 
 ## The series
 It comes from a file or standard input, with a line for each build or range of builds, in rising
-order. `#` starts a comment.
+order. `#` starts a comment. A UTF-8 byte-order mark is ignored at the very start.
 
     BUILDS pass|fail|unusable COST [WEIGHT]     3100-3140 pass 7m 20
     BUILDS skip [WEIGHT]                        1900-1949 skip 0

@@ -98,7 +98,7 @@ pub fn Scenario.outcome(self, build: Int, earlier_answers: Size) -> Outcome {
 
 pub fn parse(input: [u8]) -> Scenario {
   var stretches = List<Stretch>(), outcomes = List<List<Outcome>>(), line_number = 0
-  for line in input.split('\n') {
+  for line in (input.strip_prefix([0xef, 0xbb, 0xbf]) else input).split('\n') {
     line_number += 1
     (content, _comment) = line.cut('#')
     if content.trim().is_empty() { continue }

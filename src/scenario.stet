@@ -209,13 +209,13 @@ simd fn add_outcomes(edit outcomes: List<Outcome>, positions: [u32]) {
 
 fn Parser.add_line(edit self, line: [u8]) {
   // Unless the series is refused, a line that isn't blank is added just as it was parsed.
-  spec words = line.cut('#').0
+  spec words = without_mark(line, old @line_number + 1).cut('#').0
   claim if succeeds {
     @lines() == old @lines() + if words.trim().is_empty() { [] } else { [parse_line(words)] }
   }
 
   @line_number += 1
-  (content, _comment) = line.cut('#')
+  (content, _comment) = without_mark(line, @line_number).cut('#')
   if content.trim().is_empty() { return }
 
   (stretch, results) = parse_line(content) catch problem {
@@ -229,6 +229,11 @@ fn Parser.add_line(edit self, line: [u8]) {
   @draft.add(stretch)
   if not results.later.is_empty() { @lists[@outcomes.size] = results.later }
   @outcomes.push(results.first)
+}
+
+// Some editors begin a file with a byte-order mark.
+fn without_mark(line: [u8], line_number: Int) -> [u8] {
+  if line_number == 1 { line.strip_prefix("\u{feff}") else line } else { line }
 }
 
 fn parse_line(line: [u8]) -> (Stretch, Results) {

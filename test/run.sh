@@ -74,6 +74,13 @@ cmp out expected
 cat series | expect_exit 0 "$PROGRAM" --instant
 cmp out expected
 
+# So does one that begins with a byte-order mark.
+{ printf '\357\273\277'; cat series; } > marked
+expect_exit 0 "$PROGRAM" --instant marked
+cmp out expected
+cat marked | expect_exit 0 "$PROGRAM" --instant
+cmp out expected
+
 # A bad line is refused while its pipe is still open, as standard input or by name.
 mkfifo pipe
 for file in - pipe; do
