@@ -143,6 +143,7 @@ trials themselves. `bench/load.py tmp/hunter` times a typical load, or compares 
 - A breakage inside a run of unusable builds is the slow case, since they all have to be tried.
   Planning for 5,000 of those takes 0.02 s, and for 100,000 it takes 0.9 s, or 5 s with 256 workers.
   Beyond that the time grows with the square of their number, so a million take a minute.
+  Walking out from an unusable `--good` or `--bad` build through a million takes under a second.
 
 ## What's proved, and what isn't
 `stet prove --list-claims` lists the claims themselves.

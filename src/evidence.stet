@@ -1,4 +1,5 @@
 // The results so far, and what follows from them.
+import ./ascending { Ascending, are_ascending }
 
 pub type Outcome = passed | failed | unusable
 
@@ -41,11 +42,11 @@ pub type Evidence {
   pub readonly passes: List<Int> = [],    // The builds that count as passed, in ascending order.
   pub readonly failures: List<Int> = [],  // The builds that count as failed.
   pub readonly flaky: Set<Int> = Set(),   // The builds that gave both results.
-  pub readonly unusable: List<Int> = [],  // In ascending order.
   pub readonly first_failure: Int,        // This is `size` if no build has failed.
   pub readonly last_pass: Int = -1,       // The last one before `first_failure`, or else -1.
-  answers: Map<Int, Size> = Map(),        // How many times each build has passed or failed.
-  most_to_overturn: Size = 0,             // The most answers that any flaky build gave.
+  found_unusable: Ascending = Ascending(),
+  answers: Map<Int, Size> = Map(),  // How many times each build has passed or failed.
+  most_to_overturn: Size = 0,       // The most answers that any flaky build gave.
 }
   claim -1 <= @last_pass < @first_failure <= @size
   claim @first_failure == @size or @failures.has(@first_failure)
@@ -54,8 +55,8 @@ pub type Evidence {
   claim every build in @passes {
     0 <= build < @size and not (@last_pass < build < @first_failure)
   }
-  claim @unusable.all(build => 0 <= build < @size)
-  claim are_ascending(@passes) and are_ascending(@unusable)
+  claim @unusable().all(build => 0 <= build < @size)
+  claim are_ascending(@passes)
   claim every build in @passes { not @failures.has(build) }
   claim every build in @flaky {
     @counts_as(build, @policy.trust.trusted) and @answers_of(build) > 1
@@ -74,7 +75,7 @@ pub spec fn Evidence.counts_as(self, build: Int, outcome: Outcome) -> Bool {
   match outcome {
     :passed => @passes.has(build)
     :failed => @failures.has(build)
-    :unusable => @unusable.has(build)
+    :unusable => @unusable().has(build)
   }
 }
 
@@ -85,15 +86,18 @@ pub spec fn Evidence.is_unsettled(self, build: Int) -> Bool {
 
 pub fn Evidence.answers_of(self, build: Int) -> Size { @answers.get(build) else 0 }
 
-pub fn Evidence.is_unusable(self, build: Int) -> Bool {
-  claim result == @unusable.has(build)
+// Returns the builds that were found unusable, in ascending order.
+pub fn Evidence.unusable(self) -> [Int] { @found_unusable.builds() }
 
-  @unusable.get(@unusable.partition_point(other => other < build)) == build
+pub fn Evidence.is_unusable(self, build: Int) -> Bool {
+  claim result == @unusable().has(build)
+
+  @unusable().get(@unusable().partition_point(other => other < build)) == build
 }
 
 pub fn Evidence.new(size: Size, policy: Policy = Policy {}) -> Evidence {
   claim result.size == size and result.passes == [] and result.failures == []
-  claim result.unusable == [] and result.policy == policy
+  claim result.unusable() == [] and result.policy == policy
 
   Evidence { size, policy, first_failure: size }
 }
@@ -103,7 +107,10 @@ pub spec fn Evidence.follows(self, before: Evidence, build: Int, outcome: Outcom
   @size == before.size
     and @policy == before.policy
     and (before.flaky.is_empty() or not @flaky.is_empty())
-    and is_permutation(@unusable, before.unusable + if outcome is :unusable { [build] } else { [] })
+    and is_permutation(
+      @unusable(),
+      before.unusable() + if outcome is :unusable { [build] } else { [] },
+    )
     and every other: Int {
       added = if other == build and outcome is not :unusable { 1 } else { 0 }
       @answers_of(other) == before.answers_of(other) + added and every seen: Outcome {
@@ -118,7 +125,7 @@ pub fn Evidence.record(edit self, build: Int, outcome: Outcome) {
   claim @follows(old self, build, outcome)
 
   if outcome is :unusable {
-    insert_in_order(edit @unusable, build)
+    @found_unusable.add(build)
     return
   }
 
@@ -146,12 +153,6 @@ pub fn Evidence.record(edit self, build: Int, outcome: Outcome) {
   }
 
   @last_pass = last_before(@passes, @first_failure)
-}
-
-pub spec fn are_ascending(builds: [Int]) -> Bool {
-  every later in 0..builds.size {
-    every at in 0..later { builds[at] <= builds[later] }
-  }
 }
 
 fn insert_in_order(edit builds: List<Int>, build: Int) {

@@ -21,7 +21,7 @@ test "the earliest failure is trusted, whichever result came first" {
 }
 
 test "unusable builds are kept in order" {
-  expect evidence_of([(5, :unusable), (2, :unusable), (7, :unusable)]).unusable == [2, 5, 7]
+  expect evidence_of([(5, :unusable), (2, :unusable), (7, :unusable)]).unusable() == [2, 5, 7]
 }
 
 test "the doubted build is the earliest failure, or the last pass before it" {
@@ -51,7 +51,7 @@ test "a trusted pass overturns failures, and the range reopens up to the next on
   evidence.record(2, :failed)
   evidence.record(2, :passed)
   expect evidence.verdict() == :between(4, 8) and evidence.contradictions() == []
-  expect evidence.flaky == Set.of([2]) and evidence.unusable == [5]
+  expect evidence.flaky == Set.of([2]) and evidence.unusable() == [5]
   expect evidence.unconfirmed() == 8
 }
 

@@ -60,7 +60,7 @@ pub spec fn has_tried_all(series: Series, evidence: Evidence) -> Bool {
 
 pub spec fn are_unusable(series: Series, evidence: Evidence, first: Int, end: Int) -> Bool {
   every build in first..end {
-    series.given_cost(build) is none or evidence.unusable.has(build)
+    series.given_cost(build) is none or evidence.unusable().has(build)
   }
 }
 
@@ -273,11 +273,12 @@ fn can_narrow(series: Series, evidence: Evidence, bounds: Bounds, edit spent: Sp
 
   first = bounds.low + 1
   if spent.first != first { spent = Spent { first, end: first } }
-  for at in evidence.unusable.partition_point(build => build < spent.end)..evidence.unusable.size {
+  for at in evidence.unusable()
+      .partition_point(build => build < spent.end)..evidence.unusable().size {
     invariant spent.first == first and are_unusable(series, evidence, first, spent.end)
-    invariant evidence.unusable[..at].all(earlier => earlier < spent.end)
+    invariant evidence.unusable()[..at].all(earlier => earlier < spent.end)
 
-    build = evidence.unusable[at]
+    build = evidence.unusable()[at]
     if build >= bounds.high { break }
     if series.can_test_any(spent.end, build - 1) { return true }
     spent.end = max(spent.end, build + 1)

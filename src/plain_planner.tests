@@ -92,11 +92,11 @@ fn most_promising(series: Series, evidence: Evidence, range: Bounds, limit: Int)
   require limit >= 1
 
   var kept = List<Opening>(), previous = range.low
-  from = evidence.unusable.partition_point(build => build <= range.low)
-  to = evidence.unusable.partition_point(build => build < range.high)
+  from = evidence.unusable().partition_point(build => build <= range.low)
+  to = evidence.unusable().partition_point(build => build < range.high)
   inner_width = F64(range.high - range.low) * F64(to - from - 1)
   for at in from..=to {
-    next = if at < to { evidence.unusable[at] } else { range.high }
+    next = if at < to { evidence.unusable()[at] } else { range.high }
     (first, last) = (previous + 1, next - 1)
     previous = next
     if first > last { continue }
@@ -202,7 +202,7 @@ fn edges_of(series: Series, evidence: Evidence) -> List<Int> {
     var build = start
     while evidence.last_pass < build < evidence.first_failure {
       if series.cost(build) is not none {
-        if not evidence.unusable.has(build) { edges.push(build) }
+        if not evidence.unusable().has(build) { edges.push(build) }
         break
       }
 
@@ -222,7 +222,7 @@ fn outward(series: Series, evidence: Evidence) -> List<Int> {
     if edges.any(edge => if step < 0 { edge <= start } else { edge >= start }) { continue }
     var build = start, found = 0
     while evidence.last_pass < build < evidence.first_failure and found < 256 {
-      if series.cost(build) is not none and not evidence.unusable.has(build) {
+      if series.cost(build) is not none and not evidence.unusable().has(build) {
         beyond.push(((build - start) * step, build))
         found += 1
       }
