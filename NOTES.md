@@ -49,8 +49,8 @@ With `--confirm`, a build that gave both results *counts as* the trusted one, an
 - Without `--confirm`, no build is started twice. With it, the doubted build is the only one that's
   tested again after it has answered, and a build whose trial was canceled may be tried afresh.
 - A repeat waits for a worker with nothing else to try, unless a later build's pass contradicts the
-  doubted failure, or the doubted build is shaky, as README.md says. It then gets the next free worker.
-- Trials that are already running go on while the doubted build is shaky.
+  doubted failure, or the doubted build is shaky, as README.md says. It then gets the next free
+  worker, and trials that are already running go on.
 - To keep rule 10, a spare worker doesn't start a repeat that could outlast the trial of an edge with
   more builds to try beyond it, since those may need every worker.
 - A build's answers add up over the whole hunt, even if it's not the doubted one for a while.

@@ -109,8 +109,9 @@ if it could keep a worker from the builds outside.
 Once 16 builds have been overturned, the test is taken to be often wrong. From then on, the doubted
 build is *shaky* until it has given as many answers as any flaky build did. Meanwhile it's repeated
 and nothing else starts, even if workers are idle. So the wait grows with the logarithm of the series.
-On 5,000 builds of 5m, a bug that shows a tenth of the time takes about two days with `--confirm 100
---trust fail`. Wrong answers are overturned one at a time, so dozens of workers can be slower than four.
+With `--confirm 100 --trust fail`, a bug that shows a tenth of the time takes about two days to find
+among 5,000 builds of 5m. Wrong answers are overturned one at a time, so dozens of workers can be
+slower than four.
 
 The verdict, contradictions and exit code go by what each build counts as. No other build is tested
 again, so under `--trust fail`, a wrong pass after the earliest failure stays a contradiction.
@@ -124,9 +125,9 @@ Between two unusable builds, nearness goes by weight if the builds there weigh o
 average. So a few heavy builds are searched much as if they were the whole range. In an unusable run
 of 5,000 builds of 5m, four usable ones among 84 of weight 1000 are found within three hours.
 
-The hunter can't know where an unusable run ends, so that rule has a limit. It only helps if the heavy
-builds lie together and hold most of the range's weight, and it may still try them all, and about
-twice as many others. With weights of 10 in that example, the wait can be ten hours.
+The hunter can't know where an unusable run ends, so that rule has a limit. It's for heavy builds that
+lie together and hold nearly all of the range's weight. Even then it may try them all, and a few
+hundred light ones. With weights of 10 in that example, the wait can be ten hours.
 
 **Builds of weight 0 are suspected last, which can take days beside an unusable run.** If the run has
 any weight and the builds around it have none, nearly all of it is tried first. With 2,000 unusable
@@ -199,7 +200,8 @@ having given only the trusted one. N is the number given to `--confirm`, or 1 wi
 - That a hunt ends, and that none of the checks above ever stops it.
 - That `--good` and `--bad` accept every build of the series, and have to be in order.
 - Which builds are chosen in the window, and that those beyond it start nearest first.
-- When a repeat starts or holds back other trials, and that without `--confirm` no build is started twice.
+- When a repeat starts or holds back other trials, and that without `--confirm` no build is started
+  twice.
 - That if every build is steady and none passes after one that fails, confirming adds at most N − 1
   trials of the final doubted build to the wait on the virtual clock.
 - That threads obey their jobs, report their own builds' outcomes and stop promptly.

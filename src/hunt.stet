@@ -273,12 +273,12 @@ fn can_narrow(series: Series, evidence: Evidence, bounds: Bounds, edit spent: Sp
 
   first = bounds.low + 1
   if spent.first != first { spent = Spent { first, end: first } }
-  for at in evidence.unusable()
-      .partition_point(build => build < spent.end)..evidence.unusable().size {
+  unusable = evidence.unusable()
+  for at in unusable.partition_point(build => build < spent.end)..unusable.size {
     invariant spent.first == first and are_unusable(series, evidence, first, spent.end)
-    invariant evidence.unusable()[..at].all(earlier => earlier < spent.end)
+    invariant unusable[..at].all(earlier => earlier < spent.end)
 
-    build = evidence.unusable()[at]
+    build = unusable[at]
     if build >= bounds.high { break }
     if series.can_test_any(spent.end, build - 1) { return true }
     spent.end = max(spent.end, build + 1)
