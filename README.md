@@ -64,11 +64,11 @@ unusable        0      0s
 ```
 No trial starts outside the window while a build in it could still narrow the range, even if workers
 are idle. But the report rests on results alone. So if the range still reaches past the window after
-that, the build that you named on that side is tested too, or the nearest beyond it if yours is one
-to `skip`. If you were right, that one trial settles it. If the build is unusable, every free worker
-gets the nearest untried builds beyond it. The hunt only takes the whole range once a result
-disagrees with you. So another breakage is left alone, unless it's so near that one of those workers
-lands on it.
+that, the window's *edge* on that side is tested too. That's the build that you named, or the nearest
+beyond it if yours is one to `skip`. If you were right, that one trial settles it. If the edge is
+unusable, every free worker gets the nearest untried builds beyond it. The hunt only takes the whole
+range once a result disagrees with you. So another breakage is left alone, unless it's so near that
+one of those workers lands on it.
 
 A wrong `--good` or `--bad` costs time, and isn't a contradiction. That's usually one trial more than
 the window and a plain hunt take. But if the build that you name is in an unusable run, the rest of
