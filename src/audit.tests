@@ -1,111 +1,8 @@
-// Generates small series, and checks a finished hunt against the rules in NOTES.md. The check works
-// from the hunt's history and a plain list of builds, and shares no logic with the hunter.
+// Checks a finished hunt against the rules in NOTES.md. The check works from the hunt's history and
+// a plain list of builds, and shares no logic with the hunter.
 import ./evidence { Bounds, Outcome, Policy, Trust, Verdict }
 import ./hunt { Hunt, Record }
-
-// An `ordinary` build passes before the breakage and fails from there on. A `flaky` one does the
-// opposite.
-pub type Kind = ordinary | flaky | unusable | skipped
-pub type Workers = Int where 1 <= it <= 6
-type Few = Int where 0 <= it <= 5
-type Later = List<Bool> where it.size <= 4
-type Times = Int where 2 <= it <= 4
-
-pub data Confirming { times: Times, trust: Trust }
-
-pub fn policy_of(confirming: Confirming?, window: Bounds = Bounds {}) -> Policy {
-  asked = confirming else return Policy { window }
-  Policy { times: asked.times, trust: asked.trust, window }
-}
-
-// Picks the builds that the user says are good and bad, rightly or not.
-pub data Known { good: u16?, bad: u16? }
-
-pub fn Known.window(self, builds: Int) -> Bounds {
-  low = @good.map(pick => Int(pick) % builds) else -1
-  if low == builds - 1 { return Bounds { low } }
-  pick = @bad else return Bounds { low }
-  Bounds { low, high: low + 1 + Int(pick) % (builds - low - 1) }
-}
-
-// Builds that are alike, whose numbers start `gap` after the last. They take a line each, or else
-// share one as a range.
-pub data Sketch {
-  kind: Kind,
-  gap: Few,
-  extra_builds: Few,
-  is_range: Bool,
-  extra_seconds: Few,
-  weight: u8,
-  later_passes: Later,  // Whether each answer after the first is a pass.
-}
-
-// A build's outcomes are in the order that it gives them. One that's skipped has none.
-pub data Build { number: Int, outcomes: List<Outcome>, cost: Duration }
-
-// A series' text, and the builds that it stands for.
-pub data Sample { text: Text = "", builds: List<Build> = [] }
-
-// Returns a series of at least one build, which breaks where `before` ends.
-pub fn sample_of(before: [Sketch], after: [Sketch]) -> Sample {
-  if before.is_empty() and after.is_empty() {
-    return Sample {
-      text: "0 fail 1s",
-      builds: [Build { number: 0, outcomes: [:failed], cost: 1s }],
-    }
-  }
-
-  var sample = Sample {}
-  for sketch in before { sample.add(sketch, :passed, :failed) }
-  for sketch in after { sample.add(sketch, :failed, :passed) }
-  sample
-}
-
-// Returns a series with dozens of builds that begin with answers which `trust` doubts.
-pub fn often_wrong(before: [Sketch], after: [Sketch], trust: Trust) -> Sample {
-  padding = List.filled(6, Sketch {
-    kind: :ordinary,
-    gap: 0,
-    extra_builds: 5,
-    is_range: true,
-    extra_seconds: 1,
-    weight: 100,
-    later_passes: [],
-  })
-
-  if trust is :pass {
-    sample_of((padding + before).map(sketch => wrong_at_first(sketch, true)), after)
-  } else {
-    sample_of(before, (after + padding).map(sketch => wrong_at_first(sketch, false)))
-  }
-}
-
-fn wrong_at_first(sketch: Sketch, is_good: Bool) -> Sketch {
-  kind = if sketch.kind is :ordinary { :flaky } else { sketch.kind }
-  Sketch { ..sketch, kind, later_passes: sketch.later_passes.first_items(1) + [is_good] }
-}
-
-fn Sample.add(edit self, sketch: Sketch, usual: Outcome, opposite: Outcome) {
-  later = sketch.later_passes.map(passes => if passes { Outcome.passed } else { :failed })
-  outcomes: List<Outcome> = match sketch.kind {
-    :ordinary => [usual] + later
-    :flaky => [opposite] + later
-    :unusable => [:unusable]
-    :skipped => []
-  }
-
-  cost = (1 + sketch.extra_seconds) * 1s
-  list = outcomes.map(outcome => outcome.name.trim_suffix("ed")).join(",")
-  words = if list == "" { "skip {sketch.weight}" } else { "{list} {cost} {sketch.weight}" }
-
-  first = (@builds.last()?.number else -1) + 1 + sketch.gap
-  last = first + sketch.extra_builds
-  if sketch.is_range { @text.add("{first}-{last} {words}\n") }
-  for number in first..=last {
-    if not sketch.is_range { @text.add("{number} {words}\n") }
-    @builds.push(Build { number, outcomes, cost })
-  }
-}
+import ./samples { Build }
 
 pub fn with_outcome(history: [Record], outcome: Outcome) -> List<Int> {
   history.filter(record => record.outcome == outcome).map(record => record.trial.build)

@@ -1,9 +1,11 @@
 import random
-import ./audit { Confirming, Known, Sketch, Workers }
+import ./audit
 import ./instant
 import ./plain_planner
 import ./plain_series
+import ./samples { Sketch, Sketches }
 import ./scenario { Scenario }
+import ./setup { Confirming, Known, Workers, hunt_in }
 
 test "the range can be narrowed until its last untried build has an answer" {
   series = scenario.parse("0-2 pass 1s\n3-4 skip\n5-9 fail 1s").series
@@ -30,8 +32,7 @@ test "a worker that's slow to stop doesn't get another build tested over again" 
 }
 
 test "a canceled trial uses up no answer, and its build is tried afresh if the range reopens" {
-  simulated = scenario.parse("0 pass 1s\n1 fail,pass 2s\n2 fail,pass 3s")
-  hunt = instant.run(simulated, 3, Policy { times: 2 })
+  hunt = hunt_in("0 pass 1s\n1 fail,pass 2s\n2 fail,pass 3s", 3, Policy { times: 2 })
   expect hunt.history.map(record => (record.trial.build, record.outcome))
     == [(0, :passed), (1, :failed), (2, none), (1, :passed), (2, :failed), (2, :passed)]
 }
@@ -66,8 +67,6 @@ fn hunt_with_late_workers(simulated: Scenario, workers: Size, policy: Policy, se
   }
 }
 
-type Sketches = List<Sketch> where it.size <= 6
-
 test "the rules hold when the test is often wrong" (
   before: Sketches,
   after: Sketches,
@@ -76,8 +75,8 @@ test "the rules hold when the test is often wrong" (
   known: Known,
   seed: u32,
 ) {
-  sample = audit.often_wrong(before, after, confirming.trust)
-  policy = audit.policy_of(confirming, each(Bounds {}, known.window(sample.builds.size)))
+  sample = samples.often_wrong(before, after, confirming.trust)
+  policy = setup.policy_of(confirming, each(Bounds {}, known.window(sample.builds.size)))
   simulated = scenario.parse(sample.text)
   prompt = instant.run(simulated, workers, policy)
   audit.expect_rules_kept(sample.builds, prompt, policy, slack: 0s)
@@ -96,9 +95,9 @@ test "the rules hold however late the workers report" (
   known: Known,
   seed: u32,
 ) {
-  sample = audit.sample_of(before, after)
+  sample = samples.sample_of(before, after)
   window = each(Bounds {}, known.window(sample.builds.size))
-  policy = audit.policy_of(each(none, some(confirming)), window)
+  policy = setup.policy_of(each(none, some(confirming)), window)
   hunt = hunt_with_late_workers(scenario.parse(sample.text), workers, policy, seed)
 
   // A trial's end may wait for every other worker's report in turn, and then for its own.

@@ -1,17 +1,14 @@
 import random
-import ./audit { Confirming, Known, Sketch, Workers }
+import ./audit
 import ./evidence { Bounds, Trust }
 import ./plain_planner
 import ./plain_series
-import ./samples { Style }
+import ./samples { Sketch, Style }
 import ./scenario as scenarios
-
-fn hunt_in(text: Str, workers: Size, policy: Policy = Policy {}) -> Hunt {
-  run(scenarios.parse(text), workers, policy)
-}
+import ./setup { Confirming, Known, Workers, hunt_in }
 
 test "any hunt keeps the rules" (before: List<Sketch>, after: List<Sketch>, workers: Workers) {
-  sample = audit.sample_of(before, after)
+  sample = samples.sample_of(before, after)
   hunt = hunt_in(sample.text, workers)
   audit.expect_rules_kept(sample.builds, hunt, Policy {}, slack: 0s)
 }
@@ -22,7 +19,7 @@ test "any hunt that confirms its answer keeps the rules" (
   workers: Workers,
   confirming: Confirming,
 ) {
-  (sample, policy) = (audit.sample_of(before, after), audit.policy_of(confirming))
+  (sample, policy) = (samples.sample_of(before, after), setup.policy_of(confirming))
   audit.expect_rules_kept(sample.builds, hunt_in(sample.text, workers, policy), policy, slack: 0s)
 }
 
@@ -33,8 +30,8 @@ test "any hunt that starts on a window keeps the rules" (
   confirming: Confirming,
   known: Known,
 ) {
-  sample = audit.sample_of(before, after)
-  policy = audit.policy_of(each(none, some(confirming)), known.window(sample.builds.size))
+  sample = samples.sample_of(before, after)
+  policy = setup.policy_of(each(none, some(confirming)), known.window(sample.builds.size))
   audit.expect_rules_kept(sample.builds, hunt_in(sample.text, workers, policy), policy, slack: 0s)
 }
 
@@ -117,7 +114,7 @@ test "a window that's right finds its own breakage, whatever lies further out" (
     text.add("{build} {word}{cost} {rng.below(100)}\n")
   }
 
-  policy = audit.policy_of(confirming, Bounds { low: good, high: bad })
+  policy = setup.policy_of(confirming, Bounds { low: good, high: bad })
   evidence = hunt_in(text, workers, policy).roster.evidence
   expect evidence.range() == Bounds { low: last_pass, high: first_failure }
   expect evidence.contradictions() == []
@@ -303,7 +300,7 @@ test "any hunt that confirms its answer has the plain planner's trials" (
   confirming: Confirming,
 ) {
   text = samples.series_text(Style { ..style, has_lists: true }, 1 + Int(lines), seed)
-  expect_plain_trials(text, workers, audit.policy_of(confirming))
+  expect_plain_trials(text, workers, setup.policy_of(confirming))
 }
 
 test "any hunt that starts on a window has the plain planner's trials" (
@@ -316,7 +313,7 @@ test "any hunt that starts on a window has the plain planner's trials" (
 ) {
   text = samples.series_text(style, 1 + Int(lines), seed)
   window = known.window(scenarios.parse(text).series.size)
-  expect_plain_trials(text, workers, audit.policy_of(confirming, window))
+  expect_plain_trials(text, workers, setup.policy_of(confirming, window))
 }
 
 test "a hunt of the usual size has the plain planner's trials" {
@@ -340,7 +337,7 @@ test "the true culprit is named, unless a build is wrong too many times in a row
   }
 
   window = each(Bounds {}, known.window(size))
-  evidence = hunt_in(text, workers, audit.policy_of(confirming, window)).roster.evidence
+  evidence = hunt_in(text, workers, setup.policy_of(confirming, window)).roster.evidence
   expect evidence.verdict() == :culprit(first_bad)
 
   // A wrong pass after the earliest failure is never the doubted build, so it isn't overturned.
@@ -396,7 +393,7 @@ test "however often the test is wrong, the wait grows with the logarithm of the 
     first = end
   }
 
-  hunt = hunt_in(text, workers, audit.policy_of(confirming, each(Bounds {}, known.window(size))))
+  hunt = hunt_in(text, workers, setup.policy_of(confirming, each(Bounds {}, known.window(size))))
   expect hunt.roster.evidence.verdict() == :culprit(first_bad)
   expect hunt.waited() <= (5 * halvings + 20) * times * 1s
 }
@@ -422,7 +419,7 @@ test "confirming adds no more than that when a small window's edges may be unusa
   confirming: Confirming,
   known: Known,
 ) {
-  sample = audit.sample_of(before.map(steadied), after.map(steadied))
+  sample = samples.sample_of(before.map(steadied), after.map(steadied))
   window = known.window(sample.builds.size)
   expect_short_confirmation(sample.text, workers, confirming, window)
 }
@@ -459,7 +456,7 @@ test "a spare worker repeats at once, if the repeat can't be in the way" {
 
 fn expect_short_confirmation(text: Str, workers: Size, confirming: Confirming, window: Bounds) {
   plain = hunt_in(text, workers, Policy { window })
-  confirmed = hunt_in(text, workers, audit.policy_of(confirming, window))
+  confirmed = hunt_in(text, workers, setup.policy_of(confirming, window))
   expect confirmed.roster.evidence.verdict() == plain.roster.evidence.verdict()
 
   cost = if audit.doubted(confirmed.history, confirming.trust) is some(build) {

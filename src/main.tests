@@ -2,9 +2,9 @@
 import sim
 import tasks
 import server/scenarios { CommandResult, run_command, start_command, write_file }
-import ./audit { Confirming, Known, Sketch, Workers }
 import ./printout
-import ./samples { Style }
+import ./samples { Sketch, Style }
+import ./setup { Confirming, Known, Workers }
 
 const nightly = """
   # builds  result    cost  weight
@@ -43,7 +43,7 @@ test "any series gets a true report and exit code, on either clock" (
 ) with scenarios {
   with_tool(() => {
     sim.set_max_delay(0ms)
-    sample = audit.sample_of(before, after)
+    sample = samples.sample_of(before, after)
     clock = if is_instant { "--instant" } else { "--speed 1" }
     asked = each(none, some(confirming))
     confirm = asked.map(it => " --confirm {it.times} --trust {it.trust.name}") else ""
@@ -55,7 +55,7 @@ test "any series gets a true report and exit code, on either clock" (
     printout.expect_true(
       sample.builds,
       workers,
-      audit.policy_of(asked, window),
+      setup.policy_of(asked, window),
       result.stdout,
       result.exit_code,
     )

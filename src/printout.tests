@@ -1,10 +1,11 @@
 // Checks what the command printed, as a user could. It reads the trials back from the timeline,
 // audits them, and works out from them what every word of the report and the exit code should be.
 import time
-import ./audit { Build }
+import ./audit
 import ./evidence { Outcome, Policy, Trust }
 import ./hunt { Record }
 import ./roster { Trial }
+import ./samples { Build }
 
 // Times have to be whole seconds, since the report rounds others.
 pub fn expect_true(builds: [Build], workers: Int, policy: Policy, printed: Str, exit_code: Int) {

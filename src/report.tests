@@ -1,7 +1,4 @@
-import ./instant
-import ./scenario
-
-fn hunt_in(text: Str, workers: Size) -> Hunt { instant.run(scenario.parse(text), workers) }
+import ./setup { hunt_in }
 
 fn headline(text: Str) -> Text { summary(hunt_in(text, 4)).lines()[0] }
 
@@ -26,7 +23,7 @@ test "a contradiction names the builds that disagree" {
 }
 
 test "a range with no end says whether any failure was overturned" {
-  hunt = instant.run(scenario.parse("1 fail,pass 1s\n2 unusable 1s"), 4, Policy { times: 100 })
+  hunt = hunt_in("1 fail,pass 1s\n2 unusable 1s", 4, Policy { times: 100 })
   expect summary(hunt).lines()[..3] == [
     "No culprit: no failure held up. If a build is bad, it's one of 2 to 2, which are unusable.",
     "Flaky: 1 both passed and failed.",

@@ -1,5 +1,8 @@
-// Makes up series that look like real ones, for comparing the fast code with the plain.
+// Makes up series, in two ways. `series_text` gives long ones that look like real ones, for
+// comparing the fast code with the plain. `sample_of` gives small ones from sketches, along with
+// the plain list of builds that the audit needs.
 import random { Rng }
+import ./evidence { Outcome, Trust }
 
 pub type Costs = equal | seconds | minutes | millis | micros | days | mixed
 pub type Weights = unstated | zero | small | thousands | huge | rarely_huge
@@ -79,5 +82,92 @@ fn weight(edit rng: Rng, weights: Weights) -> Text {
     :thousands => " {rng.between(1000, 1024)}"
     :huge => " {rng.below(1 << 56)}"
     :rarely_huge => weight(edit rng, if rng.below(100) == 0 { :huge } else { :small })
+  }
+}
+
+// An `ordinary` build passes before the breakage and fails from there on. A `flaky` one does the
+// opposite.
+pub type Kind = ordinary | flaky | unusable | skipped
+type Few = Int where 0 <= it <= 5
+type Later = List<Bool> where it.size <= 4
+
+// Builds that are alike, whose numbers start `gap` after the last. They take a line each, or else
+// share one as a range.
+pub data Sketch {
+  kind: Kind,
+  gap: Few,
+  extra_builds: Few,
+  is_range: Bool,
+  extra_seconds: Few,
+  weight: u8,
+  later_passes: Later,  // Whether each answer after the first is a pass.
+}
+
+pub type Sketches = List<Sketch> where it.size <= 6
+
+// A build's outcomes are in the order that it gives them. One that's skipped has none.
+pub data Build { number: Int, outcomes: List<Outcome>, cost: Duration }
+
+// A series' text, and the builds that it stands for.
+pub data Sample { text: Text = "", builds: List<Build> = [] }
+
+// Returns a series of at least one build, which breaks where `before` ends.
+pub fn sample_of(before: [Sketch], after: [Sketch]) -> Sample {
+  if before.is_empty() and after.is_empty() {
+    return Sample {
+      text: "0 fail 1s",
+      builds: [Build { number: 0, outcomes: [:failed], cost: 1s }],
+    }
+  }
+
+  var sample = Sample {}
+  for sketch in before { sample.add(sketch, :passed, :failed) }
+  for sketch in after { sample.add(sketch, :failed, :passed) }
+  sample
+}
+
+// Returns a series with dozens of builds that begin with answers which `trust` doubts.
+pub fn often_wrong(before: [Sketch], after: [Sketch], trust: Trust) -> Sample {
+  padding = List.filled(6, Sketch {
+    kind: :ordinary,
+    gap: 0,
+    extra_builds: 5,
+    is_range: true,
+    extra_seconds: 1,
+    weight: 100,
+    later_passes: [],
+  })
+
+  if trust is :pass {
+    sample_of((padding + before).map(sketch => wrong_at_first(sketch, true)), after)
+  } else {
+    sample_of(before, (after + padding).map(sketch => wrong_at_first(sketch, false)))
+  }
+}
+
+fn wrong_at_first(sketch: Sketch, is_good: Bool) -> Sketch {
+  kind = if sketch.kind is :ordinary { :flaky } else { sketch.kind }
+  Sketch { ..sketch, kind, later_passes: sketch.later_passes.first_items(1) + [is_good] }
+}
+
+fn Sample.add(edit self, sketch: Sketch, usual: Outcome, opposite: Outcome) {
+  later = sketch.later_passes.map(passes => if passes { Outcome.passed } else { :failed })
+  outcomes: List<Outcome> = match sketch.kind {
+    :ordinary => [usual] + later
+    :flaky => [opposite] + later
+    :unusable => [:unusable]
+    :skipped => []
+  }
+
+  cost = (1 + sketch.extra_seconds) * 1s
+  list = outcomes.map(outcome => outcome.name.trim_suffix("ed")).join(",")
+  words = if list == "" { "skip {sketch.weight}" } else { "{list} {cost} {sketch.weight}" }
+
+  first = (@builds.last()?.number else -1) + 1 + sketch.gap
+  last = first + sketch.extra_builds
+  if sketch.is_range { @text.add("{first}-{last} {words}\n") }
+  for number in first..=last {
+    if not sketch.is_range { @text.add("{number} {words}\n") }
+    @builds.push(Build { number, outcomes, cost })
   }
 }

@@ -1,9 +1,9 @@
 import sim
-import ./audit { Confirming, Known, Sketch, Workers }
+import ./audit
 import ./evidence { Bounds }
+import ./samples { Sketches }
 import ./scenario as scenarios
-
-type Sketches = List<Sketch> where it.size <= 6
+import ./setup { Confirming, Known, Workers }
 
 test "the rules hold however the threads interleave" (
   before: Sketches,
@@ -12,9 +12,9 @@ test "the rules hold however the threads interleave" (
   confirming: Confirming,
   known: Known,
 ) {
-  sample = audit.sample_of(before, after)
+  sample = samples.sample_of(before, after)
   window = each(Bounds {}, known.window(sample.builds.size))
-  policy = audit.policy_of(each(none, some(confirming)), window)
+  policy = setup.policy_of(each(none, some(confirming)), window)
   scenario = scenarios.parse(sample.text)
   sim.set_max_delay(5ms)
   hunt = simulate(only: [], () => run(scenario, workers, 1, policy))

@@ -1,0 +1,30 @@
+// Makes up the options of a hunt, and runs one.
+import ./evidence { Bounds, Policy, Trust }
+import ./hunt { Hunt }
+import ./instant
+import ./scenario
+
+// Runs a hunt on the virtual clock.
+pub fn hunt_in(text: Str, workers: Size, policy: Policy = Policy {}) -> Hunt {
+  instant.run(scenario.parse(text), workers, policy)
+}
+
+pub type Workers = Int where 1 <= it <= 6
+type Times = Int where 2 <= it <= 4
+
+pub data Confirming { times: Times, trust: Trust }
+
+pub fn policy_of(confirming: Confirming?, window: Bounds = Bounds {}) -> Policy {
+  asked = confirming else return Policy { window }
+  Policy { times: asked.times, trust: asked.trust, window }
+}
+
+// Picks the builds that the user says are good and bad, rightly or not.
+pub data Known { good: u16?, bad: u16? }
+
+pub fn Known.window(self, builds: Int) -> Bounds {
+  low = @good.map(pick => Int(pick) % builds) else -1
+  if low == builds - 1 { return Bounds { low } }
+  pick = @bad else return Bounds { low }
+  Bounds { low, high: low + 1 + Int(pick) % (builds - low - 1) }
+}
