@@ -5,7 +5,7 @@ import ./plain_planner
 import ./plain_series
 import ./samples { Sketch, Sketches }
 import ./scenario { Scenario }
-import ./setup { Confirming, Known, Workers, hunt_in }
+import ./setup { Setup, hunt_in }
 
 test "the range can be narrowed until its last untried build has an answer" {
   series = scenario.parse("0-2 pass 1s\n3-4 skip\n5-9 fail 1s").series
@@ -70,13 +70,11 @@ fn hunt_with_late_workers(simulated: Scenario, workers: Size, policy: Policy, se
 test "the rules hold when the test is often wrong" (
   before: Sketches,
   after: Sketches,
-  workers: Workers,
-  confirming: Confirming,
-  known: Known,
+  setup: Setup,
   seed: u32,
 ) {
-  sample = samples.often_wrong(before, after, confirming.trust)
-  policy = setup.policy_of(confirming, each(Bounds {}, known.window(sample.builds.size)))
+  sample = samples.often_wrong(before, after, setup.confirming.trust)
+  (workers, policy) = (setup.workers, setup.each_confirming_policy(sample.builds.size))
   simulated = scenario.parse(sample.text)
   prompt = instant.run(simulated, workers, policy)
   audit.expect_rules_kept(sample.builds, prompt, policy, slack: 0s)
@@ -90,14 +88,11 @@ test "the rules hold when the test is often wrong" (
 test "the rules hold however late the workers report" (
   before: List<Sketch>,
   after: List<Sketch>,
-  workers: Workers,
-  confirming: Confirming,
-  known: Known,
+  setup: Setup,
   seed: u32,
 ) {
   sample = samples.sample_of(before, after)
-  window = each(Bounds {}, known.window(sample.builds.size))
-  policy = setup.policy_of(each(none, some(confirming)), window)
+  (workers, policy) = (setup.workers, setup.each_policy(sample.builds.size))
   hunt = hunt_with_late_workers(scenario.parse(sample.text), workers, policy, seed)
 
   // A trial's end may wait for every other worker's report in turn, and then for its own.

@@ -5,34 +5,14 @@ import ./plain_planner
 import ./plain_series
 import ./samples { Sketch, Style }
 import ./scenario as scenarios
-import ./setup { Confirming, Known, Workers, hunt_in }
+import ./setup { Confirming, Setup, Workers, policy_of, hunt_in }
 
-test "any hunt keeps the rules" (before: List<Sketch>, after: List<Sketch>, workers: Workers) {
-  sample = samples.sample_of(before, after)
-  hunt = hunt_in(sample.text, workers)
-  audit.expect_rules_kept(sample.builds, hunt, Policy {}, slack: 0s)
-}
-
-test "any hunt that confirms its answer keeps the rules" (
-  before: List<Sketch>,
-  after: List<Sketch>,
-  workers: Workers,
-  confirming: Confirming,
-) {
-  (sample, policy) = (samples.sample_of(before, after), setup.policy_of(confirming))
-  audit.expect_rules_kept(sample.builds, hunt_in(sample.text, workers, policy), policy, slack: 0s)
-}
-
-test "any hunt that starts on a window keeps the rules" (
-  before: List<Sketch>,
-  after: List<Sketch>,
-  workers: Workers,
-  confirming: Confirming,
-  known: Known,
-) {
-  sample = samples.sample_of(before, after)
-  policy = setup.policy_of(each(none, some(confirming)), known.window(sample.builds.size))
-  audit.expect_rules_kept(sample.builds, hunt_in(sample.text, workers, policy), policy, slack: 0s)
+test "any hunt keeps the rules" (before: List<Sketch>, after: List<Sketch>, setup: Setup) {
+  // A slow test is given few inputs, so each is made into two series.
+  sample = each(samples.sample_of(before, after), samples.sample_of(after, before))
+  policy = setup.each_policy(sample.builds.size)
+  hunt = hunt_in(sample.text, setup.workers, policy)
+  audit.expect_rules_kept(sample.builds, hunt, policy, slack: 0s)
 }
 
 fn between(good: Int, bad: Int) -> Policy { Policy { window: Bounds { low: good, high: bad } } }
@@ -114,7 +94,7 @@ test "a window that's right finds its own breakage, whatever lies further out" (
     text.add("{build} {word}{cost} {rng.below(100)}\n")
   }
 
-  policy = setup.policy_of(confirming, Bounds { low: good, high: bad })
+  policy = policy_of(confirming, Bounds { low: good, high: bad })
   evidence = hunt_in(text, workers, policy).roster.evidence
   expect evidence.range() == Bounds { low: last_pass, high: first_failure }
   expect evidence.contradictions() == []
@@ -283,37 +263,16 @@ fn expect_plain_trials(text: Str, workers: Size, policy: Policy = Policy {}) {
     == plain_planner.trials(plain_series.parse(text), workers, policy)
 }
 
+type Lines = Int where 1 <= it <= 800
+
 test "any hunt has the plain planner's trials" (
   style: Style,
-  lines: u8,
+  lines: Lines,
   seed: u32,
-  workers: Workers,
+  setup: Setup,
 ) {
-  expect_plain_trials(samples.series_text(style, 1 + 3 * Int(lines), seed), workers)
-}
-
-test "any hunt that confirms its answer has the plain planner's trials" (
-  style: Style,
-  lines: u8,
-  seed: u32,
-  workers: Workers,
-  confirming: Confirming,
-) {
-  text = samples.series_text(Style { ..style, has_lists: true }, 1 + Int(lines), seed)
-  expect_plain_trials(text, workers, setup.policy_of(confirming))
-}
-
-test "any hunt that starts on a window has the plain planner's trials" (
-  style: Style,
-  lines: u8,
-  seed: u32,
-  workers: Workers,
-  confirming: Confirming?,
-  known: Known,
-) {
-  text = samples.series_text(style, 1 + Int(lines), seed)
-  window = known.window(scenarios.parse(text).series.size)
-  expect_plain_trials(text, workers, setup.policy_of(confirming, window))
+  text = samples.series_text(style, lines, seed)
+  expect_plain_trials(text, setup.workers, setup.each_policy(scenarios.parse(text).series.size))
 }
 
 test "a hunt of the usual size has the plain planner's trials" {
@@ -322,26 +281,22 @@ test "a hunt of the usual size has the plain planner's trials" {
 
 test "the true culprit is named, unless a build is wrong too many times in a row" (
   seed: u32,
-  workers: Workers,
-  confirming: Confirming,
-  known: Known,
+  setup: Setup,
 ) {
   var rng = random.new(seed), text = ""
-  size = rng.between(2, 60)
+  (size, Confirming { times, trust }) = (rng.between(2, 60), setup.confirming)
   first_bad = rng.between(1, size - 1)
   for build in 0..size {
     (right, wrong) = if build < first_bad { ("pass", "fail,") } else { ("fail", "pass,") }
-    can_be_wrong = right == confirming.trust.name
-    mistakes = if can_be_wrong { rng.below(confirming.times) } else { 0 }
+    mistakes = if right == trust.name { rng.below(times) } else { 0 }
     text.add("{build} {wrong.repeat(mistakes)}{right} {rng.between(1, 3)}s\n")
   }
 
-  window = each(Bounds {}, known.window(size))
-  evidence = hunt_in(text, workers, setup.policy_of(confirming, window)).roster.evidence
+  evidence = hunt_in(text, setup.workers, setup.each_confirming_policy(size)).roster.evidence
   expect evidence.verdict() == :culprit(first_bad)
 
   // A wrong pass after the earliest failure is never the doubted build, so it isn't overturned.
-  if confirming.trust is :pass { expect evidence.contradictions() == [] }
+  if trust is :pass { expect evidence.contradictions() == [] }
 }
 
 test "a test that's wrong the first time on thousands of builds is confirmed in ten hours" {
@@ -376,13 +331,11 @@ test "a bug that shows one time in ten is confirmed in under five days, on avera
 // some more to find out that they are, and to overturn what its other workers were told.
 test "however often the test is wrong, the wait grows with the logarithm of the series" (
   seed: u32,
-  workers: Workers,
-  confirming: Confirming,
-  known: Known,
+  setup: Setup,
 ) {
   var rng = random.new(seed), text = "", first = 0
   halvings = rng.between(8, 14)
-  (size, Confirming { times, trust }) = (1 << halvings, confirming)
+  (size, Confirming { times, trust }) = (1 << halvings, setup.confirming)
   (first_bad, wrong_percent) = (rng.between(1, size - 1), rng.between(50, 100))
   while first < size {
     end = min(first + rng.between(1, size / 64), if first < first_bad { first_bad } else { size })
@@ -393,7 +346,7 @@ test "however often the test is wrong, the wait grows with the logarithm of the 
     first = end
   }
 
-  hunt = hunt_in(text, workers, setup.policy_of(confirming, each(Bounds {}, known.window(size))))
+  hunt = hunt_in(text, setup.workers, setup.each_confirming_policy(size))
   expect hunt.roster.evidence.verdict() == :culprit(first_bad)
   expect hunt.waited() <= (5 * halvings + 20) * times * 1s
 }
@@ -402,26 +355,22 @@ test "confirming a steady series only adds trials of the final doubted build to 
   style: Style,
   lines: u8,
   seed: u32,
-  workers: Workers,
-  confirming: Confirming,
-  known: Known,
+  setup: Setup,
 ) {
   steady = Style { ..style, is_flaky: false, has_lists: false }
   text = samples.series_text(steady, 1 + Int(lines), seed)
-  window = each(Bounds {}, known.window(scenarios.parse(text).series.size))
-  expect_short_confirmation(text, workers, confirming, window)
+  policy = setup.each_confirming_policy(scenarios.parse(text).series.size)
+  expect_short_confirmation(text, setup.workers, policy)
 }
 
 test "confirming adds no more than that when a small window's edges may be unusable" (
   before: List<Sketch>,
   after: List<Sketch>,
-  workers: Workers,
-  confirming: Confirming,
-  known: Known,
+  setup: Setup,
 ) {
   sample = samples.sample_of(before.map(steadied), after.map(steadied))
-  window = known.window(sample.builds.size)
-  expect_short_confirmation(sample.text, workers, confirming, window)
+  policy = policy_of(setup.confirming, setup.window(sample.builds.size))
+  expect_short_confirmation(sample.text, setup.workers, policy)
 }
 
 fn steadied(sketch: Sketch) -> Sketch {
@@ -435,14 +384,14 @@ test "a slow repeat doesn't keep a worker from the builds beyond an unusable edg
     (Trust.fail, "0 pass 1h\n1-98 unusable 1s\n99 pass 1s\n100 fail 1s", Bounds { high: 1 }),
   )
 
-  expect_short_confirmation(text, 2, Confirming { times: 2, trust }, window)
+  expect_short_confirmation(text, 2, Policy { times: 2, trust, window })
 }
 
 test "nor does it when a trial beyond the other edge will take longer still" {
   text = "0 pass 1s\n1 fail 1s\n2-98 unusable 1s\n99 unusable 70m\n"
     + "100 unusable 1s\n101 unusable 10h\n102 fail 1h"
   window = Bounds { low: 99, high: 100 }
-  expect_short_confirmation(text, 3, Confirming { times: 2, trust: :pass }, window)
+  expect_short_confirmation(text, 3, Policy { times: 2, trust: :pass, window })
 }
 
 test "a spare worker repeats at once, if the repeat can't be in the way" {
@@ -454,16 +403,16 @@ test "a spare worker repeats at once, if the repeat can't be in the way" {
   expect hunt_in(text, 2, Policy { times: 2, window: Bounds { low: 1 } }).waited() == waited
 }
 
-fn expect_short_confirmation(text: Str, workers: Size, confirming: Confirming, window: Bounds) {
-  plain = hunt_in(text, workers, Policy { window })
-  confirmed = hunt_in(text, workers, setup.policy_of(confirming, window))
+fn expect_short_confirmation(text: Str, workers: Size, policy: Policy) {
+  plain = hunt_in(text, workers, Policy { window: policy.window })
+  confirmed = hunt_in(text, workers, policy)
   expect confirmed.roster.evidence.verdict() == plain.roster.evidence.verdict()
 
-  cost = if audit.doubted(confirmed.history, confirming.trust) is some(build) {
+  cost = if audit.doubted(confirmed.history, policy.trust) is some(build) {
     plain.series.cost(build) else panic("it was tested")
   } else {
     0s
   }
 
-  expect confirmed.waited() <= plain.waited() + cost * (confirming.times - 1)
+  expect confirmed.waited() <= plain.waited() + cost * (policy.times - 1)
 }

@@ -4,7 +4,7 @@ import tasks
 import server/scenarios { CommandResult, run_command, start_command, write_file }
 import ./printout
 import ./samples { Sketch, Style }
-import ./setup { Confirming, Known, Workers }
+import ./setup { Setup }
 
 const nightly = """
   # builds  result    cost  weight
@@ -36,29 +36,21 @@ test "a series is read from a file or from standard input" with scenarios {
 test "any series gets a true report and exit code, on either clock" (
   before: List<Sketch>,
   after: List<Sketch>,
-  workers: Workers,
   is_instant: Bool,
-  confirming: Confirming,
-  known: Known,
+  setup: Setup,
 ) with scenarios {
   with_tool(() => {
     sim.set_max_delay(0ms)
     sample = samples.sample_of(before, after)
     clock = if is_instant { "--instant" } else { "--speed 1" }
-    asked = each(none, some(confirming))
-    confirm = asked.map(it => " --confirm {it.times} --trust {it.trust.name}") else ""
-    window = each(Bounds {}, known.window(sample.builds.size))
+    (workers, policy) = (setup.workers, setup.each_policy(sample.builds.size))
+    Policy { times, trust, window } = policy
+    confirm = if times > 1 { " --confirm {times} --trust {trust.name}" } else { "" }
     good = sample.builds.get(window.low).map(build => " --good {build.number}") else ""
     bad = sample.builds.get(window.high).map(build => " --bad {build.number}") else ""
     result = run_command("{clock} --timeline -j {workers}{confirm}{good}{bad}", input: sample.text)
     expect result.stderr == ""
-    printout.expect_true(
-      sample.builds,
-      workers,
-      setup.policy_of(asked, window),
-      result.stdout,
-      result.exit_code,
-    )
+    printout.expect_true(sample.builds, workers, policy, result.stdout, result.exit_code)
   })
 }
 

@@ -19,10 +19,22 @@ pub fn policy_of(confirming: Confirming?, window: Bounds = Bounds {}) -> Policy 
   Policy { times: asked.times, trust: asked.trust, window }
 }
 
-// Picks the builds that the user says are good and bad, rightly or not.
-pub data Known { good: u16?, bad: u16? }
+// A value for every option. `good` and `bad` pick the builds that the user names, rightly or not.
+pub data Setup { workers: Workers, confirming: Confirming, good: u16?, bad: u16? }
 
-pub fn Known.window(self, builds: Int) -> Bounds {
+// Runs the test with and without --confirm, each with and without a window.
+pub fn Setup.each_policy(self, builds: Int) -> Policy {
+  policy_of(each(none, some(@confirming)), @each_window(builds))
+}
+
+// Runs the test with --confirm, both with and without a window.
+pub fn Setup.each_confirming_policy(self, builds: Int) -> Policy {
+  policy_of(@confirming, @each_window(builds))
+}
+
+fn Setup.each_window(self, builds: Int) -> Bounds { each(Bounds {}, @window(builds)) }
+
+pub fn Setup.window(self, builds: Int) -> Bounds {
   low = @good.map(pick => Int(pick) % builds) else -1
   if low == builds - 1 { return Bounds { low } }
   pick = @bad else return Bounds { low }

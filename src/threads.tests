@@ -1,23 +1,19 @@
 import sim
 import ./audit
-import ./evidence { Bounds }
 import ./samples { Sketches }
 import ./scenario as scenarios
-import ./setup { Confirming, Known, Workers }
+import ./setup { Setup }
 
 test "the rules hold however the threads interleave" (
   before: Sketches,
   after: Sketches,
-  workers: Workers,
-  confirming: Confirming,
-  known: Known,
+  setup: Setup,
 ) {
   sample = samples.sample_of(before, after)
-  window = each(Bounds {}, known.window(sample.builds.size))
-  policy = setup.policy_of(each(none, some(confirming)), window)
+  policy = setup.each_policy(sample.builds.size)
   scenario = scenarios.parse(sample.text)
   sim.set_max_delay(5ms)
-  hunt = simulate(only: [], () => run(scenario, workers, 1, policy))
+  hunt = simulate(only: [], () => run(scenario, setup.workers, 1, policy))
   audit.expect_rules_kept(sample.builds, hunt, policy, slack: 50ms)
 }
 
