@@ -15,101 +15,6 @@ test "any hunt keeps the rules" (before: List<Sketch>, after: List<Sketch>, setu
   audit.expect_rules_kept(sample.builds, hunt, policy, slack: 0s)
 }
 
-fn between(good: Int, bad: Int) -> Policy { Policy { window: Bounds { low: good, high: bad } } }
-
-test "a window of a hundred builds takes as few rounds as those builds alone" {
-  culprit = each(19_901..20_000)
-  text = "0-{culprit - 1} pass 5m\n{culprit}-20000 fail 5m"
-  hunt = hunt_in(text, 4, between(19_899, 20_000))
-  expect hunt.roster.evidence.verdict() == :culprit(culprit) and hunt.waited() <= 15m
-}
-
-fn builds_tried(hunt: Hunt) -> List<Int> { hunt.history.map(record => record.trial.build) }
-
-test "a culprit at the edge of the window costs one more trial" {
-  // It broke before too.
-  series = "0-99 pass 1s\n100-199 fail 1s\n200-500 pass 1s\n501-999 fail 1s"
-  for (good, bad, tried) in [
-    (500, 503, [501, 502, 500]),
-    (498, 501, [499, 500, 501]),
-    (500, 501, [500, 501]),
-  ] {
-    hunt = hunt_in(series, 4, between(good, bad))
-    expect hunt.roster.evidence.verdict() == :culprit(501) and builds_tried(hunt) == tried
-  }
-}
-
-test "an edge that's to be skipped gives way to the nearest build that isn't" {
-  hunt = hunt_in("0-99 pass 1s\n100-899 skip\n900-999 fail 1s", 4, between(400, 600))
-  expect hunt.roster.evidence.verdict() == :between(99, 900) and builds_tried(hunt) == [99, 900]
-}
-
-test "the hunt goes on past an edge that's unusable" {
-  hunt = hunt_in("0-497 pass 1s\n498-500 unusable 1s\n501-999 fail 1s", 4, between(500, 503))
-  expect hunt.roster.evidence.verdict() == :between(497, 501)
-}
-
-test "every free worker goes beyond an unusable edge, and both sides share them" {
-  (high_cost, started) = each(("1s", [48, 49, 52, 53]), ("9s", [47, 48, 49]))
-  text = "0-49 pass 1s\n50 unusable 1s\n51 unusable {high_cost}\n52-99 fail 1s"
-  second_round = hunt_in(text, 4, between(50, 51)).history.filter(it => it.trial.started == 1s)
-  expect second_round.map(record => record.trial.build).sorted() == started
-}
-
-test "a build beyond the edge is tried afresh if an overturned answer brings it back" {
-  text = "0-47 pass 1s\n48 fail,pass 1s\n49 pass 9s\n50 unusable 1s\n51-99 fail 1s"
-  hunt = hunt_in(text, 2, Policy { times: 2, window: Bounds { low: 50, high: 51 } })
-  expect hunt.roster.evidence.verdict() == :between(49, 51)
-  expect hunt.history.filter(it => it.trial.build == 49).map(it => it.outcome) == [none, :passed]
-}
-
-// The builds near the window agree with it, and enough of them are usable to give each worker one.
-// Further out, other breakages come and go.
-test "a window that's right finds its own breakage, whatever lies further out" (
-  seed: u32,
-  workers: Workers,
-  confirming: Confirming?,
-) {
-  var rng = random.new(seed), words = List<Text>()
-  for _ in 0..rng.below(40) {
-    words.push(if rng.below(2) == 0 { "pass" } else { "fail" })
-  }
-
-  for _ in 0..workers { words.append(["pass"] + spoiled_run(edit rng)) }
-  good = words.size - 1
-  for _ in 0..rng.below(3) { words.append(["pass"] + spoiled_run(edit rng)) }
-  last_pass = words.find_last_where(word => word == "pass") else panic("there's a worker")
-  spoiled = spoiled_run(edit rng)
-  first_failure = words.size + spoiled.size
-  words.append(spoiled + ["fail"])
-  bad = first_failure - rng.below(spoiled.size + 1)
-  for _ in 1..workers { words.append(spoiled_run(edit rng) + ["fail"]) }
-  for _ in 0..rng.below(40) {
-    words.push(if rng.below(2) == 0 { "pass" } else { "fail" })
-  }
-
-  var text = ""
-  for build, word in words {
-    cost = if word == "skip" { "" } else { " {rng.between(1, 5)}s" }
-    text.add("{build} {word}{cost} {rng.below(100)}\n")
-  }
-
-  policy = policy_of(confirming, Bounds { low: good, high: bad })
-  evidence = hunt_in(text, workers, policy).roster.evidence
-  expect evidence.range() == Bounds { low: last_pass, high: first_failure }
-  expect evidence.contradictions() == []
-}
-
-fn spoiled_run(edit rng: random.Rng) -> List<Text> {
-  List.filled_by(rng.below(6), _ => if rng.below(4) == 0 { "skip" } else { "unusable" })
-}
-
-test "the true culprit is found although it's outside the window" {
-  culprit = each(1, 300, 500, 501, 510, 511, 999)
-  hunt = hunt_in("0-{culprit - 1} pass 1s\n{culprit}-999 fail 1s", each(1, 4), between(500, 510))
-  expect hunt.roster.evidence.verdict() == :culprit(culprit)
-}
-
 test "a trial goes on if the answers of one moment together leave it inside the range" {
   hunt = hunt_in("1 pass 2s\n2 fail 1s\n3 pass 1s\n4 pass 2s", 3)
   expect hunt.history.map(record => record.outcome) == [:passed, :failed, :passed]

@@ -1,4 +1,5 @@
-// These tests run the real main on a simulated machine.
+// The command's options and exit codes. These tests run the real main on a simulated machine, and
+// the tests of other subjects do the same with the helpers here.
 import sim
 import tasks
 import server/scenarios { CommandResult, run_command, start_command, write_file }
@@ -15,12 +16,19 @@ const nightly = """
   6-9       fail      90s   3
   """
 
-fn with_tool(scene: fn()) {
+pub fn with_tool(scene: fn()) {
   scenarios.run(main, autostart: false, files: [("nightly", nightly)], scene)
 }
 
-fn refusal(message: Str) -> CommandResult {
+pub fn refusal(message: Str) -> CommandResult {
   CommandResult { exit_code: 2, stderr: "hunter: {message}\n" }
+}
+
+// Runs the command on the virtual clock, and then on threads.
+pub fn expect_report(options: Str, series: Str, exit_code: Int, report: Str) {
+  sim.set_max_delay(0ms)
+  result = run_command("{each("--instant", "--speed 1")} {options}", input: series)
+  expect result.stdout == report and result.stderr == "" and result.exit_code == exit_code
 }
 
 test "a series is read from a file or from standard input" with scenarios {
@@ -215,13 +223,6 @@ test "a lost report is an error" with scenarios {
   })
 }
 
-// Runs the command on the virtual clock, and then on threads.
-fn expect_report(options: Str, series: Str, exit_code: Int, report: Str) {
-  sim.set_max_delay(0ms)
-  result = run_command("{each("--instant", "--speed 1")} {options}", input: series)
-  expect result.stdout == report and result.stderr == "" and result.exit_code == exit_code
-}
-
 test "a failure that a later pass contradicts is repeated, and overturned" with scenarios {
   with_tool(() => {
     series = "1 pass 1m\n2 fail,pass 1m\n3 pass 1m\n4 fail 1m\n"
@@ -359,116 +360,6 @@ test "without --confirm, only a list's first word is seen" with scenarios {
   })
 }
 
-test "the hunt starts between a good and a bad build" with scenarios {
-  with_tool(() => {
-    series = "1-1003 pass 5m\n1004-5000 fail 5m\n"
-    expect_report("--good 1001 --bad 1006", series, exit_code: 0, report: """
-      Culprit: build 1004 failed, and build 1003 passed.
-      Waited: 5m0s, with 4 workers.
-      Wasted: 10m0s of 20m0s of effort (50%).
-
-                 trials  effort
-      useful          2   10m0s
-      redundant       2   10m0s
-      canceled        0      0s
-      unusable        0      0s
-
-      """)
-  })
-}
-
-test "idle workers stay out of heavier builds outside the window" with scenarios {
-  with_tool(() => {
-    series = "1-100 pass 1s 1000\n110 pass 9m\n120 pass 2m 0\n130 fail 3m\n140 fail 1m\n150 fail 8m\n200-300 fail 1s 1000\n"
-    expect_report("--good 100 --bad 200 --workers 8", series, exit_code: 0, report: """
-      Culprit: build 130 failed, and build 120 passed.
-      Waited: 3m0s, with 8 workers.
-      Wasted: 3m0s of 9m0s of effort (33%).
-
-                 trials  effort
-      useful          3    6m0s
-      redundant       0      0s
-      canceled        2    3m0s
-      unusable        0      0s
-
-      """)
-  })
-}
-
-test "with only a bad build, the window starts with the series" with scenarios {
-  with_tool(() => {
-    series = "10-11 pass 2m\n12-900 fail 3m\n"
-    expect_report("--bad 14", series, exit_code: 0, report: """
-      Culprit: build 12 failed, and build 11 passed.
-      Waited: 3m0s, with 4 workers.
-      Wasted: 5m0s of 10m0s of effort (50%).
-
-                 trials  effort
-      useful          2    5m0s
-      redundant       2    5m0s
-      canceled        0      0s
-      unusable        0      0s
-
-      """)
-  })
-}
-
-test "with only a good build, the window runs to the end" with scenarios {
-  with_tool(() => {
-    series = "1-500 pass 4m\n"
-    expect_report("--good 497", series, exit_code: 1, report: """
-      No culprit: no trial failed, and the last build, 500, passed.
-      Waited: 4m0s, with 4 workers.
-      Wasted: 8m0s of 12m0s of effort (67%).
-
-                 trials  effort
-      useful          1    4m0s
-      redundant       2    8m0s
-      canceled        0      0s
-      unusable        0      0s
-
-      """)
-  })
-}
-
-test "a window may hold builds that are unusable or to skip" with scenarios {
-  with_tool(() => {
-    series = "1-41 pass 1m\n42 unusable 2m\n43 skip\n44-90 fail 3m\n"
-    expect_report("--good 40 --bad 45", series, exit_code: 1, report: """
-      No culprit: the first bad build is one of 42 to 44. All but the last are unusable.
-      Waited: 3m0s, with 4 workers.
-      Wasted: 2m0s of 6m0s of effort (33%).
-
-                 trials  effort
-      useful          2    4m0s
-      redundant       0      0s
-      canceled        0      0s
-      unusable        1    2m0s
-
-      """)
-  })
-}
-
-test "a window's answer is confirmed" with scenarios {
-  with_tool(() => {
-    series = "1-21 pass 1m\n22 fail,pass 1m\n23 pass 1m\n24-60 fail 1m\n"
-    expect_report("--good 20 --bad 25 --confirm 3", series, exit_code: 0, report: """
-      Culprit: build 24 failed, and build 23 passed.
-      Flaky: 22 both passed and failed.
-      Confirmed: build 24 failed 3 times.
-      Waited: 4m0s, with 4 workers.
-      Wasted: 3m0s of 7m0s of effort (43%).
-
-                 trials  effort
-      useful          4    4m0s
-      redundant       3    3m0s
-      canceled        0      0s
-      unusable        0      0s
-
-      """)
-  })
-}
-
 test "a good or bad build has to be in the series, and in that order" with scenarios {
   with_tool(() => {
     series = "1-10 pass 1m\n20-30 fail 1m\n"
@@ -478,97 +369,6 @@ test "a good or bad build has to be in the series, and in that order" with scena
 
     expect run_command("--instant --good {each(8, 20)} --bad 8", input: series)
       == refusal("--good must come before --bad (see --help)")
-  })
-}
-
-test "a good or bad build isn't taken on trust" with scenarios {
-  with_tool(() => {
-    options = each("--good 1", "--good 5", "--good 6", "--good 9", "--bad 1", "--bad 3", "--bad 6")
-    result = run_command("{each("--instant", "--speed 1")} {options} nightly")
-    expect result.stdout.starts_with("Culprit: build 6 failed, and build 5 passed.\nWaited: ")
-    expect result.exit_code == 0
-  })
-}
-
-test "an old breakage isn't blamed when the good build is unusable" with scenarios {
-  with_tool(() => {
-    series = "1-100 pass 5m\n101-280 fail 5m\n281-299 pass 5m\n300 unusable 5m\n301-400 fail 5m\n"
-    expect_report("--good 300 --bad 304", series, exit_code: 1, report: """
-      No culprit: the first bad build is one of 300 to 301. All but the last are unusable.
-      Waited: 15m0s, with 4 workers.
-      Wasted: 30m0s of 40m0s of effort (75%).
-
-                 trials  effort
-      useful          2   10m0s
-      redundant       5   25m0s
-      canceled        0      0s
-      unusable        1    5m0s
-
-      """)
-  })
-}
-
-test "a later mend doesn't hide the breakage when the bad build is unusable" with scenarios {
-  with_tool(() => {
-    series = "1-199 pass 5m\n200 unusable 5m\n201-220 fail 5m\n221-1000 pass 5m\n"
-    expect_report("--good 196 --bad 200", series, exit_code: 1, report: """
-      No culprit: the first bad build is one of 200 to 201. All but the last are unusable.
-      Waited: 15m0s, with 4 workers.
-      Wasted: 30m0s of 40m0s of effort (75%).
-
-                 trials  effort
-      useful          2   10m0s
-      redundant       5   25m0s
-      canceled        0      0s
-      unusable        1    5m0s
-
-      """)
-  })
-}
-
-test "one worker walks out from an unusable edge, past a build to skip" with scenarios {
-  with_tool(() => {
-    series = "1-20 pass 1m\n21-90 fail 1m\n91-96 pass 1m\n97 unusable 1m\n98 skip\n99-100 unusable 2m\n101-200 fail 3m\n"
-    expect_report("--good 100 --bad 102 --workers 1", series, exit_code: 1, report: """
-      No culprit: the first bad build is one of 97 to 101. All but the last are unusable.
-      Waited: 9m0s, with 1 worker.
-      Wasted: 5m0s of 9m0s of effort (56%).
-
-                 trials  effort
-      useful          2    4m0s
-      redundant       0      0s
-      canceled        0      0s
-      unusable        3    5m0s
-
-      """)
-  })
-}
-
-test "the whole range is hunted once a build beyond the edge disagrees" with scenarios {
-  with_tool(() => {
-    series = "1-2 pass 1m\n3-6 fail 1m\n7 unusable 1m\n8-20 fail 1m\n"
-    expect_report("--good 7 --bad 9", series, exit_code: 0, report: """
-      Culprit: build 3 failed, and build 2 passed.
-      Waited: 4m0s, with 4 workers.
-      Wasted: 5m0s of 8m0s of effort (63%).
-
-                 trials  effort
-      useful          3    3m0s
-      redundant       4    4m0s
-      canceled        0      0s
-      unusable        1    1m0s
-
-      """)
-  })
-}
-
-test "a good build that's unusable gives the same answer as one to skip" with scenarios {
-  with_tool(() => {
-    edge = each("unusable 5m", "skip")
-    series = "1-100 pass 5m\n101-280 fail 5m\n281-299 pass 5m\n300 {edge}\n301-400 fail 5m\n"
-    result = run_command("--instant --good 300 --bad 400", input: series)
-    expect result.stdout.starts_with("No culprit: the first bad build is one of 300 to 301. ")
-    expect result.exit_code == 1
   })
 }
 
