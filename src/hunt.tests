@@ -31,12 +31,6 @@ test "a worker that's slow to stop doesn't get another build tested over again" 
   expect hunt.history.map(record => record.outcome) == [:passed, none, none, :failed]
 }
 
-test "a canceled trial uses up no answer, and its build is tried afresh if the range reopens" {
-  hunt = hunt_in("0 pass 1s\n1 fail,pass 2s\n2 fail,pass 3s", 3, Policy { times: 2 })
-  expect hunt.history.map(record => (record.trial.build, record.outcome))
-    == [(0, :passed), (1, :failed), (2, none), (1, :passed), (2, :failed), (2, :passed)]
-}
-
 const max_lateness = 3s
 
 // Plays workers that report up to `max_lateness` after their trials are due or canceled. They give

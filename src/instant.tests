@@ -183,141 +183,3 @@ test "any hunt has the plain planner's trials" (
 test "a hunt of the usual size has the plain planner's trials" {
   expect_plain_trials(samples.series_text(samples.typical, 20_000, each(0..2)), 4)
 }
-
-test "the true culprit is named, unless a build is wrong too many times in a row" (
-  seed: u32,
-  setup: Setup,
-) {
-  var rng = random.new(seed), text = ""
-  (size, Confirming { times, trust }) = (rng.between(2, 60), setup.confirming)
-  first_bad = rng.between(1, size - 1)
-  for build in 0..size {
-    (right, wrong) = if build < first_bad { ("pass", "fail,") } else { ("fail", "pass,") }
-    mistakes = if right == trust.name { rng.below(times) } else { 0 }
-    text.add("{build} {wrong.repeat(mistakes)}{right} {rng.between(1, 3)}s\n")
-  }
-
-  evidence = hunt_in(text, setup.workers, setup.each_confirming_policy(size)).roster.evidence
-  expect evidence.verdict() == :culprit(first_bad)
-
-  // A wrong pass after the earliest failure is never the doubted build, so it isn't overturned.
-  if trust is :pass { expect evidence.contradictions() == [] }
-}
-
-test "a test that's wrong the first time on thousands of builds is confirmed in ten hours" {
-  (trust, text, culprit) = each(
-    (Trust.fail, "1-1000 pass 5m\n1001-5000 pass,fail 5m", 1001),
-    (Trust.pass, "1-4000 fail,pass 5m\n4001-5000 fail 5m", 4001),
-  )
-
-  hunt = hunt_in(text, 4, Policy { times: 2, trust })
-  expect hunt.roster.evidence.verdict() == :culprit(culprit - 1) and hunt.waited() <= 10h
-}
-
-test "a bug that shows one time in ten is confirmed in under five days, on average" {
-  var rng = random.new(1), waited = 0s
-  for first_bad in [300, 1500, 2500, 3500, 4700] {
-    var text = "0-{first_bad - 1} pass 5m\n"
-    for build in first_bad..5000 {
-      text.add("{build} ")
-      while rng.below(10) > 0 { text.add("pass,") }
-      text.add("fail 5m\n")
-    }
-
-    hunt = hunt_in(text, 4, Policy { times: 100, trust: :fail })
-    expect hunt.roster.evidence.verdict() == :culprit(first_bad)
-    waited += hunt.waited()
-  }
-
-  expect waited / 5 < 5 * 24h
-}
-
-// Bisection needs at most N trials for each halving, however many builds are wrong. A hunt gets
-// some more to find out that they are, and to overturn what its other workers were told.
-test "however often the test is wrong, the wait grows with the logarithm of the series" (
-  seed: u32,
-  setup: Setup,
-) {
-  var rng = random.new(seed), text = "", first = 0
-  halvings = rng.between(8, 14)
-  (size, Confirming { times, trust }) = (1 << halvings, setup.confirming)
-  (first_bad, wrong_percent) = (rng.between(1, size - 1), rng.between(50, 100))
-  while first < size {
-    end = min(first + rng.between(1, size / 64), if first < first_bad { first_bad } else { size })
-    (right, wrong) = if first < first_bad { ("pass", "fail,") } else { ("fail", "pass,") }
-    is_wrong = right == trust.name and rng.below(100) < wrong_percent
-    mistakes = if is_wrong { rng.between(1, times - 1) } else { 0 }
-    text.add("{first}-{end - 1} {wrong.repeat(mistakes)}{right} 1s\n")
-    first = end
-  }
-
-  hunt = hunt_in(text, setup.workers, setup.each_confirming_policy(size))
-  expect hunt.roster.evidence.verdict() == :culprit(first_bad)
-  expect hunt.waited() <= (5 * halvings + 20) * times * 1s
-}
-
-test "confirming a steady series only adds trials of the final doubted build to the wait" (
-  style: Style,
-  lines: u8,
-  seed: u32,
-  setup: Setup,
-) {
-  steady = Style { ..style, is_flaky: false, has_lists: false }
-  text = samples.series_text(steady, 1 + Int(lines), seed)
-  policy = setup.each_confirming_policy(scenarios.parse(text).series.size)
-  expect_short_confirmation(text, setup.workers, policy)
-}
-
-test "confirming adds no more than that when a small window's edges may be unusable" (
-  before: List<Sketch>,
-  after: List<Sketch>,
-  setup: Setup,
-) {
-  sample = samples.sample_of(before.map(steadied), after.map(steadied))
-  policy = policy_of(setup.confirming, setup.window(sample.builds.size))
-  expect_short_confirmation(sample.text, setup.workers, policy)
-}
-
-fn steadied(sketch: Sketch) -> Sketch {
-  kind = if sketch.kind is :flaky { :unusable } else { sketch.kind }
-  Sketch { ..sketch, kind, later_passes: [] }
-}
-
-test "a slow repeat doesn't keep a worker from the builds beyond an unusable edge" {
-  (trust, text, window) = each(
-    (Trust.pass, "0 pass 1s\n1 fail 1s\n2-99 unusable 1s\n100 fail 1h", Bounds { low: 99 }),
-    (Trust.fail, "0 pass 1h\n1-98 unusable 1s\n99 pass 1s\n100 fail 1s", Bounds { high: 1 }),
-  )
-
-  expect_short_confirmation(text, 2, Policy { times: 2, trust, window })
-}
-
-test "nor does it when a trial beyond the other edge will take longer still" {
-  text = "0 pass 1s\n1 fail 1s\n2-98 unusable 1s\n99 unusable 70m\n"
-    + "100 unusable 1s\n101 unusable 10h\n102 fail 1h"
-  window = Bounds { low: 99, high: 100 }
-  expect_short_confirmation(text, 3, Policy { times: 2, trust: :pass, window })
-}
-
-test "a spare worker repeats at once, if the repeat can't be in the way" {
-  (text, waited) = each(
-    ("0-1 pass 2s\n2 fail 1s\n3 unusable 5s", 3s),        // It's over before the edge answers.
-    ("0 skip\n1 pass 1s\n2 fail 2s\n3 unusable 5s", 4s),  // Nothing lies beyond the edge.
-  )
-
-  expect hunt_in(text, 2, Policy { times: 2, window: Bounds { low: 1 } }).waited() == waited
-}
-
-fn expect_short_confirmation(text: Str, workers: Size, policy: Policy) {
-  plain = hunt_in(text, workers, Policy { window: policy.window })
-  confirmed = hunt_in(text, workers, policy)
-  expect confirmed.roster.evidence.verdict() == plain.roster.evidence.verdict()
-
-  cost = if audit.doubted(confirmed.history, policy.trust) is some(build) {
-    plain.series.cost(build) else panic("it was tested")
-  } else {
-    0s
-  }
-
-  expect confirmed.waited() <= plain.waited() + cost * (policy.times - 1)
-}

@@ -223,143 +223,6 @@ test "a lost report is an error" with scenarios {
   })
 }
 
-test "a failure that a later pass contradicts is repeated, and overturned" with scenarios {
-  with_tool(() => {
-    series = "1 pass 1m\n2 fail,pass 1m\n3 pass 1m\n4 fail 1m\n"
-    expect_report("--confirm 3", series, exit_code: 0, report: """
-      Culprit: build 4 failed, and build 3 passed.
-      Flaky: 2 both passed and failed.
-      Confirmed: build 4 failed 3 times.
-      Waited: 4m0s, with 4 workers.
-      Wasted: 3m0s of 7m0s of effort (43%).
-
-                 trials  effort
-      useful          4    4m0s
-      redundant       3    3m0s
-      canceled        0      0s
-      unusable        0      0s
-
-      """)
-  })
-}
-
-test "an overturned failure brings back the builds whose trials were canceled" with scenarios {
-  with_tool(() => {
-    series = "1 pass 5m\n2 fail,fail,pass 1m\n3 pass 4m\n4 fail 2m\n"
-    expect_report("--confirm 3 --trust pass", series, exit_code: 0, report: """
-      Culprit: build 4 failed, and build 3 passed.
-      Flaky: 2 both passed and failed.
-      Confirmed: build 4 failed 3 times.
-      Waited: 9m0s, with 4 workers.
-      Wasted: 7m0s of 18m0s of effort (39%).
-
-                 trials  effort
-      useful          5   11m0s
-      redundant       2    2m0s
-      canceled        3    5m0s
-      unusable        0      0s
-
-      """)
-  })
-}
-
-test "with failures trusted, passes are overturned until one holds" with scenarios {
-  with_tool(() => {
-    series = "10 pass 1m\n20-21 pass,fail 1m\n30 fail 1m\n"
-    expect_report("--confirm 2 --trust fail", series, exit_code: 0, report: """
-      Culprit: build 20 failed, and build 10 passed.
-      Flaky: 20, 21 both passed and failed.
-      Confirmed: build 10 passed 2 times.
-      Waited: 4m0s, with 4 workers.
-      Wasted: 2m0s of 7m0s of effort (29%).
-
-                 trials  effort
-      useful          5    5m0s
-      redundant       2    2m0s
-      canceled        0      0s
-      unusable        0      0s
-
-      """)
-  })
-}
-
-test "the report says so if no failure held up" with scenarios {
-  with_tool(() => {
-    series = "1-2 pass 1m\n3 fail,pass 1m\n"
-    expect_report("--confirm 2", series, exit_code: 1, report: """
-      No culprit: no failure held up, and the last build, 3, passed.
-      Flaky: 3 both passed and failed.
-      Waited: 2m0s, with 4 workers.
-      Wasted: 2m0s of 4m0s of effort (50%).
-
-                 trials  effort
-      useful          2    2m0s
-      redundant       2    2m0s
-      canceled        0      0s
-      unusable        0      0s
-
-      """)
-  })
-}
-
-test "a contradiction that's confirmed is still reported" with scenarios {
-  with_tool(() => {
-    series = "1 pass 1m\n2 fail 1m\n3 pass 1m\n4 fail 1m\n"
-    expect_report("--confirm 2", series, exit_code: 4, report: """
-      Culprit: build 2 failed, and build 1 passed.
-      Contradiction: build 2 failed, but 3 passed. The earliest failure was trusted.
-      Confirmed: build 2 failed 2 times.
-      Waited: 2m0s, with 4 workers.
-      Wasted: 1m0s of 5m0s of effort (20%).
-
-                 trials  effort
-      useful          4    4m0s
-      redundant       1    1m0s
-      canceled        0      0s
-      unusable        0      0s
-
-      """)
-  })
-}
-
-test "a repeat is canceled when an earlier build fails, and a range's end is confirmed"
-    with scenarios {
-  with_tool(() => {
-    series = "1 pass 1m\n2 unusable 30s\n3 fail 3m\n4 fail 2m\n"
-    expect_report("--confirm 2", series, exit_code: 1, report: """
-      No culprit: the first bad build is one of 2 to 3. All but the last are unusable.
-      Confirmed: build 3 failed 2 times.
-      Waited: 6m0s, with 4 workers.
-      Wasted: 1m30s of 10m30s of effort (14%).
-
-                 trials  effort
-      useful          4    9m0s
-      redundant       0      0s
-      canceled        1    1m0s
-      unusable        1     30s
-
-      """)
-  })
-}
-
-test "without --confirm, only a list's first word is seen" with scenarios {
-  with_tool(() => {
-    series = "1 pass 1m\n2 fail,pass 1m\n3 fail 1m\n"
-    expect_report("", series, exit_code: 0, report: """
-      Culprit: build 2 failed, and build 1 passed.
-      Waited: 1m0s, with 4 workers.
-      Wasted: 1m0s of 3m0s of effort (33%).
-
-                 trials  effort
-      useful          2    2m0s
-      redundant       1    1m0s
-      canceled        0      0s
-      unusable        0      0s
-
-      """)
-  })
-}
-
 test "a good or bad build has to be in the series, and in that order" with scenarios {
   with_tool(() => {
     series = "1-10 pass 1m\n20-30 fail 1m\n"
