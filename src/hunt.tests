@@ -31,6 +31,14 @@ test "a worker that's slow to stop doesn't get another build tested over again" 
   expect hunt.history.map(record => record.outcome) == [:passed, none, none, :failed]
 }
 
+test "any hunt keeps the rules" (before: List<Sketch>, after: List<Sketch>, setup: Setup) {
+  // A slow test is given few inputs, so each is made into two series.
+  sample = each(samples.sample_of(before, after), samples.sample_of(after, before))
+  policy = setup.each_policy(sample.builds.size)
+  hunt = hunt_in(sample.text, setup.workers, policy)
+  audit.expect_rules_kept(sample.builds, hunt, policy, slack: 0s)
+}
+
 const max_lateness = 3s
 
 // Plays workers that report up to `max_lateness` after their trials are due or canceled. They give
