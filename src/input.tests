@@ -79,6 +79,15 @@ test "a series that's missing, empty or wrong is refused" with scenarios {
   })
 }
 
+test "a line that overlaps an earlier one is refused by its number in the text" with scenarios {
+  with_tool(() => {
+    expect run_command(
+      "--instant",
+      input: "1-5 pass 1m\n\n# overlaps the first line\n5-9 fail 1m\n",
+    ) == refusal("line 4: build numbers must be higher than those on earlier lines")
+  })
+}
+
 test "input that's wrong from its first line is refused although it never ends" with scenarios {
   with_tool(() => {
     process = start_command("--instant")

@@ -175,6 +175,26 @@ test "the true culprit is named, unless a build is wrong too many times in a row
 
 // The wait when the test is often wrong
 
+test "once 16 builds are overturned, a shaky build is repeated alone" with scenarios {
+  with_tool(() => {
+    series = "1-16 fail,pass 1m\n17 pass 5m\n18 fail 1m\n"
+    expect_report("--workers 18 --confirm 2", series, exit_code: 0, report: """
+      Culprit: build 18 failed, and build 17 passed.
+      Flaky: 1, 2, 3, 4, 5, 6, 7, 8, 9, 10, 11, 12, 13, 14, 15, 16 both passed and failed.
+      Confirmed: build 18 failed 2 times.
+      Waited: 23m0s, with 18 workers.
+      Wasted: 17m0s of 40m0s of effort (43%).
+
+                 trials  effort
+      useful         19   23m0s
+      redundant      16   16m0s
+      canceled        1    1m0s
+      unusable        0      0s
+
+      """)
+  })
+}
+
 test "a test that's wrong the first time on thousands of builds is confirmed in ten hours" {
   (trust, text, culprit) = each(
     (Trust.fail, "1-1000 pass 5m\n1001-5000 pass,fail 5m", 1001),

@@ -1,3 +1,5 @@
+import server/scenarios
+import ./main { expect_report, with_tool }
 import ./setup { hunt_in }
 
 fn headline(text: Str) -> Text { summary(hunt_in(text, 4)).lines()[0] }
@@ -20,6 +22,79 @@ test "a contradiction names the builds that disagree" {
     "Culprit: build 2 failed, and build 1 passed.",
     "Contradiction: build 2 failed, but 3, 4 passed. The earliest failure was trusted.",
   ]
+}
+
+test "a contradiction's passes aren't counted as waste" with scenarios {
+  with_tool(() => {
+    series = "1 pass 5m\n2 fail 1m\n3-4 pass 1m\n"
+    expect_report("", series, exit_code: 4, report: """
+      Culprit: build 2 failed, and build 1 passed.
+      Contradiction: build 2 failed, but 3, 4 passed. The earliest failure was trusted.
+      Waited: 5m0s, with 4 workers.
+      Wasted: 0s of 8m0s of effort (0%).
+
+                 trials  effort
+      useful          4    8m0s
+      redundant       0      0s
+      canceled        0      0s
+      unusable        0      0s
+
+      """)
+  })
+}
+
+test "a failure with no pass before it is no culprit" with scenarios {
+  with_tool(() => {
+    series = "5 skip\n6 unusable 30s\n7 fail 2m\n9 fail 1h\n"
+    expect_report("", series, exit_code: 1, report: """
+      No culprit: the first bad build is 7 or earlier. None before it passed.
+      Waited: 2m0s, with 4 workers.
+      Wasted: 2m30s of 4m30s of effort (56%).
+
+                 trials  effort
+      useful          1    2m0s
+      redundant       0      0s
+      canceled        1    2m0s
+      unusable        1     30s
+
+      """)
+  })
+}
+
+test "unusable builds after the last pass stay suspects" with scenarios {
+  with_tool(() => {
+    series = "1-2 pass 90s\n4 unusable 10s\n6 skip 0\n"
+    expect_report("", series, exit_code: 1, report: """
+      No culprit: no trial failed. If a build is bad, it's one of 4 to 6, which are unusable.
+      Waited: 1m30s, with 4 workers.
+      Wasted: 1m40s of 3m10s of effort (53%).
+
+                 trials  effort
+      useful          1   1m30s
+      redundant       1   1m30s
+      canceled        0      0s
+      unusable        1     10s
+
+      """)
+  })
+}
+
+test "a series that's all to skip takes no trials" with scenarios {
+  with_tool(() => {
+    series = "10-14 skip\n"
+    expect_report("", series, exit_code: 1, report: """
+      No culprit: every build from 10 to 14 is unusable.
+      Waited: 0s, with 4 workers.
+      Wasted: 0s of 0s of effort (0%).
+
+                 trials  effort
+      useful          0      0s
+      redundant       0      0s
+      canceled        0      0s
+      unusable        0      0s
+
+      """)
+  })
 }
 
 test "a range with no end says whether any failure was overturned" {

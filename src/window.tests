@@ -1,6 +1,6 @@
 // Hunts that are given --good or --bad.
 import random
-import server/scenarios { run_command }
+import server/scenarios { run_command, write_file }
 import ./evidence { Policy }
 import ./hunt { Hunt }
 import ./main { expect_report, with_tool }
@@ -173,6 +173,34 @@ test "every free worker goes beyond an unusable edge, and both sides share them"
   text = "0-49 pass 1s\n50 unusable 1s\n51 unusable {high_cost}\n52-99 fail 1s"
   second_round = hunt_in(text, 4, good_and_bad(50, 51)).history.filter(it => it.trial.started == 1s)
   expect second_round.map(record => record.trial.build).sorted() == started
+}
+
+test "one worker takes the two sides of an unusable window in turn" with scenarios {
+  with_tool(() => {
+    write_file("series.txt", "1-7 pass 1m\n8-12 unusable 30s\n13-20 fail 2m\n")
+    options = "--timeline --workers 1 --good 10 --bad 11 series.txt"
+    expect_report(options, "", exit_code: 1, report: """
+      No culprit: the first bad build is one of 8 to 13. All but the last are unusable.
+      Waited: 5m30s, with 1 worker.
+      Wasted: 2m30s of 5m30s of effort (45%).
+
+                 trials  effort
+      useful          2    3m0s
+      redundant       0      0s
+      canceled        0      0s
+      unusable        5   2m30s
+
+      start    end  worker  build  result
+         0s    30s       1     10  unusable
+        30s   1m0s       1     11  unusable
+       1m0s  1m30s       1      9  unusable
+      1m30s   2m0s       1     12  unusable
+       2m0s  2m30s       1      8  unusable
+      2m30s  4m30s       1     13  failed
+      4m30s  5m30s       1      7  passed
+
+      """)
+  })
 }
 
 test "a build beyond the edge is tried afresh if an overturned answer brings it back" {
