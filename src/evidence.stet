@@ -31,22 +31,18 @@ pub fn Bounds.overlap(self, other: Bounds) -> Bounds {
 // said to be bad. Those two aren't results, so no verdict rests on them.
 pub data Policy { times: Times = 1, trust: Trust = :pass, window: Bounds = Bounds {} }
 
-// The test is taken to be *often wrong* once this many builds have been overturned. With fewer, the
-// repeats that `is_doubt_shaky` asks for were seen to cost more time than they saved.
-const many_overturned = 16
-
 // The suspects are the builds after `last_pass`, up to and including `first_failure`.
 pub type Evidence {
   pub readonly size: Size,
   pub readonly policy: Policy,
-  pub readonly passes: List<Int> = [],    // The builds that count as passed, in ascending order.
-  pub readonly failures: List<Int> = [],  // The builds that count as failed.
-  pub readonly flaky: Set<Int> = Set(),   // The builds that gave both results.
-  pub readonly first_failure: Int,        // This is `size` if no build has failed.
-  pub readonly last_pass: Int = -1,       // The last one before `first_failure`, or else -1.
+  pub readonly passes: List<Int> = [],      // The builds that count as passed, in ascending order.
+  pub readonly failures: List<Int> = [],    // The builds that count as failed.
+  pub readonly flaky: Set<Int> = Set(),     // The builds that gave both results.
+  pub readonly first_failure: Int,          // This is `size` if no build has failed.
+  pub readonly last_pass: Int = -1,         // The last one before `first_failure`, or else -1.
+  pub readonly most_to_overturn: Size = 0,  // The most answers that any flaky build gave.
   found_unusable: Ascending = Ascending(),
   answers: Map<Int, Size> = Map(),  // How many times each build has passed or failed.
-  most_to_overturn: Size = 0,       // The most answers that any flaky build gave.
 }
   claim -1 <= @last_pass < @first_failure <= @size
   claim @first_failure == @size or @failures.has(@first_failure)
@@ -226,22 +222,6 @@ pub fn Evidence.is_inside(self, build: Int) -> Bool {
 pub fn Evidence.unconfirmed(self) -> Int? {
   build = try @doubted()
   if @answers_of(build) < @policy.times { build } else { none }
-}
-
-// Says whether a later build's pass contradicts the doubted one.
-pub fn Evidence.is_doubt_contradicted(self) -> Bool {
-  claim result == (@policy.trust is :pass and not @contradictions().is_empty())
-
-  @policy.trust is :pass and @passes.last() is some(latest) and latest > @first_failure
-}
-
-// Says whether the test is often wrong, and the doubted build has given fewer answers than it took
-// to overturn another. New trials would then be likely to narrow the wrong range, and their own
-// wrong answers would have to be overturned one by one.
-pub fn Evidence.is_doubt_shaky(self) -> Bool {
-  @flaky.size >= many_overturned
-    and @unconfirmed() is some(build)
-    and @answers_of(build) < @most_to_overturn
 }
 
 // Returns the builds that passed although `first_failure` came no later.

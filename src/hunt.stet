@@ -2,6 +2,7 @@
 // and report each trial's end to `finish`, which cancels and deals out the others.
 import ./evidence { Bounds, Evidence, Outcome, Policy }
 import ./planner { Planner }
+import ./repeats
 import ./roster { Job, Roster, Trial }
 import ./series { Series }
 import ./window { Outside }
@@ -170,47 +171,18 @@ fn deal(
   }
 
   now = roster.now
-  var idle = List<Int>(), running = List<Int>(), repeat = roster.evidence.unconfirmed()
-  for worker, job in roster.jobs {
-    invariant idle.size == worker or roster.jobs.any(held => held is :running(_))
-    invariant idle.size < worker or repeat == roster.evidence.unconfirmed()
-    invariant idle.size <= worker
-
-    match job {
-      :idle => idle.push(worker)
-      :running(trial) if trial.due > now => {
-        if trial.build == repeat { repeat = none } else { running.push(trial.build) }
-      }
-      :running(_) | :canceled(_) => return
-    }
-  }
-
-  // A repeat gets a worker that's left over, and one is left for it if a pass contradicts it. All
-  // are left while the doubted build is shaky.
-  reserved = if roster.evidence.is_doubt_shaky() {
-    idle.size
-  } else if repeat is not none and roster.evidence.is_doubt_contradicted() {
-    1
-  } else {
-    0
-  }
-
+  survey = roster.survey() else return
   is_confined = can_narrow(series, roster.evidence, roster.evidence.in_window(), edit spent)
-  count = idle.size - reserved
-  var builds: List<Int> = if is_confined or not outside.is_needed(roster.evidence.range()) {
-    bounds = if is_confined { roster.evidence.in_window() } else { roster.evidence.range() }
+  builds = repeats.share_workers(series, roster, survey, count => {
+    if is_confined or not outside.is_needed(roster.evidence.range()) {
+      bounds = if is_confined { roster.evidence.in_window() } else { roster.evidence.range() }
 
-    // allow(slow-guard): it looks at each running trial once, which planning does anyway.
-    planner.choose(series, roster.evidence, bounds, running, count)
-  } else {
-    outside.choose(series, roster.evidence, running, count)
-  }
-
-  if repeat is some(build) and builds.size < idle.size {
-    if reserved > 0 or not could_hold_up(series, outside, roster, build, builds) {
-      builds.push(build)
+      // allow(slow-guard): it looks at each running trial once, which planning does anyway.
+      planner.choose(series, roster.evidence, bounds, survey.running, count)
+    } else {
+      outside.choose(series, roster.evidence, survey.running, count)
     }
-  }
+  })
 
   prove not builds.is_empty()
     or roster.evidence.unconfirmed() is none
@@ -224,44 +196,16 @@ fn deal(
     }
 
     earlier_answers = roster.evidence.answers_of(build)
-    cost = cost_of(series, build)
+    cost = series.trial_time(build)
 
     // allow(slow-guard): it checks that no other worker has the build, and workers are few.
-    roster.start(idle[at], Trial { build, started: now, due: now + cost, earlier_answers })
+    roster.start(survey.idle[at], Trial { build, started: now, due: now + cost, earlier_answers })
   }
 
   if roster.jobs.all(job => job is :idle)
       and can_narrow(series, roster.evidence, roster.evidence.range(), edit spent) {
     panic("the planner only stops when no build could narrow the range")
   }
-}
-
-fn cost_of(series: Series, build: Int) -> Duration {
-  series.cost(build) else panic("only builds that can be tested are chosen")
-}
-
-// A worker may be spare only because the hunt is kept to its window and edges. If an edge proves
-// unusable, the builds beyond it need every worker. Says whether a repeat could still be running
-// then.
-fn could_hold_up(
-  series: Series,
-  outside: Outside,
-  roster: Roster,
-  repeat: Int,
-  starting: [Int],
-) -> Bool {
-  claim if starting.is_empty() and roster.jobs.all(job => job is not :running(_)) { not result }
-
-  edge = outside.edge_with_more_beyond(series, roster.evidence) else return false
-  var times_left = starting.map(build => (build, cost_of(series, build)))
-  for job in roster.jobs {
-    if job is :running(trial) { times_left.push((trial.build, trial.due - roster.now)) }
-  }
-
-  // An edge that hasn't begun has to wait for the trials in the window.
-  busy_for = times_left.map(((_, left)) => left).max() else return false
-  edge_left = times_left.first_where(((build, _)) => build == edge).map(((_, left)) => left)
-  cost_of(series, repeat) > (edge_left else (busy_for + cost_of(series, edge)))
 }
 
 // Says whether a build within `bounds` could still give an answer. It looks between each unusable

@@ -69,6 +69,30 @@ pub spec fn Roster.has_cleared(self, build: Int) -> Bool {
   }
 }
 
+// What the workers are doing. `running` has the builds that they're testing, apart from any repeat.
+pub data Survey { idle: List<Int> = [], running: List<Int> = [], is_repeating: Bool = false }
+
+// Returns none if a worker is about to report, because its trial is due or canceled.
+pub fn Roster.survey(self) -> Survey? {
+  var survey = Survey {}
+  repeat = @evidence.unconfirmed()
+  for worker, job in @jobs {
+    match job {
+      :idle => survey.idle.push(worker)
+      :running(trial) if trial.due > @now => {
+        if trial.build == repeat {
+          survey.is_repeating = true
+        } else {
+          survey.running.push(trial.build)
+        }
+      }
+      :running(_) | :canceled(_) => return none
+    }
+  }
+
+  survey
+}
+
 pub fn Roster.start(edit self, worker: Int, trial: Trial) {
   require 0 <= worker < @jobs.size and @jobs[worker] is :idle
   require @evidence.last_pass < trial.build < @evidence.first_failure

@@ -57,3 +57,19 @@ test "a repeat of the last pass goes on until a later build passes" {
   roster.finish(2, :passed, 8s)
   expect roster.jobs[0] == :canceled(repeat)
 }
+
+test "a survey sets a repeat apart from the other trials" {
+  var roster = Roster(10, 3, Policy { times: 2 })
+  for worker, build in [2, 5] { roster.start(worker, trial_of(build)) }
+  roster.finish(1, :failed, 1s)
+  expect roster.survey() == Survey { idle: [1, 2], running: [2] }
+  roster.start(1, Trial { build: 5, started: 1s, due: 2s, earlier_answers: 1 })
+  expect roster.survey() == Survey { idle: [2], running: [2], is_repeating: true }
+}
+
+test "there's no survey while a trial is due or being stopped" {
+  var roster = busy_roster()
+  (outcome, now) = each((Outcome.unusable, 2s), (Outcome.failed, 1s))
+  roster.finish(1, outcome, now)
+  expect roster.survey() is none
+}

@@ -204,6 +204,11 @@ pub simd fn Series.cost(self, build: Int) -> Cost? {
   @lowest_cost(build, build)
 }
 
+// Returns the cost of a build that has been chosen for a trial.
+pub fn Series.trial_time(self, build: Int) -> Duration {
+  @cost(build) else panic("only builds that can be tested are chosen")
+}
+
 // Returns the lowest cost of the builds in `first..=last`, or none if none of them can be tested.
 pub inline fn Series.lowest_cost(self, first: Int, last: Int) -> Cost? {
   claim every build in first..=last { micros_of(result) <= micros_of(@given_cost(build)) }

@@ -6,26 +6,27 @@ import ./evidence { Bounds, Evidence }
 import ./series { Series }
 
 // The builds from one that the user named outward, by a `step` of 1 or -1.
-type Side {
-  start: Int,
-  step: Int,
-  // The builds before `next` are to skip, unusable or in `reached`, which has the nearest first.
-  // So a long unusable run is only looked through once.
-  next: Int,
-  reached: List<Int> = [],
+data Side { start: Int, step: Int }
+
+fn sides_of(window: Bounds) -> [Side; 2] {
+  [Side { start: window.low, step: -1 }, Side { start: window.high, step: 1 }]
 }
 
-pub type Outside { sides: List<Side> }
+// How far the hunt has got along a side. The builds before `next` are to skip, unusable or in
+// `reached`, which has the nearest first. So a long unusable run is only looked through once.
+type Walk { side: Side, next: Int, reached: List<Int> = [] }
+
+pub type Outside { walks: List<Walk> }
 
 pub fn Outside.new(window: Bounds) -> Outside {
-  below = Side { start: window.low, step: -1, next: window.low }
-  above = Side { start: window.high, step: 1, next: window.high }
-  Outside { sides: [below, above] }
+  Outside { walks: sides_of(window).map(side => Walk { side, next: side.start }) }
 }
 
 // Says whether the range holds the good or the bad build. Once a result disagrees with either, the
 // range lies wholly beyond it, and holds neither.
-pub fn Outside.is_needed(self, range: Bounds) -> Bool { @sides.any(side => range.has(side.start)) }
+pub fn Outside.is_needed(self, range: Bounds) -> Bool {
+  @walks.any(walk => range.has(walk.side.start))
+}
 
 // Returns up to `count` builds that nobody is testing. The edges come first, and then the nearest
 // builds beyond an edge that has proved unusable.
@@ -37,12 +38,13 @@ pub fn Outside.choose(
   count: Int,
 ) -> List<Int> {
   var by_distance = List<(Int, Int)>()
-  for edit side in @sides {
+  for edit walk in @walks {
+    side = walk.side
     if not evidence.range().has(side.start) { continue }
     if side.open_edge(series, evidence) is some(edge) {
       if not running.has(edge) { by_distance.push((0, edge)) }
     } else {
-      for build in side.nearest_free(series, evidence, running, count) {
+      for build in walk.nearest_free(series, evidence, running, count) {
         by_distance.push(((build - side.start).abs(), build))
       }
     }
@@ -52,8 +54,8 @@ pub fn Outside.choose(
 }
 
 // Returns an edge that has yet to answer, if the range has builds to try beyond it.
-pub fn Outside.edge_with_more_beyond(self, series: Series, evidence: Evidence) -> Int? {
-  for side in @sides {
+pub fn edge_with_more_beyond(series: Series, evidence: Evidence) -> Int? {
+  for side in sides_of(evidence.policy.window) {
     edge = side.open_edge(series, evidence) else continue
     if side.nearest_to_test(series, evidence.range(), edge + side.step) is not none { return edge }
   }
@@ -69,7 +71,7 @@ fn Side.open_edge(self, series: Series, evidence: Evidence) -> Int? {
 
 // Returns the nearest builds that could narrow the range and that nobody is testing. There are at
 // least `count`, unless there are no more.
-fn Side.nearest_free(
+fn Walk.nearest_free(
   edit self,
   series: Series,
   evidence: Evidence,
@@ -79,8 +81,8 @@ fn Side.nearest_free(
   range = evidence.range()
   @reached.retain(build => not evidence.is_unusable(build))
   var free = @reached.filter(build => range.has(build) and not running.has(build))
-  while free.size < count and @nearest_to_test(series, range, @next) is some(build) {
-    @next = build + @step
+  while free.size < count and @side.nearest_to_test(series, range, @next) is some(build) {
+    @next = build + @side.step
     if evidence.is_unusable(build) { continue }
     @reached.push(build)
     if not running.has(build) { free.push(build) }
