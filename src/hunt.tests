@@ -7,18 +7,6 @@ import ./samples { Sketch, Sketches }
 import ./scenario { Scenario }
 import ./setup { Setup, hunt_in }
 
-test "the range can be narrowed until its last untried build has an answer" {
-  series = scenario.parse("0-2 pass 1s\n3-4 skip\n5-9 fail 1s").series
-  var evidence = Evidence(series.size), spent = Spent {}
-  for build in [0, 2, 6, 9] { evidence.record(build, :unusable) }
-  evidence.record(1, :passed)
-  evidence.record(7, :failed)
-  expect can_narrow(series.value, evidence, evidence.range(), edit spent)
-
-  evidence.record(5, each(Outcome.all))
-  expect not can_narrow(series.value, evidence, evidence.range(), edit spent)
-}
-
 test "a worker that's slow to stop doesn't get another build tested over again" {
   var hunt = Hunt(scenario.parse("0 pass 10m\n1 fail 61s\n2 pass 60s\n3 fail 10m").series, 4)
   expect hunt.roster.jobs.map(job => job.build()) == [0, 1, 2, 3]

@@ -1,8 +1,9 @@
 // Puts a finished hunt into words.
 import time
 import unicode
+import ./dealer { has_tried_all }
 import ./evidence { Evidence, Policy }
-import ./hunt { Hunt, Record, has_tried_all }
+import ./hunt { Hunt, Record }
 import ./series { Series }
 
 // What a trial was good for. All but the first are waste.

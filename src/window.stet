@@ -22,12 +22,6 @@ pub fn Outside.new(window: Bounds) -> Outside {
   Outside { walks: sides_of(window).map(side => Walk { side, next: side.start }) }
 }
 
-// Says whether the range holds the good or the bad build. Once a result disagrees with either, the
-// range lies wholly beyond it, and holds neither.
-pub fn Outside.is_needed(self, range: Bounds) -> Bool {
-  @walks.any(walk => range.has(walk.side.start))
-}
-
 // Returns up to `count` builds that nobody is testing. The edges come first, and then the nearest
 // builds beyond an edge that has proved unusable.
 pub fn Outside.choose(
