@@ -15,8 +15,8 @@ const max_bytes = 64 * capacity
 const lanes = 16
 type Count = Int where 0 <= it <= capacity
 
-// A line is read from this many of its first bytes, and as many of its last.
-const edge = 16
+// A line is read from two *snippets* of this many bytes, one at its start and one at its end.
+const snippet = 16
 
 // Newlines are found a block at a time. The first few in each are noted without a branch, even if
 // they aren't there, which takes some room past the last line.
@@ -25,8 +25,8 @@ const usual_lines = 4
 const room = capacity + usual_lines + 1
 
 // How much text there has to be before and after the start of a batch.
-pub const lookbehind = edge
-pub const lookahead = block + 1 + edge
+pub const lookbehind = snippet
+pub const lookahead = block + 1 + snippet
 
 const unread: u32 = 0  // No cost is zero, so these `millis` mark a line that wasn't read.
 
@@ -38,8 +38,8 @@ pub type Batch {
   pub readonly outcomes: [u32; capacity] = [0; capacity],  // Positions in `Outcome.all`.
   // Where each line starts, and the bytes just after and just before that.
   starts: [u32; room] = [0; room],
-  heads: [u8; room * edge] = [0; room * edge],
-  tails: [u8; room * edge] = [0; room * edge],
+  heads: [u8; room * snippet] = [0; room * snippet],
+  tails: [u8; room * snippet] = [0; room * snippet],
   // Costs in seconds are quicker to read, so that's tried until it first leaves a line unread.
   has_other_lines: Bool = false,
 }
@@ -187,11 +187,11 @@ inline fn Batch.note_next(edit self, line: Int, text: [u8], at: Size, edit newli
 inline fn Batch.note_start(edit self, line: Int, text: [u8], start: Int) {
   claim 0 <= line < room and @starts == (old @starts).with_item_at(line, u32(start - lookbehind))
   claim has_head(text, start, @heads, line)
-  claim every earlier in 0..line * edge { @heads[earlier] == (old @heads)[earlier] }
+  claim every earlier in 0..line * snippet { @heads[earlier] == (old @heads)[earlier] }
 
   @starts[line] = u32(start - lookbehind)
-  @tails[line * edge..(line + 1) * edge].copy_from(text[start - edge..start])
-  @heads[line * edge..(line + 1) * edge].copy_from(text[start..start + edge])
+  @tails[line * snippet..(line + 1) * snippet].copy_from(text[start - snippet..start])
+  @heads[line * snippet..(line + 1) * snippet].copy_from(text[start..start + snippet])
 }
 
 simd fn Batch.read_lines_in_seconds(edit self) -> Bool {
@@ -215,7 +215,7 @@ inline fn Batch.read_lines(edit self, read_cost: fn(Backward) -> CostText) -> Bo
   for line in 0..(@size + lanes - 1) / lanes * lanes {
     invariant @has_read_heads(line)  // Each pass only writes its own line.
 
-    at = line * edge
+    at = line * snippet
     head = read_head(
       @heads.load_le32(at),
       @heads.load_le32(at + 4),

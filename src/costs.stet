@@ -14,7 +14,7 @@ pub type CostList = seconds(List<u16>) | millis(List<u32>) | micros(List<Int>)
 // Claims speak of costs in microseconds, whatever width they're stored in.
 pub spec fn micros_of(cost: Cost?) -> Int { cost?.micros() else no_micros }
 
-pub spec fn cost_of(micros: Int) -> Cost? {
+pub spec fn cost_from_micros(micros: Int) -> Cost? {
   if 0 < micros < no_micros { Cost.of(micros * 1us) } else { none }
 }
 
@@ -138,7 +138,7 @@ pub fn Costs.new(take list: CostList) -> Costs {
 pub inline fn Costs.lowest(self, first: Int, last: Int) -> Cost? {
   claim 0 <= first <= last < @in_micros().size
   claim every at in first..=last { micros_of(result) <= @in_micros()[at] }
-  claim any at in first..=last { result == cost_of(@in_micros()[at]) }
+  claim any at in first..=last { result == cost_from_micros(@in_micros()[at]) }
 
   match self {
     :seconds(minima) => from_units(minima.least(first, last), 1s, no_seconds)

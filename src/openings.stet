@@ -3,10 +3,10 @@
 // Unusable builds come in runs, as when nothing compiled for a week. So a build near one is likely
 // to be unusable too, and a build between two is likelier still.
 //
-// But a few heavy builds may hold nearly all the doubt, and are quick to go through. So between two
-// unusable builds, distance goes by weight wherever that makes it longer.
+// But a few heavy builds may hold nearly all the suspicion, and are quick to go through. So between
+// two unusable builds, distance goes by weight wherever that makes it longer.
 import sorted { SortedSet }
-import ./doubt { Mark }
+import ./suspicion { Mark }
 import ./evidence { Bounds, Evidence }
 import ./series { Series }
 
@@ -33,7 +33,7 @@ pub type Opening {
 // tested. Each is kept as (-length, first, last), so the longest come first, and then the earliest.
 pub type Inner {
   range: Bounds = Bounds { high: 0 },
-  heavy_doubt: F64 = 0.0,  // What a build has to exceed to be heavy.
+  heavy_suspicion: F64 = 0.0,  // What a build has to exceed to be heavy.
   by_length: SortedSet<(Int, Int, Int)> = SortedSet(),
 }
 
@@ -56,9 +56,9 @@ pub fn Inner.split_at(edit self, series: Series, evidence: Evidence, build: Int)
 
 // Measures the openings afresh, since what's heavy depends on the range.
 fn Inner.move_to(edit self, series: Series, range: Bounds, unusable: [Int]) {
-  in_all = doubt.between(Mark(series, range.low), Mark(series, range.high - 1))
+  in_all = suspicion.between(Mark(series, range.low), Mark(series, range.high - 1))
   @range = range
-  @heavy_doubt = heavy_factor * in_all / F64(range.high - range.low - 1)
+  @heavy_suspicion = heavy_factor * in_all / F64(range.high - range.low - 1)
   @by_length.clear()
   for at in 1..unusable.size { @add(series, unusable[at - 1] + 1, unusable[at] - 1) }
 }
@@ -70,8 +70,9 @@ fn Inner.add(edit self, series: Series, first: Int, last: Int) {
 // An opening's *length* is its number of builds. If they're heavy on average, it's the number of
 // barely heavy builds that would weigh as much.
 fn Inner.entry(self, series: Series, first: Int, last: Int) -> (Int, Int, Int) {
-  held = doubt.between(Mark.inside(series, first - 1), Mark.inside(series, last))
-  by_weight = (held / @heavy_doubt).to_int() else panic("the range holds the opening's doubt")
+  held = suspicion.between(Mark.inside(series, first - 1), Mark.inside(series, last))
+  by_weight =
+    (held / @heavy_suspicion).to_int() else panic("the range holds the opening's suspicion")
   (-max(last - first + 1, by_weight), first, last)
 }
 

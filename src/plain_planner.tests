@@ -6,7 +6,7 @@ import ./roster { Job, Roster, Trial }
 
 // A build of weight 0 can still be the culprit, so every build gets this much more. Even in the
 // longest series, that adds up to less than one unit of weight.
-const least_doubt = F64(2).powi(-60)
+const least_suspicion = F64(2).powi(-60)
 
 // The boundary just after a build. Testing that build tells which side of it the breakage is on.
 type Mark { build: Int, weight_so_far: i128 }
@@ -31,10 +31,10 @@ fn weight_through(series: Series, build: Int) -> i128 {
 
 // Subtracts in integers, so that light builds aren't rounded away after heavy ones.
 fn between(from: Mark, to: Mark) -> F64 {
-  F64(to.weight_so_far - from.weight_so_far) + least_doubt * F64(to.build - from.build)
+  F64(to.weight_so_far - from.weight_so_far) + least_suspicion * F64(to.build - from.build)
 }
 
-// Returns the build whose mark is nearest to `share` of the way from `from` to `to`, by doubt.
+// Returns the build whose mark is nearest to `share` of the way from `from` to `to`, by suspicion.
 fn quantile(series: Series, from: Mark, to: Mark, share: F64) -> Int {
   require to.build - from.build >= 2
 
@@ -61,7 +61,7 @@ fn best_gain(from: Mark, first: Mark, last: Mark, to: Mark) -> F64 {
   gain(half, half)
 }
 
-// The entropy of an answer that separates these two amounts of doubt, times their sum.
+// The entropy of an answer that separates these two amounts of suspicion, times their sum.
 fn gain(left: F64, right: F64) -> F64 {
   left * (right / left).log1p() + right * (left / right).log1p()
 }
@@ -347,7 +347,7 @@ fn next_builds(
   if fresh.size == count { return fresh }
 
   // The repeat has to be over by the time that the hunt could go on past an edge.
-  dues = trials_held.map(trial => trial.due) + fresh.map(build => now + cost_of(series, build))
+  dues = trials_held.map(trial => trial.due) + fresh.map(build => now + trial_time(series, build))
   for edge in edges_of(series, evidence) {
     (first, last) = if edge < doubted {
       (evidence.last_pass + 1, edge - 1)
@@ -359,16 +359,16 @@ fn next_builds(
     answer_due = if (held + fresh).find(edge) is some(at) {
       dues[at]
     } else {
-      (dues.max() else now) + cost_of(series, edge)
+      (dues.max() else now) + trial_time(series, edge)
     }
 
-    if now + cost_of(series, doubted) > answer_due { return fresh }
+    if now + trial_time(series, doubted) > answer_due { return fresh }
   }
 
   fresh + [doubted]
 }
 
-fn cost_of(series: Series, build: Int) -> Duration {
+fn trial_time(series: Series, build: Int) -> Duration {
   series.cost(build) else panic("a skipped build was chosen")
 }
 
@@ -389,7 +389,7 @@ pub fn trials(scenario: Scenario, workers: Size, policy: Policy) -> List<Trial> 
         workers - held.size,
       ) {
         idle = roster.jobs.find(:idle) else panic("too many builds were chosen")
-        cost = cost_of(scenario.series, build)
+        cost = trial_time(scenario.series, build)
         earlier_answers = answered.count(other => other == build)
         roster.start(idle, Trial { build, started: now, due: now + cost, earlier_answers })
       }

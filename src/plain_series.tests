@@ -53,7 +53,7 @@ pub fn Series.stretch_of(self, build: Int) -> Int {
 }
 
 // Returns the first and last builds of every stretch.
-pub fn Series.edges(self) -> List<Int> {
+pub fn Series.stretch_ends(self) -> List<Int> {
   (@starts + @starts[1..].map(start => start - 1) + [@size - 1]).sorted()
 }
 

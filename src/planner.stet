@@ -1,9 +1,9 @@
 // Chooses the builds to test next.
 //
 // Trials *cut* the suspects into gaps. The planner first pencils in new cuts at even shares of the
-// doubt, around the trials that are running. Then it lifts each new cut in turn, and puts it down
-// on the testable build where it's worth most, given all the others.
-import ./doubt { Mark }
+// suspicion, around the trials that are running. Then it lifts each new cut in turn, and puts it
+// down on the testable build where it's worth most, given all the others.
+import ./suspicion { Mark }
 import ./evidence { Bounds, Evidence }
 import ./openings { Inner, Opening }
 import ./search { Search, Site }
@@ -93,7 +93,9 @@ fn Planner.even_shares(edit self, series: Series, count: Int) -> List<Int> {
   var builds = List<Int>()
   for gap, share in @shares {
     for part in 1..share.parts {
-      builds.push(doubt.quantile(series, @cuts[gap], @cuts[gap + 1], F64(part) / F64(share.parts)))
+      builds.push(
+        suspicion.quantile(series, @cuts[gap], @cuts[gap + 1], F64(part) / F64(share.parts))
+      )
     }
   }
 
@@ -105,11 +107,11 @@ fn Planner.share_of(self, gap: Int, parts: Int) -> Share {
   if parts >= to.build - from.build { return Share { parts, gain: 0.0 } }
   Share {
     parts,
-    gain: doubt.between(from, to) * (usual_gains.get(parts - 1) else gain_from(parts)),
+    gain: suspicion.between(from, to) * (usual_gains.get(parts - 1) else gain_from(parts)),
   }
 }
 
-// What one more part gains, for each unit of doubt.
+// What one more part gains, for each unit of suspicion.
 fn gain_from(parts: Int) -> F64 { (1.0 / F64(parts)).log1p() }
 
 const usual_gains: List<F64> = List.filled_by(8, index => gain_from(index + 1))

@@ -66,7 +66,7 @@ test "a cheap build is preferred, unless it would tell too little" {
   expect choices("0 pass 5s\n1-98 pass 10s", 1) == [49]
 }
 
-test "a slow stretch is approached from its edges" {
+test "a slow stretch is approached from its ends" {
   expect choices("0-39 pass 1s\n40-59 pass 1h\n60-98 pass 1s", 2)
     .all(build => build < 40 or build > 59)
 }

@@ -6,7 +6,7 @@ import ./evidence { Outcome, Trust }
 
 pub type Costs = equal | seconds | minutes | millis | micros | days | mixed
 pub type Weights = unstated | zero | small | thousands | huge | rarely_huge
-pub type Numbers = consecutive | long | gaps | ranges
+pub type Numbers = consecutive | long | gaps | stretches
 
 pub data Style { costs: Costs, weights: Weights, numbers: Numbers, is_flaky: Bool, has_lists: Bool }
 
@@ -37,7 +37,7 @@ pub fn series_text(style: Style, lines: Int, seed: Int) -> Text {
   var text = "", number = if style.numbers is :long { 10.pow(rng.between(4, 16)) - 50 } else { 1 }
   for line, word in words {
     text.add("{number}")
-    if style.numbers is :ranges and rng.below(4) == 0 {
+    if style.numbers is :stretches and rng.below(4) == 0 {
       number += rng.below(if word == "unusable" { 4 } else { 1000 })
       text.add("-{number}")
     }
@@ -52,7 +52,7 @@ pub fn series_text(style: Style, lines: Int, seed: Int) -> Text {
 
     if word != "skip" { text.add(" {cost(edit rng, style.costs)}") }
     text.add("{weight(edit rng, style.weights)}\n")
-    number += if style.numbers is :gaps | :ranges { rng.between(1, 2) } else { 1 }
+    number += if style.numbers is :gaps | :stretches { rng.between(1, 2) } else { 1 }
   }
 
   text
@@ -92,12 +92,12 @@ type Few = Int where 0 <= it <= 5
 type Later = List<Bool> where it.size <= 4
 
 // Builds that are alike, whose numbers start `gap` after the last. They take a line each, or else
-// share one as a range.
+// share one.
 pub data Sketch {
   kind: Kind,
   gap: Few,
   extra_builds: Few,
-  is_range: Bool,
+  shares_line: Bool,
   extra_seconds: Few,
   weight: u8,
   later_passes: Later,  // Whether each answer after the first is a pass.
@@ -132,7 +132,7 @@ pub fn often_wrong(before: [Sketch], after: [Sketch], trust: Trust) -> Sample {
     kind: :ordinary,
     gap: 0,
     extra_builds: 5,
-    is_range: true,
+    shares_line: true,
     extra_seconds: 1,
     weight: 100,
     later_passes: [],
@@ -165,9 +165,9 @@ fn Sample.add(edit self, sketch: Sketch, usual: Outcome, opposite: Outcome) {
 
   first = (@builds.last()?.number else -1) + 1 + sketch.gap
   last = first + sketch.extra_builds
-  if sketch.is_range { @text.add("{first}-{last} {words}\n") }
+  if sketch.shares_line { @text.add("{first}-{last} {words}\n") }
   for number in first..=last {
-    if not sketch.is_range { @text.add("{number} {words}\n") }
+    if not sketch.shares_line { @text.add("{number} {words}\n") }
     @builds.push(Build { number, outcomes, cost })
   }
 }

@@ -11,7 +11,7 @@ import ./series { Draft, Series, Stretch }
 
 pub type Answer = Outcome where it is not :unusable
 
-// What each build on a line gives when it's tested, in order. The last of them repeats.
+// What each build on a line gives when it's tested, in order. The last is given from then on.
 pub data Results { first: Outcome, later: List<Answer> = [] }
 
 pub spec fn Results.after(self, answers: Int) -> Outcome {

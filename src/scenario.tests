@@ -16,7 +16,7 @@ test "every kind of line is read" {
     == [:passed, :passed, :passed, :unusable, :unusable, :unusable, :failed]
 }
 
-test "each build's answers follow its line's list, whose last word repeats" {
+test "each build's answers follow its line's list, and then keep to its last word" {
   scenario = parse("1 pass 1s\n7-8 fail,pass,fail,pass 5m 3\n9 fail 1s")
   build = each(1, 2)
   expect [0, 1, 2, 3, 4, 99].map(answers => scenario.outcome(build, answers))
@@ -66,7 +66,7 @@ expect parse("# nothing yet\n") fails :no_builds
 fn expect_same(fast: Scenario, plain: plain_series.Scenario) {
   size = plain.series.size
   expect fast.series.size == size
-  for build in plain.series.edges() {
+  for build in plain.series.stretch_ends() {
     for answers in 0..4 {
       expect fast.outcome(build, answers) == plain.outcome(build, answers)
     }

@@ -3,7 +3,7 @@
 //
 // Worths are slow to work out, and are only ever compared. So each gets quick bounds, and is only
 // worked out when those can't settle a comparison.
-import ./doubt { Mark }
+import ./suspicion { Mark }
 import ./openings { Opening }
 import ./series { Series }
 
@@ -14,15 +14,15 @@ const worthwhile = 1.01
 pub data Site { opening: Opening, from: Mark, to: Mark }
 
 inline fn Site.before(self, series: Series, build: Int) -> F64 {
-  doubt.between(@from, Mark.inside(series, build))
+  suspicion.between(@from, Mark.inside(series, build))
 }
 
 inline fn Site.after(self, series: Series, build: Int) -> F64 {
-  doubt.between(Mark.inside(series, build), @to)
+  suspicion.between(Mark.inside(series, build), @to)
 }
 
-// The builds in `first..=last`. `before` is the site's doubt up to the first one's mark, and
-// `after` is its doubt from the last one's.
+// The builds in `first..=last`. `before` is the site's suspicion up to the first one's mark, and
+// `after` is its suspicion from the last one's.
 data Span { first: Size, last: Size, before: F64, after: F64 }
 
 // A span, and bounds on the most that a trial in it could be worth. All bounds are in one unit, but
@@ -41,7 +41,7 @@ pub simd fn Search.visit(edit self, series: Series, site: Site) {
   last = min(site.opening.last, site.to.build - 1)
   if first > last { return }
 
-  scale = 2.0 / doubt.between(site.from, site.to)
+  scale = 2.0 / suspicion.between(site.from, site.to)
   span = Span { first, last, before: site.before(series, first), after: site.after(series, last) }
   if @consider(series, site, scale, span) is some(all) { @explore(series, site, scale, all) }
 }
@@ -99,15 +99,15 @@ inline fn beats(
 
 simd fn worth(series: Series, site: Site, first: Int, last: Int) -> F64 {
   cost = series.lowest_cost(first, last) else panic("a prospect has a build that can be tested")
-  gain = doubt.best_gain(site.from, Mark(series, first), Mark(series, last), site.to)
+  gain = suspicion.best_gain(site.from, Mark(series, first), Mark(series, last), site.to)
   gain * site.opening.best_chance(first, last) / cost.float_seconds()
 }
 
-// Returns none if no build in the span can be tested. `scale` is 2 over the site's doubt.
+// Returns none if no build in the span can be tested. `scale` is 2 over the site's suspicion.
 inline fn appraise(series: Series, site: Site, scale: F64, span: Span) -> Prospect? {
   Span { first, last, before, after } = span
   cost = try series.lowest_cost(first, last)
-  (low, high) = doubt.entropy_bounds(larger(larger(before, after) * scale - 1.0, 0.0))
+  (low, high) = suspicion.entropy_bounds(larger(larger(before, after) * scale - 1.0, 0.0))
   (chances, out_of) = site.opening.best_odds(first, last)
   rate = chances / (out_of * scale * F64(cost.micros()))
   Prospect { span, low: low * rate, high: high * rate }

@@ -40,15 +40,15 @@ pub spec fn are_rising(stretches: [Stretch]) -> Bool {
 // A build whose number doesn't follow on from the one before it.
 data Jump { build: Int, number: Int }
 
-// A stretch of several builds. All but its first are *repeats*.
-data Range { first: Int, last: Int, stretch: Int, weight: Size, earlier_repeats_weight: i128 }
+// A stretch of several builds. All but its first are *extras*.
+data LongStretch { first: Int, last: Int, stretch: Int, weight: Size, earlier_extras_weight: i128 }
 
-// In these two, `build` is in this range, or after it and before the next.
-fn Range.stretch_of(self, build: Int) -> Int { @stretch + max(build - @last, 0) }
+// In these two, `build` is in this stretch, or after it and before the next long one.
+fn LongStretch.stretch_of(self, build: Int) -> Int { @stretch + max(build - @last, 0) }
 
-// Returns the weight of all the repeats up to `build`.
-fn Range.repeats_weight(self, build: Int) -> i128 {
-  @earlier_repeats_weight + i128(min(build, @last) - @first) * @weight
+// Returns the weight of all the extras up to `build`.
+fn LongStretch.extras_weight(self, build: Int) -> i128 {
+  @earlier_extras_weight + i128(min(build, @last) - @first) * @weight
 }
 
 // A series that's still being read.
@@ -60,10 +60,11 @@ pub type Draft {
   costs: CostList,
   weights: Totals,
   jumps: List<Jump> = [],
-  ranges: List<Range> = [],
+  long_stretches: List<LongStretch> = [],
 }
   claim @size == builds_of(@stretches).size and @stretch_count == @stretches.size
-  claim jumps_fit(@jumps, builds_of(@stretches)) and ranges_fit(@ranges, builds_of(@stretches))
+  claim jumps_fit(@jumps, builds_of(@stretches))
+    and long_stretches_fit(@long_stretches, builds_of(@stretches))
   claim are_rising(@stretches)
     and @stretches.all(stretch => stretch.last_number <= (@last_number else -1))
   claim @costs.in_micros() == @stretches.map(stretch => micros_of(stretch.cost))
@@ -72,8 +73,8 @@ pub type Draft {
     some(jump) => @last_number is some(last) and last + 1 == jump.number + (@size - jump.build)
     none => @last_number is none
   }
-  claim match @ranges.last() {
-    some(range) => range.last < @size and @stretch_count == range.stretch + (@size - range.last)
+  claim match @long_stretches.last() {
+    some(long) => long.last < @size and @stretch_count == long.stretch + (@size - long.last)
     none => @stretch_count == @size
   }
 
@@ -90,12 +91,12 @@ pub fn Draft.add(edit self, stretch: Stretch) {
 
   note_jump(edit @jumps, @last_number, Jump { build: @size, number: stretch.first_number })
   if stretch.size() > 1 {
-    @ranges.push(Range {
+    @long_stretches.push(LongStretch {
       first: @size,
       last: @size + stretch.size() - 1,
       stretch: @stretch_count,
       weight: stretch.weight,
-      earlier_repeats_weight: @ranges.last()?.repeats_weight(@size) else 0,
+      earlier_extras_weight: @long_stretches.last()?.extras_weight(@size) else 0,
     })
   }
 
@@ -145,18 +146,19 @@ pub type Series {
   costs: Costs,     // For each stretch.
   weights: Totals,  // For each stretch's first build.
   jumps: List<Jump>,
-  ranges: List<Range>,
+  long_stretches: List<LongStretch>,
 }
   claim @size == builds_of(@stretches).size and are_rising(@stretches)
-  claim jumps_fit(@jumps, builds_of(@stretches)) and ranges_fit(@ranges, builds_of(@stretches))
+  claim jumps_fit(@jumps, builds_of(@stretches))
+    and long_stretches_fit(@long_stretches, builds_of(@stretches))
   claim @costs.in_micros() == @stretches.map(stretch => micros_of(stretch.cost))
 
 pub fn Series.new(take draft: Draft) -> Series {
   require draft.size > 0
   claim result.stretches == old draft.stretches
 
-  Draft { size, stretches, costs, weights, jumps, ranges, .. } = take draft
-  Series { size, stretches, costs: Costs(costs), weights, jumps, ranges }
+  Draft { size, stretches, costs, weights, jumps, long_stretches, .. } = take draft
+  Series { size, stretches, costs: Costs(costs), weights, jumps, long_stretches }
 }
 
 pub spec fn Series.builds(self) -> List<Build> { builds_of(@stretches) }
@@ -166,9 +168,9 @@ pub spec fn Series.given_cost(self, build: Int) -> Cost? {
   @stretches[(try @builds().get(build)).stretch].cost
 }
 
-// Returns the last range that starts no later than a build.
-inline fn Series.range_by(self, build: Int) -> read Range? {
-  @ranges.get(@ranges.partition_point(range => range.first <= build) - 1)
+// Returns the last long stretch that starts no later than a build.
+inline fn Series.long_stretch_by(self, build: Int) -> read LongStretch? {
+  @long_stretches.get(@long_stretches.partition_point(long => long.first <= build) - 1)
 }
 
 // Returns the index of the stretch that holds a build.
@@ -176,7 +178,7 @@ pub fn Series.stretch_of(self, build: Int) -> Int {
   require 0 <= build < @size
   claim result == @builds()[build].stretch
 
-  @range_by(build)?.stretch_of(build) else build
+  @long_stretch_by(build)?.stretch_of(build) else build
 }
 
 // Returns the number by which the user knows a build.
@@ -215,8 +217,8 @@ pub inline fn Series.lowest_cost(self, first: Int, last: Int) -> Cost? {
   claim first > last or any build in first..=last { result == @given_cost(build) }
 
   proof spans_match(@stretches, first, last)
-  if @ranges.is_empty() { return @costs.lowest(first, last) }
-  @lowest_cost_with_ranges(first, last)
+  if @long_stretches.is_empty() { return @costs.lowest(first, last) }
+  @lowest_cost_with_long_stretches(first, last)
 }
 
 // Says whether there's a build in `first..=last` that isn't known to be unusable.
@@ -226,17 +228,17 @@ pub simd fn Series.can_test_any(self, first: Int, last: Int) -> Bool {
   first <= last and @lowest_cost(first, last) is not none
 }
 
-simd fn Series.lowest_cost_with_ranges(self, first: Int, last: Int) -> Cost? {
+simd fn Series.lowest_cost_with_long_stretches(self, first: Int, last: Int) -> Cost? {
   @costs.lowest(@stretch_of(first), @stretch_of(last))
 }
 
 // Returns the total weight of the builds in `0..=build`.
 pub inline fn Series.weight_through(self, build: Int) -> i128 {
-  if @ranges.is_empty() { return @weights.through(build) }
-  @weight_with_ranges(build)
+  if @long_stretches.is_empty() { return @weights.through(build) }
+  @weight_with_long_stretches(build)
 }
 
-fn Series.weight_with_ranges(self, build: Int) -> i128 {
-  range = @range_by(build) else return @weights.through(build)
-  @weights.through(range.stretch_of(build)) + range.repeats_weight(build)
+fn Series.weight_with_long_stretches(self, build: Int) -> i128 {
+  long = @long_stretch_by(build) else return @weights.through(build)
+  @weights.through(long.stretch_of(build)) + long.extras_weight(build)
 }

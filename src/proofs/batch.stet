@@ -9,9 +9,11 @@ spec fn are_noted(text: [u8], starts: [u32], heads: [u8], count: Int) -> Bool {
 }
 
 spec fn has_head(text: [u8], start: Int, heads: [u8], line: Int) -> Bool {
-  0 <= start <= text.size - edge
-    and 0 <= line * edge <= heads.size - edge
-    and every at in line * edge..(line + 1) * edge { heads[at] == text[start + at - line * edge] }
+  0 <= start <= text.size - snippet
+    and 0 <= line * snippet <= heads.size - snippet
+    and every at in line * snippet..(line + 1) * snippet {
+      heads[at] == text[start + at - line * snippet]
+    }
 }
 
 // Those lines take up every newline to the end of the block at `at`, except the ones in the mask.
@@ -33,14 +35,14 @@ proof fn one_bit_is_cleared(mask: u64) {
 // Each of the first lines that was read has what `read_head` found in it.
 spec fn Batch.has_read_heads(self, count: Int) -> Bool {
   count <= capacity and every line in 0..count {
-    head = head_at(@heads, line * edge)
+    head = head_at(@heads, line * snippet)
     @millis[line] == unread
       or (head.is_valid and @numbers[line] == head.number and @outcomes[line] == head.outcome)
   }
 }
 
 spec fn head_at(text: [u8], at: Int) -> Head {
-  require 0 <= at <= text.size - edge and text.size <= 1 << 48
+  require 0 <= at <= text.size - snippet and text.size <= 1 << 48
 
   read_head(
     text.load_le32(at),
@@ -54,10 +56,10 @@ spec fn head_at(text: [u8], at: Int) -> Head {
 proof fn head_is_right(text: [u8], start: Int, heads: [u8], line: Int) {
   require has_head(text, start, heads, line) and heads.size <= 1 << 48
 
-  spec head = head_at(heads, line * edge)
+  spec head = head_at(heads, line * snippet)
   claim if head.is_valid { begins_as(text, start, head.number, head.outcome) }
 
-  at = line * edge
+  at = line * snippet
   words = Words {
     first: heads.load_le32(at),
     second: heads.load_le32(at + 4),

@@ -13,15 +13,18 @@ spec fn jumps_fit(jumps: [Jump], builds: [Build]) -> Bool {
     }
 }
 
-// Each build's stretch counts on from the last range that starts no later, or else from 0.
-spec fn ranges_fit(ranges: [Range], builds: [Build]) -> Bool {
+// Each build's stretch counts on from the last long stretch that starts no later, or else from 0.
+spec fn long_stretches_fit(long_stretches: [LongStretch], builds: [Build]) -> Bool {
   (every build in 0..builds.size {
-    if ranges.is_empty() or build < ranges[0].first { builds[build].stretch == build }
+    if long_stretches.is_empty() or build < long_stretches[0].first {
+      builds[build].stretch == build
+    }
   })
-    and every at, range in ranges {
-      range.first < builds.size and every build in 0..builds.size {
-        if range.first <= build and (at == ranges.size - 1 or build < ranges[at + 1].first) {
-          builds[build].stretch == range.stretch + max(build - range.last, 0)
+    and every at, long in long_stretches {
+      long.first < builds.size and every build in 0..builds.size {
+        if long.first <= build
+            and (at == long_stretches.size - 1 or build < long_stretches[at + 1].first) {
+          builds[build].stretch == long.stretch + max(build - long.last, 0)
         }
       }
     }

@@ -3,7 +3,7 @@ import ./series { Series }
 
 // A build of weight 0 can still be the culprit, so every build gets this much more. Even in the
 // longest series, that adds up to less than one unit of weight.
-const least_doubt = F64(2).powi(-60)
+const least_suspicion = F64(2).powi(-60)
 
 // The boundary just after a build. Testing that build tells which side of it the breakage is on.
 pub type Mark { pub readonly build: Int, weight_so_far: i128 }
@@ -33,7 +33,7 @@ fn weight_through(series: Series, build: Int) -> i128 {
 
 // Subtracts in integers, so that light builds aren't rounded away after heavy ones.
 pub inline fn between(from: Mark, to: Mark) -> F64 {
-  to_float(to.weight_so_far - from.weight_so_far) + least_doubt * F64(to.build - from.build)
+  to_float(to.weight_so_far - from.weight_so_far) + least_suspicion * F64(to.build - from.build)
 }
 
 // An Int takes one instruction to convert, where an i128 takes a call.
@@ -42,7 +42,7 @@ inline fn to_float(weight: i128) -> F64 {
   F64(weight)
 }
 
-// Returns the build whose mark is nearest to `share` of the way from `from` to `to`, by doubt.
+// Returns the build whose mark is nearest to `share` of the way from `from` to `to`, by suspicion.
 pub fn quantile(series: Series, from: Mark, to: Mark, share: F64) -> Int {
   require to.build - from.build >= 2
 
@@ -69,7 +69,7 @@ pub fn best_gain(from: Mark, first: Mark, last: Mark, to: Mark) -> F64 {
   gain(half, half)
 }
 
-// The entropy of an answer that separates these two amounts of doubt, times their sum.
+// The entropy of an answer that separates these two amounts of suspicion, times their sum.
 fn gain(left: F64, right: F64) -> F64 {
   left * (right / left).log1p() + right * (left / right).log1p()
 }
