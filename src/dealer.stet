@@ -143,13 +143,11 @@ fn can_narrow(series: Series, evidence: Evidence, bounds: Bounds, edit spent: Sp
 
   first = bounds.low + 1
   if spent.first != first { spent = Spent { first, end: first } }
-  unusable = evidence.unusable()
-  for at in unusable.partition_point(build => build < spent.end)..unusable.size {
+  unusable = evidence.unusable_in(Bounds { low: spent.end - 1, high: bounds.high })
+  for at, build in unusable {
     invariant spent.first == first and are_unusable(series, evidence, first, spent.end)
     invariant unusable[..at].all(earlier => earlier < spent.end)
 
-    build = unusable[at]
-    if build >= bounds.high { break }
     if series.can_test_any(spent.end, build - 1) { return true }
     spent.end = max(spent.end, build + 1)
   }

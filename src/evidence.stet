@@ -35,30 +35,31 @@ pub data Policy { times: Times = 1, trust: Trust = :pass, window: Bounds = Bound
 pub type Evidence {
   pub readonly size: Size,
   pub readonly policy: Policy,
-  pub readonly passes: List<Int> = [],      // The builds that count as passed, in ascending order.
-  pub readonly failures: List<Int> = [],    // The builds that count as failed.
   pub readonly flaky: Set<Int> = Set(),     // The builds that gave both results.
   pub readonly first_failure: Int,          // This is `size` if no build has failed.
   pub readonly last_pass: Int = -1,         // The last one before `first_failure`, or else -1.
   pub readonly most_to_overturn: Size = 0,  // The most answers that any flaky build gave.
+  // These are in order, so that an answer's effect on the range is quick to find.
+  found_passing: Ascending = Ascending(),
+  found_failing: Ascending = Ascending(),
   found_unusable: Ascending = Ascending(),
   answers: Map<Int, Size> = Map(),  // How many times each build has passed or failed.
 }
   claim -1 <= @last_pass < @first_failure <= @size
-  claim @first_failure == @size or @failures.has(@first_failure)
-  claim @last_pass == -1 or @passes.has(@last_pass)
-  claim every build in @failures { @first_failure <= build < @size }
-  claim every build in @passes {
+  claim @first_failure == @size or @failures().has(@first_failure)
+  claim @last_pass == -1 or @passes().has(@last_pass)
+  claim every build in @failures() { @first_failure <= build < @size }
+  claim every build in @passes() {
     0 <= build < @size and not (@last_pass < build < @first_failure)
   }
   claim @unusable().all(build => 0 <= build < @size)
-  claim are_ascending(@passes)
-  claim every build in @passes { not @failures.has(build) }
+  claim are_ascending(@passes())
+  claim every build in @passes() { not @failures().has(build) }
   claim every build in @flaky {
     @counts_as(build, @policy.trust.trusted) and @answers_of(build) > 1
   }
   claim every build: Int {
-    (@answers_of(build) > 0) == (@passes.has(build) or @failures.has(build))
+    (@answers_of(build) > 0) == (@passes().has(build) or @failures().has(build))
       and @answers_of(build) <= @policy.times
   }
 
@@ -69,8 +70,8 @@ pub spec fn Evidence.has(self, build: Int, outcome: Outcome) -> Bool {
 
 pub spec fn Evidence.counts_as(self, build: Int, outcome: Outcome) -> Bool {
   match outcome {
-    :passed => @passes.has(build)
-    :failed => @failures.has(build)
+    :passed => @passes().has(build)
+    :failed => @failures().has(build)
     :unusable => @unusable().has(build)
   }
 }
@@ -82,17 +83,31 @@ pub spec fn Evidence.is_unsettled(self, build: Int) -> Bool {
 
 pub fn Evidence.answers_of(self, build: Int) -> Size { @answers.get(build) else 0 }
 
-// Returns the builds that were found unusable, in ascending order.
+// These return the builds that count as each outcome, in ascending order.
+pub fn Evidence.passes(self) -> [Int] { @found_passing.builds() }
+pub fn Evidence.failures(self) -> [Int] { @found_failing.builds() }
 pub fn Evidence.unusable(self) -> [Int] { @found_unusable.builds() }
+
+pub fn Evidence.unusable_in(self, bounds: Bounds) -> [Int] {
+  @found_unusable.between(bounds.low, bounds.high)
+}
+
+// Returns the nearest unusable build on each side of this one. A side that has none is left open.
+pub fn Evidence.unusable_around(self, build: Int) -> Bounds {
+  var around = Bounds {}
+  if @found_unusable.last_before(build) is some(low) { around.low = low }
+  if @found_unusable.first_after(build) is some(high) { around.high = high }
+  around
+}
 
 pub fn Evidence.is_unusable(self, build: Int) -> Bool {
   claim result == @unusable().has(build)
 
-  @unusable().get(@unusable().partition_point(other => other < build)) == build
+  @found_unusable.has(build)
 }
 
 pub fn Evidence.new(size: Size, policy: Policy = Policy {}) -> Evidence {
-  claim result.size == size and result.passes == [] and result.failures == []
+  claim result.size == size and result.passes() == [] and result.failures() == []
   claim result.unusable() == [] and result.policy == policy
 
   Evidence { size, policy, first_failure: size }
@@ -133,38 +148,12 @@ pub fn Evidence.record(edit self, build: Int, outcome: Outcome) {
     // Its earlier answers are overturned.
     @flaky.add(build)
     @most_to_overturn = max(@most_to_overturn, earlier_answers + 1)
-    if outcome is :failed {
-      @passes.retain(other => other != build)
-    } else {
-      @failures.retain(other => other != build)
-      @first_failure = @failures.min() else @size
-    }
+    if outcome is :failed { @found_passing.remove(build) } else { @found_failing.remove(build) }
   }
 
-  if outcome is :failed {
-    @failures.push(build)
-    @first_failure = min(@first_failure, build)
-  } else {
-    insert_in_order(edit @passes, build)
-  }
-
-  @last_pass = last_before(@passes, @first_failure)
-}
-
-fn insert_in_order(edit builds: List<Int>, build: Int) {
-  proved require are_ascending(builds)
-  claim are_ascending(builds) and is_permutation(builds, old builds + [build])
-
-  builds.insert(builds.partition_point(other => other < build), build)
-}
-
-// Returns the greatest of `builds` that's below `limit`, or -1 if there's none.
-fn last_before(builds: [Int], limit: Size) -> Int {
-  proved require are_ascending(builds) and builds.all(build => build >= 0)
-  claim -1 <= result < limit and (result == -1 or builds.has(result))
-  claim every build in builds { build <= result or build >= limit }
-
-  builds.get(builds.partition_point(build => build < limit) - 1) else -1
+  if outcome is :failed { @found_failing.add(build) } else { @found_passing.add(build) }
+  @first_failure = @failures().first() else @size
+  @last_pass = @found_passing.last_before(@first_failure) else -1
 }
 
 // Returns the builds whose answers would narrow the range.
@@ -178,8 +167,8 @@ pub fn Evidence.is_suspect(self, build: Int) -> Bool {
   // No earlier build failed, and any pass from here on is contradicted by a failure.
   claim if 0 <= build < @size {
     result
-      == (@failures.all(failed => failed >= build)
-        and @passes.all(passed => passed < build or @failures.any(failed => failed <= passed)))
+      == (@failures().all(failed => failed >= build)
+        and @passes().all(passed => passed < build or @failures().any(failed => failed <= passed)))
   }
 
   @last_pass < build <= @first_failure
@@ -197,11 +186,11 @@ pub fn Evidence.doubted(self) -> Int? {
   claim every build: Int {
     (result == build)
       == if @policy.trust is :pass {
-        @failures.has(build) and @failures.all(failed => failed >= build)
+        @failures().has(build) and @failures().all(failed => failed >= build)
       } else {
-        @passes.has(build)
-          and @failures.all(failed => failed > build)
-          and @passes.all(passed => passed <= build or @failures.any(failed => failed < passed))
+        @passes().has(build)
+          and @failures().all(failed => failed > build)
+          and @passes().all(passed => passed <= build or @failures().any(failed => failed < passed))
       }
   }
 
@@ -227,23 +216,25 @@ pub fn Evidence.unconfirmed(self) -> Int? {
 // Returns the builds that passed although `first_failure` came no later.
 pub fn Evidence.contradictions(self) -> List<Int> {
   claim every build: Int {
-    result.has(build) == (@passes.has(build) and @failures.any(failed => failed <= build))
+    result.has(build) == (@passes().has(build) and @failures().any(failed => failed <= build))
   }
 
-  @passes.filter(build => build >= @first_failure)
+  @passes().filter(build => build >= @first_failure)
 }
 
 pub fn Evidence.verdict(self) -> Verdict {
   claim if result is :culprit(build) {
-    @failures.has(build) and @passes.has(build - 1) and @failures.all(failed => failed >= build)
+    @failures().has(build)
+      and @passes().has(build - 1)
+      and @failures().all(failed => failed >= build)
   }
 
   // A range ends at the earliest failure, and starts after the last pass before that.
   claim if result is :between(passed, failed) {
-    (if failed is some(high) { @failures.has(high) } else { @failures.is_empty() })
-      and (if passed is some(low) { @passes.has(low) and low < (failed else @size) })
-      and @failures.all(build => build >= (failed else @size))
-      and @passes.all(build => build <= (passed else -1) or build >= (failed else @size))
+    (if failed is some(high) { @failures().has(high) } else { @failures().is_empty() })
+      and (if passed is some(low) { @passes().has(low) and low < (failed else @size) })
+      and @failures().all(build => build >= (failed else @size))
+      and @passes().all(build => build <= (passed else -1) or build >= (failed else @size))
   }
 
   // A culprit is named whenever the results single one out.
@@ -259,8 +250,8 @@ pub fn Evidence.verdict(self) -> Verdict {
 // cleared, no other build is blamed, and no contradiction is alleged.
 pub proof fn the_true_culprit_never_escapes(evidence: Evidence, first_bad: Int) {
   require 0 <= first_bad <= evidence.size
-  require every build in evidence.passes { build < first_bad }
-  require every build in evidence.failures { build >= first_bad }
+  require every build in evidence.passes() { build < first_bad }
+  require every build in evidence.failures() { build >= first_bad }
   claim evidence.is_suspect(first_bad)
   claim if evidence.verdict() is :culprit(build) { build == first_bad }
   claim evidence.contradictions().is_empty()
@@ -270,12 +261,12 @@ pub proof fn the_true_culprit_never_escapes(evidence: Evidence, first_bad: Int) 
 // doubted build is confirmed, and no build gave that many wrong answers and no right one.
 pub proof fn the_true_culprit_outlasts_wrong_answers(evidence: Evidence, first_bad: Int) {
   require 0 <= first_bad <= evidence.size and evidence.unconfirmed() is none
-  require every build in evidence.passes {
+  require every build in evidence.passes() {
     build < first_bad
       or (evidence.policy.trust is :fail and evidence.answers_of(build) < evidence.policy.times)
   }
 
-  require every build in evidence.failures {
+  require every build in evidence.failures() {
     build >= first_bad
       or (evidence.policy.trust is :pass and evidence.answers_of(build) < evidence.policy.times)
   }

@@ -24,6 +24,14 @@ test "unusable builds are kept in order" {
   expect evidence_of([(5, :unusable), (2, :unusable), (7, :unusable)]).unusable() == [2, 5, 7]
 }
 
+test "unusable builds are found within bounds, and on either side of a build" {
+  evidence = evidence_of([(5, :unusable), (2, :unusable), (7, :unusable)])
+  expect evidence.unusable_in(Bounds { low: 2, high: 8 }) == [5, 7]
+  expect evidence.unusable_around(5) == Bounds { low: 2, high: 7 }
+  expect evidence.unusable_around(2) == Bounds { high: 5 }
+  expect evidence.unusable_around(8) == Bounds { low: 7 }
+}
+
 test "the doubted build is the earliest failure, or the last pass before it" {
   results: List<(Int, Outcome)> = [
     (1, :passed),

@@ -69,8 +69,8 @@ pub fn Hunt.is_over(self) -> Bool { @roster.jobs.all(job => job is :idle) }
 pub fn Hunt.waited(self) -> Duration { @history.last()?.ended else 0s }
 
 pub spec fn Hunt.has_contradiction(self) -> Bool {
-  any passed in @roster.evidence.passes {
-    @roster.evidence.failures.any(failed => failed <= passed)
+  any passed in @roster.evidence.passes() {
+    @roster.evidence.failures().any(failed => failed <= passed)
   }
 }
 

@@ -95,7 +95,7 @@ fn exit_code(hunt: Hunt) -> u8 {
 
   // A script is only told of success if some build failed just after one that passed.
   claim if result == 0 {
-    any failed in hunt.roster.evidence.failures { hunt.roster.evidence.passes.has(failed - 1) }
+    any failed in hunt.roster.evidence.failures() { hunt.roster.evidence.passes().has(failed - 1) }
   }
 
   evidence = hunt.roster.evidence

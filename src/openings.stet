@@ -43,9 +43,7 @@ pub fn Inner.new() -> Inner { Inner {} }
 pub fn Inner.split_at(edit self, series: Series, evidence: Evidence, build: Int) {
   if not @range.has(build) { return }
 
-  at = evidence.unusable().partition_point(other => other < build)
-  previous = evidence.unusable().get(at - 1) else @range.low
-  next = evidence.unusable().get(at + 1) else @range.high
+  Bounds { low: previous, high: next } = evidence.unusable_around(build)
   if @range.has(previous) and @range.has(next) {
     _ = @by_length.remove(@entry(series, previous + 1, next - 1))
   }
@@ -90,19 +88,18 @@ pub fn Inner.find_most_promising(
 
   kept.clear()
   (start, end) = (range.low + 1, range.high - 1)
-  from = evidence.unusable().partition_point(build => build < start)
-  to = evidence.unusable().partition_point(build => build <= end)
-  if from == to {
+  unusable = evidence.unusable_in(range)
+  if unusable.is_empty() {
     if series.can_test_any(start, end) { kept.push(outer(start, end, false, false)) }
     return
   }
 
-  (lowest, highest) = (evidence.unusable()[from], evidence.unusable()[to - 1])
+  (lowest, highest) = (unusable[0], unusable[unusable.size - 1])
   if series.can_test_any(start, lowest - 1) { kept.push(outer(start, lowest - 1, false, true)) }
   if series.can_test_any(highest + 1, end) { kept.push(outer(highest + 1, end, true, false)) }
 
-  if range != @range { @move_to(series, range, evidence.unusable()[from..to]) }
-  full_reach = F64(range.high - range.low) * F64(to - from - 1) * reach_share
+  if range != @range { @move_to(series, range, unusable) }
+  full_reach = F64(range.high - range.low) * F64(unusable.size - 1) * reach_share
   for (minus_length, first, last) in @by_length.iter() {
     if kept.size == limit { return }
     reach = full_reach * (F64(last - first + 1) / F64(-minus_length))

@@ -340,7 +340,7 @@ fn next_builds(
   fresh = choose(series, evidence, running, count)
   if held.has(doubted) or not (0 < answers < times) { return fresh }
 
-  if trust is :pass and evidence.passes.any(build => build > doubted) {
+  if trust is :pass and evidence.passes().any(build => build > doubted) {
     return choose(series, evidence, running, count - 1) + [doubted]
   }
 

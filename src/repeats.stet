@@ -51,7 +51,7 @@ fn is_contradicted(evidence: Evidence) -> Bool {
   claim result == (evidence.policy.trust is :pass and not evidence.contradictions().is_empty())
 
   evidence.policy.trust is :pass
-    and evidence.passes.last() is some(latest)
+    and evidence.passes().last() is some(latest)
     and latest > evidence.first_failure
 }
 

@@ -2,7 +2,7 @@
 import time
 import unicode
 import ./dealer { has_tried_all }
-import ./evidence { Evidence, Policy }
+import ./evidence { Bounds, Evidence, Policy }
 import ./hunt { Hunt, Record }
 import ./series { Series }
 
@@ -135,10 +135,10 @@ fn effort_lines(hunt: Hunt) -> Text {
 }
 
 // The range, going by the answers that were due by some time.
-data Progress { due: Duration, last_pass: Int, first_failure: Int }
+data Progress { due: Duration, range: Bounds }
 
 spec fn Progress.is_around(self, evidence: Evidence) -> Bool {
-  @last_pass <= evidence.last_pass and evidence.first_failure <= @first_failure
+  @range.low <= evidence.last_pass and evidence.first_failure <= @range.high
 }
 
 // Returns the range after each answer that stands, in the order that they were due.
@@ -150,17 +150,17 @@ fn progress_of(history: [Record], evidence: Evidence) -> List<Progress> {
   claim every known in result { known.is_around(evidence) }
 
   answers = history.filter(record => record.outcome is some(:passed | :failed))
-  var progress = List<Progress>(), last_pass = -1, first_failure = evidence.size
+  var progress = List<Progress>(), range = Bounds { high: evidence.size }
   for record in answers.sorted_by(answer => answer.trial.due) {
     build = record.trial.build
     if evidence.is_overturned(build, record.outcome) { continue }
     if record.outcome == :failed {
-      first_failure = min(first_failure, build)
+      range.high = min(range.high, build)
     } else if build < evidence.first_failure {  // A contradicted pass clears nothing.
-      last_pass = max(last_pass, build)
+      range.low = max(range.low, build)
     }
 
-    progress.push(Progress { due: record.trial.due, last_pass, first_failure })
+    progress.push(Progress { due: record.trial.due, range })
   }
 
   progress
@@ -174,7 +174,7 @@ fn use_of(record: Record, progress: [Progress], evidence: Evidence) -> Use {
   claim if record.outcome == :failed and tested == evidence.first_failure { result is :useful }
   claim if record.outcome == :passed
       and tested >= evidence.last_pass
-      and evidence.passes.has(tested) {
+      and evidence.passes().has(tested) {
     result is :useful
   }
 
@@ -185,12 +185,7 @@ fn use_of(record: Record, progress: [Progress], evidence: Evidence) -> Use {
   if evidence.is_overturned(build, outcome) { return :redundant }
 
   known = progress[progress.partition_point(other => other.due <= record.trial.due) - 1]
-  is_outdone = if outcome is :passed {
-    build < known.last_pass
-  } else {
-    known.first_failure < build
-  }
-
+  is_outdone = if outcome is :passed { build < known.range.low } else { known.range.high < build }
   if is_outdone { :redundant } else { :useful }
 }
 

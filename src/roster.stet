@@ -62,7 +62,7 @@ pub spec fn awaits_answer(jobs: [Job], now: Duration) -> Bool {
 
 // The build isn't a suspect, and no running trial could make it one without overturning an answer.
 pub spec fn Roster.has_cleared(self, build: Int) -> Bool {
-  build > @evidence.first_failure or any passed in @evidence.passes {
+  build > @evidence.first_failure or any passed in @evidence.passes() {
     build <= passed < @evidence.first_failure and every job in @jobs {
       if job is :running(trial) { passed <= trial.build }
     }
