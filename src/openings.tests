@@ -1,7 +1,21 @@
-// Hunts through runs of unusable builds.
+// Openings, and hunts through runs of unusable builds.
 import random
 import ./planner { expect_plain_trials }
+import ./scenario
 import ./setup { Workers, hunt_in }
+
+test "the outer openings come first, then the longest, and then the earliest" {
+  series = scenario.parse("0-99 pass 1s").series.value
+  var evidence = Evidence(series.size), openings = Openings()
+  for build in [2, 30, 10, 90, 50, 5] {
+    evidence.record(build, :unusable)
+    openings.note_unusable(series, evidence, build)
+    openings.find_most_promising(series, evidence, evidence.range(), 5)
+  }
+
+  expect openings.promising.map(opening => (opening.place, opening.first, opening.last))
+    == [(:lowest, 0, 1), (:highest, 91, 99), (:inner, 51, 89), (:inner, 11, 29), (:inner, 31, 49)]
+}
 
 // Without the unusable builds, these take 12 rounds for one worker and 6 for four.
 test "a long run of unusable builds is stepped over" {

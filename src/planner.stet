@@ -5,7 +5,7 @@
 // down on the testable build where it's worth most, given all the others.
 import ./suspicion { Mark }
 import ./evidence { Bounds, Evidence }
-import ./openings { Inner, Opening }
+import ./openings { Openings }
 import ./search { Search, Site }
 import ./series { Series }
 
@@ -16,10 +16,9 @@ const spare_openings = 8
 // How many parts a gap is to be cut into, and what one more would gain.
 data Share { parts: Int, gain: F64 }
 
-// Only `inner` lasts from one choice to the next. The lists are kept just for their memory.
+// Only `openings` lasts from one choice to the next. The lists are kept just for their memory.
 pub type Planner {
-  inner: Inner = Inner(),
-  openings: List<Opening> = [],
+  openings: Openings = Openings(),
   cuts: List<Mark> = [],  // In order. The first and last are the bounds of the search.
   shares: List<Share> = [],
 }
@@ -28,7 +27,7 @@ pub fn Planner.new() -> Planner { Planner {} }
 
 // Call this each time that the evidence has recorded a build as unusable.
 pub fn Planner.note_unusable(edit self, series: Series, evidence: Evidence, build: Int) {
-  @inner.split_at(series, evidence, build)
+  @openings.note_unusable(series, evidence, build)
 }
 
 // Returns up to `count` builds within `bounds` that could narrow the range and that nobody is
@@ -50,7 +49,7 @@ pub fn Planner.choose(
   @cuts.push(Mark(series, bounds.high))
   for build in running { @add_cut(series, build) }
   limit = running.size + count + spare_openings
-  @inner.find_most_promising(series, evidence, bounds, limit, edit @openings)
+  @openings.find_most_promising(series, evidence, bounds, limit)
 
   // Each build that's chosen takes the place of one that was penciled in.
   var builds = @even_shares(series, count), chosen = 0
@@ -118,7 +117,7 @@ const usual_gains: List<F64> = List.filled_by(8, index => gain_from(index + 1))
 
 fn Planner.best_build(self, series: Series) -> Int? {
   var search = Search()
-  for opening in @openings {
+  for opening in @openings.promising {
     var gap = @cuts_before(opening.first) - 1
     while @cuts[gap].build < opening.last {
       search.visit(series, Site { opening, from: @cuts[gap], to: @cuts[gap + 1] })
