@@ -52,7 +52,10 @@ fn Ascending.after(self, limit: Int) -> [Int] {
   @builds()[@builds().partition_point(build => build <= limit)..]
 }
 
+// A hunt that walks along a run mostly asks about its ends, so those need no search.
 fn count_before(builds: [Int], limit: Int) -> Size {
+  if builds.is_empty() or limit <= builds[0] { return 0 }
+  if builds[builds.size - 1] < limit { return builds.size }
   builds.partition_point(build => build < limit)
 }
 
