@@ -1,7 +1,7 @@
 // Builds in ascending order. A hunt may find a long run of them from either end, so there's room at
 // both, and adding one only moves those on its shorter side.
 
-pub spec fn are_ascending(builds: [Int]) -> Bool {
+spec fn are_ascending(builds: [Int]) -> Bool {
   every later in 0..builds.size {
     every at in 0..later { builds[at] <= builds[later] }
   }

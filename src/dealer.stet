@@ -83,6 +83,8 @@ type Scope =
 // edges, for as long as the range holds the good or the bad build. Once a result disagrees with
 // either, the range lies wholly beyond it, and holds neither.
 fn Dealer.scope(edit self, series: Series, evidence: Evidence) -> Scope {
+  proved require @agrees_with(series, evidence)
+
   if can_narrow(series, evidence, evidence.in_window(), edit @spent) { return :window }
 
   Bounds { low: good, high: bad } = evidence.policy.window
@@ -110,6 +112,10 @@ fn Dealer.choose_in(
 
 // Gives each build to the next of the `idle` workers.
 fn start_trials(series: Series, edit roster: Roster, scope: Scope, idle: [Int], builds: [Int]) {
+  claim if roster.jobs.all(job => job is :idle) {
+    builds.is_empty() and roster.jobs == old roster.jobs
+  }
+
   now = roster.now
   for at, build in builds {
     invariant at > 0 or roster.jobs == old roster.jobs
@@ -129,6 +135,9 @@ fn start_trials(series: Series, edit roster: Roster, scope: Scope, idle: [Int], 
 
 // The hunt ends when every worker is left idle, which mustn't happen too soon.
 fn Dealer.check_end(edit self, series: Series, evidence: Evidence) {
+  proved require @agrees_with(series, evidence)
+  claim has_tried_all(series, evidence) and @agrees_with(series, evidence)
+
   if can_narrow(series, evidence, evidence.range(), edit @spent) {
     panic("the planner only stops when no build could narrow the range")
   }
@@ -148,9 +157,12 @@ fn can_narrow(series: Series, evidence: Evidence, bounds: Bounds, edit spent: Sp
     invariant spent.first == first and are_unusable(series, evidence, first, spent.end)
     invariant unusable[..at].all(earlier => earlier < spent.end)
 
+    prove build < bounds.high
+    prove every other in spent.end..build { not evidence.unusable().has(other) }
     if series.can_test_any(spent.end, build - 1) { return true }
     spent.end = max(spent.end, build + 1)
   }
 
+  prove every other in spent.end..bounds.high { not evidence.unusable().has(other) }
   series.can_test_any(spent.end, bounds.high - 1)
 }

@@ -1,5 +1,5 @@
 // The results so far, and what follows from them.
-import ./ascending { Ascending, are_ascending }
+import ./ascending { Ascending }
 
 pub type Outcome = passed | failed | unusable
 
@@ -53,7 +53,6 @@ pub type Evidence {
     0 <= build < @size and not (@last_pass < build < @first_failure)
   }
   claim @unusable().all(build => 0 <= build < @size)
-  claim are_ascending(@passes())
   claim every build in @passes() { not @failures().has(build) }
   claim every build in @flaky {
     @counts_as(build, @policy.trust.trusted) and @answers_of(build) > 1
@@ -152,7 +151,7 @@ pub fn Evidence.record(edit self, build: Int, outcome: Outcome) {
   }
 
   if outcome is :failed { @found_failing.add(build) } else { @found_passing.add(build) }
-  @first_failure = @failures().first() else @size
+  @first_failure = @found_failing.builds().first() else @size
   @last_pass = @found_passing.last_before(@first_failure) else -1
 }
 

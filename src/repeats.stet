@@ -16,6 +16,13 @@ pub fn share_workers(
   survey: Survey,
   choose_others: fn(Int) -> List<Int>,
 ) -> List<Int> {
+  // When nothing is running, a build that has yet to be confirmed never leaves every worker idle.
+  claim if roster.jobs.all(job => job is :idle)
+      and not survey.idle.is_empty()
+      and not survey.is_repeating {
+    roster.evidence.unconfirmed() is none or not result.is_empty()
+  }
+
   workers = survey.idle.size
   doubted = roster.evidence.unconfirmed() else return choose_others(workers)
 

@@ -74,6 +74,10 @@ pub data Survey { idle: List<Int> = [], running: List<Int> = [], is_repeating: B
 
 // Returns none if a worker is about to report, because its trial is due or canceled.
 pub fn Roster.survey(self) -> Survey? {
+  claim if @jobs.all(job => job is :idle) {
+    result is some(survey) and survey.idle.size == @jobs.size and not survey.is_repeating
+  }
+
   var survey = Survey {}
   repeat = @evidence.unconfirmed()
   for worker, job in @jobs {
