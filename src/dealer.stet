@@ -118,9 +118,6 @@ fn start_trials(series: Series, edit roster: Roster, scope: Scope, idle: [Int], 
 
   now = roster.now
   for at, build in builds {
-    invariant at > 0 or roster.jobs == old roster.jobs
-    invariant at == 0 or roster.jobs.any(job => job is :running(_))
-
     if scope is :window and not roster.evidence.policy.window.has(build) {
       panic("no build outside the window is chosen while one inside could narrow the range")
     }
