@@ -26,13 +26,6 @@ With `--confirm`, a build that gave both results *counts as* the trusted one, an
     until a result disagrees with my `--good` or `--bad`.
 
 ## Other rules
-- Build numbers may have gaps. A build's predecessor is the one before it in the series.
-- A build of weight 0 can still be named.
-- A series is refused at its first bad line, without waiting for the input to end.
-- Build numbers and weights are below 2^56, and there are at most 256 workers. A hunt whose effort
-  adds up to over 36,000 years is refused, since its times can't be counted.
-- A hunt never gives up by itself, however many builds are unusable or flaky. Ctrl-C ends it with no
-  report.
 - The ends of the series aren't taken on trust. They're tested like any other build when needed.
 - When results contradict each other, the earliest failure is trusted, and the hunt goes on below it.
 - Answers that are due at the same moment count together, so nothing is canceled until all are in.
