@@ -31,6 +31,7 @@ pub spec fn respects_window(job: Job, series: Series, evidence: Evidence) -> Boo
   good < trial.build < bad or are_unusable(series, evidence, first, end)
 }
 
+// The builds that the dealer takes to be spent really are.
 pub spec fn Dealer.agrees_with(self, series: Series, evidence: Evidence) -> Bool {
   are_unusable(series, evidence, @spent.first, @spent.end)
 }

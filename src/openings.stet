@@ -6,9 +6,9 @@
 // But a few heavy builds may hold nearly all the suspicion, and are quick to go through. So between
 // two unusable builds, distance goes by weight wherever that makes it longer.
 import sorted { SortedMap }
-import ./suspicion { Mark }
 import ./evidence { Bounds, Evidence }
 import ./series { Series }
+import ./suspicion { Mark }
 
 // An unusable build's *reach* is the distance at which it's taken to spoil half of the builds. At
 // an end of the range, it's this share of the opening's width. Between two unusable builds it's
@@ -33,7 +33,7 @@ pub type Opening { pub readonly first: Int, pub readonly last: Int, place: Place
 
 pub type Openings {
   pub readonly promising: List<Opening> = [],  // What `find_most_promising` last found.
-  inner: InnerOpenings? = none,  // It's none until a range has held an unusable build.
+  inner: InnerOpenings? = none,                // It's none until a range has an unusable build.
 }
 
 pub fn Openings.new() -> Openings { Openings {} }

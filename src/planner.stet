@@ -3,11 +3,11 @@
 // Trials *cut* the suspects into gaps. The planner first pencils in new cuts at even shares of the
 // suspicion, around the trials that are running. Then it lifts each new cut in turn, and puts it
 // down on the testable build where it's worth most, given all the others.
-import ./suspicion { Mark }
 import ./evidence { Bounds, Evidence }
 import ./openings { Openings }
 import ./search { Search, Site }
 import ./series { Series }
+import ./suspicion { Mark }
 
 // The search looks in one opening for each worker, so that all can be kept busy, and this many
 // more.

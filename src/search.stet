@@ -3,9 +3,9 @@
 //
 // Worths are slow to work out, and are only ever compared. So each gets quick bounds, and is only
 // worked out when those can't settle a comparison.
-import ./suspicion { Mark }
 import ./openings { Opening }
 import ./series { Series }
+import ./suspicion { Mark }
 
 // The search passes over builds that can't beat its best find by this factor.
 const worthwhile = 1.01
