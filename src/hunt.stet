@@ -109,6 +109,11 @@ pub fn Hunt.finish(edit self, worker: Int, answer: Outcome?, now: Duration) {
     if job is :canceled(stopped) { @roster.has_cleared(stopped.build) }
   }
 
+  // Dealing can't undo a clearing, so it's quicker to prove here that the answer didn't.
+  prove not @roster.evidence.flaky.is_empty() or every build: Int {
+    if old @roster.has_cleared(build) { @roster.has_cleared(build) }
+  }
+
   if outcome == :unusable {
     @dealer.note_unusable(@series.value, @roster.evidence, trial.build)
   }
